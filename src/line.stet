@@ -1,0 +1,114 @@
+// An amount that's a straight-line function of earnings.
+import big { Integer }
+import ./fraction { Fraction, without_factor }
+import ./ratio { Ratio }
+import ./span { Span }
+
+part lemmas/line
+
+// The amount is (rise * earnings + base) / scale. The three are kept in lowest terms.
+pub type Line { rise: Integer, base: Integer, scale: Integer }
+  where not scale.negative and not scale.is_zero()
+
+pub spec fn Line.value(self, earnings: Ratio) -> Ratio {
+  Ratio {
+    top: @rise.value() * earnings.top + @base.value() * earnings.bottom,
+    bottom: @scale.value() * earnings.bottom,
+  }
+}
+
+pub fn Line.level(amount: Fraction) -> Line {
+  claim every earnings: Ratio { result.value(earnings).equals(amount.value()) }
+
+  Line { rise: Integer.from_int(0), base: amount.numerator, scale: amount.denominator }
+}
+
+pub fn Line.earnings() -> Line {
+  claim every earnings: Ratio { result.value(earnings).equals(earnings) }
+
+  Line { rise: Integer.from_int(1), base: Integer.from_int(0), scale: Integer.from_int(1) }
+}
+
+fn Line.reduced(take self) -> Line {
+  claim every earnings: Ratio { result.value(earnings).equals((old self).value(earnings)) }
+
+  factor = @scale.magnitude.gcd(@rise.magnitude).gcd(@base.magnitude).to_integer()
+  Line {
+    rise: without_factor(@rise, factor),
+    base: without_factor(@base, factor),
+    scale: without_factor(@scale, factor),
+  }
+}
+
+pub fn Line.plus(self, other: Line) -> Line {
+  claim every earnings: Ratio {
+    result.value(earnings).equals(@value(earnings).plus(other.value(earnings)))
+  }
+
+  Line {
+    rise: @rise.mul(other.scale).add(other.rise.mul(@scale)),
+    base: @base.mul(other.scale).add(other.base.mul(@scale)),
+    scale: @scale.mul(other.scale),
+  }.reduced()
+}
+
+pub fn Line.times(self, rate: Fraction) -> Line {
+  claim every earnings: Ratio {
+    result.value(earnings).equals(@value(earnings).times(rate.value()))
+  }
+
+  Line {
+    rise: @rise.mul(rate.numerator),
+    base: @base.mul(rate.numerator),
+    scale: @scale.mul(rate.denominator),
+  }.reduced()
+}
+
+// How much the amount changes for each extra 1 that's earned.
+pub fn Line.slope(self) -> Fraction { Fraction.reduced(@rise, @scale) }
+
+// The amount at no earnings.
+pub fn Line.intercept(self) -> Fraction { Fraction.reduced(@base, @scale) }
+
+pub fn Line.at(self, earnings: Fraction) -> Fraction {
+  claim result.value().equals(@value(earnings.value()))
+
+  Fraction.reduced(@top_at(earnings), @scale.mul(earnings.denominator))
+}
+
+fn Line.top_at(self, earnings: Fraction) -> Integer {
+  @rise.mul(earnings.numerator).add(@base.mul(earnings.denominator))
+}
+
+// Returns -1, 0 or 1, as this line is below, on or above `other` at those earnings.
+pub fn Line.order_at(self, other: Line, earnings: Fraction) -> Int {
+  claim result == @value(earnings.value()).order(other.value(earnings.value()))
+
+  proof order_is_sign_of_gap(self, other, earnings.value())
+  @top_at(earnings).mul(other.scale).compare(other.top_at(earnings).mul(@scale))
+}
+
+// Returns -1, 0 or 1 if this line is below, on or above `other` all through the span, and none if
+// that changes. The two may meet at an end that the span leaves out.
+pub fn Line.order_over(self, other: Line, span: Span) -> Int? {
+  claim if result is some(order) {
+    every earnings: Ratio {
+      if span.has(earnings) { @value(earnings).order(other.value(earnings)) == order }
+    }
+  }
+
+  at_start = @order_at(other, span.start.at)
+  at_end = @order_at(other, span.end.at)
+  prove every x: Ratio {
+    if span.has(x) {
+      is_settled(at_start, @value(x).order(other.value(x)), at_end, span)
+    }
+  } by {
+    ends_settle_order(self, other, span, x)
+  }
+
+  if at_start == at_end { return at_start }
+  if at_start == 0 and not span.includes_start() { return at_end }
+  if at_end == 0 and not span.includes_end() { return at_start }
+  none
+}

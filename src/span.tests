@@ -1,0 +1,15 @@
+import ./helpers { number }
+
+test "a span shows which of its ends it includes" {
+  (low, high) = (number("100"), number("1200.5"))
+  expect "{Span.through(low, high)}" == "100 <= earnings <= 1,200.50"
+  expect "{Span.between(low, high)}" == "100 < earnings < 1,200.50"
+  expect "{Span.through(low, low)}" == "earnings = 100"
+}
+
+test "edges are in order of their numbers, and then of their sides" {
+  (one, two) = (number("1"), number("2"))
+  edges = [Edge.below(one), Edge.above(one), Edge.below(two), Edge.above(two)]
+  (i, j) = (each(0..4), each(0..4))
+  expect edges[i].is_before(edges[j]) == (i < j)
+}

@@ -23,3 +23,15 @@ pub spec fn Ratio.is_below(self, other: Ratio) -> Bool { @top * other.bottom < o
 pub spec fn Ratio.order(self, other: Ratio) -> Int {
   if @is_below(other) { -1 } else if @equals(other) { 0 } else { 1 }
 }
+
+pub proof fn equality_chains(a: Ratio, b: Ratio, c: Ratio) {
+  claim if a.equals(b) and b.equals(c) { a.equals(c) }
+}
+
+// Swapping numbers for equal ones changes no sum, product or comparison.
+pub proof fn equals_are_interchangeable(a: Ratio, same_a: Ratio, b: Ratio, same_b: Ratio) {
+  require a.equals(same_a), b.equals(same_b)
+  claim a.plus(b).equals(same_a.plus(same_b))
+  claim a.times(b).equals(same_a.times(same_b))
+  claim a.order(b) == same_a.order(same_b)
+}

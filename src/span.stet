@@ -16,12 +16,17 @@ pub spec fn Edge.is_passed_by(self, earnings: Ratio) -> Bool {
   @at.value().is_below(earnings) or (@side == :below and @at.value().equals(earnings))
 }
 
+pub spec fn Edge.precedes(self, other: Edge) -> Bool {
+  @at.value().is_below(other.at.value())
+    or (@at.value().equals(other.at.value()) and @side == :below and other.side == :above)
+}
+
+pub proof fn edges_are_passed_in_order(first: Edge, second: Edge, earnings: Ratio) {
+  claim if first.precedes(second) and second.is_passed_by(earnings) { first.is_passed_by(earnings) }
+}
+
 pub fn Edge.is_before(self, other: Edge) -> Bool {
-  claim if result {
-    every earnings: Ratio {
-      if other.is_passed_by(earnings) { @is_passed_by(earnings) }
-    }
-  }
+  claim result == @precedes(other)
 
   order = @at.compare(other.at)
   order < 0 or (order == 0 and @side == :below and other.side == :above)

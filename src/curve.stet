@@ -1,0 +1,99 @@
+// A household's income over a range of earnings, as straight-line segments. Python says where to
+// cut the range, and each segment's lines are worked out here, which also checks its answer.
+import ./calculation { Calculation }
+import ./crossings { Crossings, WrongCrossing }
+import ./fraction { Fraction }
+import ./line { Line }
+import ./ratio { Ratio }
+import ./span { Edge, Span, edges_are_passed_in_order }
+
+part lemmas/curve
+
+// `income` is the total, and `amounts` has a line for each rule.
+pub data Segment { span: Span, income: Line, amounts: List<Line> }
+
+pub type Curve { pub readonly span: Span, pub readonly segments: List<Segment> }
+  claim @segments.size > 0 and tiles(@segments, @span.start, @span.end)
+
+// No gaps and no overlaps: any earnings in the range are in exactly one segment, and no others are.
+pub proof fn Curve.covers_once(self, earnings: Ratio) {
+  claim @segments.count(segment => segment.span.has(earnings)) == Int(@span.has(earnings))
+
+  tiles_cover_once(@segments, @span.start, @span.end, earnings)
+}
+
+// Whether the segments run from `start` to `end`, and each begins where the one before it ends.
+spec fn tiles(segments: [Segment], start: Edge, end: Edge) -> Bool {
+  if segments.size == 0 { return start == end }
+
+  segments[0].span.start == start
+    and segments[segments.size - 1].span.end == end
+    and (every segment in segments { segment.span.start.precedes(segment.span.end) })
+    and every at in 1..segments.size { segments[at - 1].span.end == segments[at].span.start }
+}
+
+// Whether the segment gives what applying the rules directly does, at all of its earnings.
+spec fn Segment.agrees_with(self, calculation: Calculation) -> Bool {
+  calculation.follows(calculation.income, @income, @span)
+    and @amounts.size == calculation.amounts.size
+    and every rule, line in @amounts { calculation.follows(calculation.amounts[rule], line, @span) }
+}
+
+fn Segment.over(span: Span, calculation: Calculation) -> Segment {
+  claim if succeeds {
+    result.span == span and span.start.precedes(span.end) and result.agrees_with(calculation)
+  }
+
+  if not span.start.is_before(span.end) { fail WrongCrossing {} }
+  lines = calculation.lines_over(span) else fail WrongCrossing {}
+  Segment {
+    span,
+    income: lines[calculation.income],
+    amounts: calculation.amounts.map(node => lines[node]),
+  }
+}
+
+pub fn Curve.compose(calculation: Calculation, first: Fraction, last: Fraction) -> Curve {
+  require first.compare(last) <= 0
+  claim if succeeds {
+    result.span == Span { start: Edge.below(first), end: Edge.above(last) }
+  }
+
+  claim if succeeds {
+    every segment in result.segments { segment.agrees_with(calculation) }
+  }
+
+  // Each crossing gets a segment to itself, since it may belong with either side, or with neither.
+  var ends = List<Edge>()
+  if first.compare(last) < 0 {
+    ends.push(Edge.above(first))
+    for point in Crossings.of_choices(calculation.nodes, first, last) {
+      ends.extend([Edge.below(point), Edge.above(point)])
+    }
+
+    ends.push(Edge.below(last))
+  }
+
+  ends.push(Edge.above(last))
+  Curve.cut_at(ends, Edge.below(first), calculation)
+}
+
+fn Curve.cut_at(ends: [Edge], start: Edge, calculation: Calculation) -> Curve {
+  require ends.size > 0
+  claim if succeeds { result.span == Span { start, end: ends[ends.size - 1] } }
+  claim if succeeds {
+    every segment in result.segments { segment.agrees_with(calculation) }
+  }
+
+  var segments = List<Segment>(), reached = start
+  for at, end in ends {
+    invariant segments.size == at and tiles(segments, start, reached)
+    invariant if at > 0 { reached == ends[at - 1] }
+    invariant every segment in segments { segment.agrees_with(calculation) }
+
+    segments.push(Segment.over(Span { start: reached, end }, calculation))
+    reached = end
+  }
+
+  Curve { span: Span { start, end: reached }, segments }
+}

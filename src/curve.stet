@@ -4,8 +4,8 @@ import ./calculation { Calculation }
 import ./crossings { Crossings, WrongCrossing }
 import ./fraction { Fraction }
 import ./line { Line }
-import ./ratio { Ratio }
-import ./span { Edge, Span, edges_are_passed_in_order }
+import ./ratio { Ratio, equality_chains }
+import ./span { Edge, Span, edge_order_chains, edges_are_passed_in_order }
 
 part lemmas/curve
 
@@ -75,7 +75,12 @@ pub fn Curve.compose(calculation: Calculation, first: Fraction, last: Fraction) 
   }
 
   ends.push(Edge.above(last))
+
+  // Joining by lines comes first, so that a threshold goes to the side that its rule states, even
+  // if the amounts on both sides meet there.
   Curve.cut_at(ends, Edge.below(first), calculation)
+    .joined(:same_lines, proof_only(calculation))
+    .joined(:same_amounts, proof_only(calculation))
 }
 
 fn Curve.cut_at(ends: [Edge], start: Edge, calculation: Calculation) -> Curve {
@@ -96,4 +101,78 @@ fn Curve.cut_at(ends: [Edge], start: Edge, calculation: Calculation) -> Curve {
   }
 
   Curve { span: Span { start, end: reached }, segments }
+}
+
+// What two neighboring segments need to have in common to be joined.
+type Likeness = same_lines | same_amounts
+
+fn Curve.joined(self, likeness: Likeness, calculation: ProofOnly<Calculation>) -> Curve {
+  proved require every segment in @segments { segment.agrees_with(calculation) }
+  claim result.span == @span
+  claim every segment in result.segments { segment.agrees_with(calculation) }
+
+  var done = List<Segment>(), current = @segments[0]
+  for at in 1..@segments.size {
+    invariant tiles(done, @span.start, current.span.start)
+    invariant every segment in done { segment.agrees_with(calculation) }
+    invariant current.agrees_with(calculation) and current.span.start.precedes(current.span.end)
+    invariant current.span.end == @segments[at - 1].span.end
+
+    next = @segments[at]
+    if current.joined(next, likeness, calculation) is some(longer) {
+      current = longer
+    } else {
+      done.push(current)
+      current = next
+    }
+  }
+
+  done.push(current)
+  Curve { span: @span, segments: done }
+}
+
+fn Segment.joined(
+  self,
+  next: Segment,
+  likeness: Likeness,
+  calculation: ProofOnly<Calculation>,
+) -> Segment? {
+  proved require @agrees_with(calculation) and next.agrees_with(calculation)
+  proved require @span.start.precedes(@span.end) and @span.end == next.span.start
+  proved require next.span.start.precedes(next.span.end)
+  claim if result is some(both) {
+    both.span.start == @span.start
+      and both.span.end == next.span.end
+      and both.span.start.precedes(both.span.end)
+      and both.agrees_with(calculation)
+  }
+
+  if likeness == :same_lines and @amounts != next.amounts { return none }
+  span = Span { start: @span.start, end: next.span.end }
+  proof edge_order_chains(@span.start, @span.end, next.span.end)
+  if @extends_over(next) {
+    proof agreement_extends(self, next, span, calculation)
+    return Segment { ..self, span }
+  }
+
+  if next.extends_over(self) {
+    proof agreement_extends(next, self, span, calculation)
+    return Segment { ..next, span }
+  }
+
+  none
+}
+
+// Whether this segment's lines also give the amounts of `other`, all through that one's span.
+fn Segment.extends_over(self, other: Segment) -> Bool {
+  proved require @amounts.size == other.amounts.size
+  claim if result { @coincides_over(other) }
+
+  for rule, line in @amounts {
+    invariant every done in 0..rule { coincide(@amounts[done], other.amounts[done], other.span) }
+
+    if line.order_over(other.amounts[rule], other.span) != 0 { return false }
+  }
+
+  @income.order_over(other.income, other.span) == 0
 }

@@ -20,14 +20,31 @@ fn outline(calculation: Calculation, first: Str, last: Str) -> List<Text> {
   curve.segments.map(segment => "{segment.span}: {segment.amounts[0].intercept()}")
 }
 
-test "the range is cut where Python finds a crossing" {
-  expect outline(threshold(:below), "0", "50") == [
-    "earnings = 0: 500",
-    "0 < earnings < 33 1/3: 500",
-    "earnings = 33 1/3: 0",
-    "33 1/3 < earnings < 50: 0",
-    "earnings = 50: 0",
-  ]
+test "a threshold keeps its inclusive or exclusive edge" {
+  (comparison, expected) = each(
+    (Comparison.below, "0 <= earnings < 33 1/3: 500; 33 1/3 <= earnings <= 50: 0"),
+    (Comparison.at_most, "0 <= earnings <= 33 1/3: 500; 33 1/3 < earnings <= 50: 0"),
+    (Comparison.at_least, "0 <= earnings < 33 1/3: 0; 33 1/3 <= earnings <= 50: 500"),
+    (Comparison.above, "0 <= earnings <= 33 1/3: 0; 33 1/3 < earnings <= 50: 500"),
+    (
+      Comparison.exactly,
+      "0 <= earnings < 33 1/3: 0; earnings = 33 1/3: 500; 33 1/3 < earnings <= 50: 0",
+    ),
+  )
+  expect outline(threshold(comparison), "0", "50").join("; ") == expected
+}
+
+test "a threshold may be at either end of the range" {
+  expect outline(threshold(:below), "0", "100/3")
+    == ["0 <= earnings < 33 1/3: 500", "earnings = 33 1/3: 0"]
+  expect outline(threshold(:at_most), "100/3", "50")
+    == ["earnings = 33 1/3: 500", "33 1/3 < earnings <= 50: 0"]
+}
+
+test "a crossing that changes nothing leaves no trace" {
+  Crossings.of_choices.answer_next([number("10"), number("100/3"), number("40")])
+  expect outline(threshold(:below), "0", "50")
+    == ["0 <= earnings < 33 1/3: 500", "33 1/3 <= earnings <= 50: 0"]
 }
 
 test "a range may be one number" {

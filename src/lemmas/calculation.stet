@@ -16,7 +16,7 @@ spec fn Calculation.is_next(self, lines: [Line], line: Line, x: Ratio) -> Bool {
   }
 }
 
-proof fn Calculation.follows_at(self, at: Size, line: Line, span: Span, x: Ratio) {
+pub proof fn Calculation.follows_at(self, at: Size, line: Line, span: Span, x: Ratio) {
   require @follows(at, line, span), span.has(x)
   claim line.value(x).equals(@direct(at, x))
 }

@@ -46,16 +46,8 @@ fn parse_line(content: Str, line: Int, edit rules: List<Rule>) {
 
     rules.push(Rule { line, kind, name })
   } else {
-    action = parse_action(word, edit input)
-    condition = if input.eat_keyword("if", name_chars) {
-      some(parse_condition(edit input))
-    } else {
-      none
-    }
-
-    if action is :only and condition is none { fail expected("`if`", edit input) }
-    edit rule = rules.last() else fail input.error("a step has to follow a benefit, tax or measure")
-    rule.steps.push(Step { line, action, condition })
+    edit rule = rules.last() else fail input.error("expected benefit, tax or measure")
+    parse_step(word, line, edit input, edit rule)
   }
 
   if input.skip_to_token() is not none { fail expected("the end of the line", edit input) }
@@ -68,23 +60,28 @@ fn expected(what: Str, edit input: Scanner) -> scan.ParseError {
   )
 }
 
-fn parse_action(word: Str, edit input: Scanner) -> Action {
-  match word {
-    "add" => :add(parse_formula(edit input))
-    "withdraw" => :withdraw(parse_formula(edit input))
-    "cap" => :cap(parse_formula(edit input))
-    "only" => :only
-    else => fail input.error("expected benefit, tax, measure, add, withdraw, cap or only")
+fn parse_step(word: Str, line: Int, edit input: Scanner, edit rule: Rule) {
+  if word == "only" {
+    if not input.eat_keyword("if", name_chars) { fail expected("`if`", edit input) }
+    rule.requirements.push(parse_condition(line, edit input))
+    return
   }
+
+  action = Action.from_name(word)
+    else fail input.error("expected benefit, tax, measure, add, withdraw, cap or only")
+
+  var step = Step { line, action, formula: parse_formula(edit input), condition: none }
+  if input.eat_keyword("if", name_chars) { step.condition = parse_condition(line, edit input) }
+  rule.steps.push(step)
 }
 
-fn parse_condition(edit input: Scanner) -> Condition {
+fn parse_condition(line: Int, edit input: Scanner) -> Condition {
   var alternatives = List<List<Threshold>>()
   loop {
     var thresholds: List<Threshold> = [parse_threshold(edit input)]
     while input.eat_keyword("and", name_chars) { thresholds.push(parse_threshold(edit input)) }
     alternatives.push(thresholds)
-    if not input.eat_keyword("or", name_chars) { return Condition { alternatives } }
+    if not input.eat_keyword("or", name_chars) { return Condition { line, alternatives } }
   }
 }
 

@@ -1,9 +1,6 @@
 import ./helpers { number }
 
-fn formula(text: Str) -> Formula {
-  :add(parsed) = parse_rules("benefit a\nadd {text}")[0].steps[0].action else panic("it's an add")
-  parsed
-}
+fn formula(text: Str) -> Formula { parse_rules("benefit a\nadd {text}")[0].steps[0].formula }
 
 test "a rule has a kind, a name and steps, among comments and blank lines" {
   rules = parse_rules("\u{feff}# Taxes\r\n\r\ntax levy  # flat\r\n\tcap 5\r\nmeasure other")
@@ -12,7 +9,7 @@ test "a rule has a kind, a name and steps, among comments and blank lines" {
       line: 3,
       kind: :tax,
       name: "levy",
-      steps: [Step { line: 4, action: :cap(:number(number("5"))), condition: none }],
+      steps: [Step { line: 4, action: :cap, formula: :number(number("5")), condition: none }],
     },
     Rule { line: 5, kind: :measure, name: "other" },
   ]
@@ -32,7 +29,7 @@ test "a share may be of what's above a threshold" {
 
 test "`and` comes before `or`, and each comparison is told apart" {
   rules = parse_rules("benefit a\nonly if b < 1 and b <= 1 or b = 1 or b>=1 and b>1")
-  condition = rules[0].steps[0].condition else panic("there's a condition")
+  condition = rules[0].requirements[0]
   expect condition.alternatives.map(all => all.map(threshold => threshold.comparison))
     == [[:below, :at_most], [:exactly], [:at_least, :above]]
 }

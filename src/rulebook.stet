@@ -14,19 +14,22 @@ pub table Kind | weight: Int {
   measure      | 0
 }
 
-// A rule's amount starts at zero, and its steps change it in turn.
-pub data Rule { line: Int, kind: Kind, name: Text, steps: List<Step> = [] }
+// A rule's amount starts at zero, and its steps change it in turn. It stays at zero unless all the
+// requirements hold.
+pub data Rule {
+  line: Int,
+  kind: Kind,
+  name: Text,
+  requirements: List<Condition> = [],
+  steps: List<Step> = [],
+}
 
-pub data Step { line: Int, action: Action, condition: Condition? }
+pub data Step { line: Int, action: Action, formula: Formula, condition: Condition? }
 
-pub type Action =
-  | add(Formula)
-  | withdraw(Formula)
-  | cap(Formula)
-  | only  // The amount is lost unless the step's condition holds.
+pub type Action = add | withdraw | cap
 
 // It holds if all the thresholds of any one alternative are met.
-pub data Condition { alternatives: List<List<Threshold>> }
+pub data Condition { line: Int, alternatives: List<List<Threshold>> }
 
 pub data Threshold { left: Formula, comparison: Comparison, right: Formula }
 
@@ -61,7 +64,7 @@ pub fn Rulebook.new(take rules: List<Rule>) -> Rulebook {
   }
 
   dependencies = graph.Graph.of(rules, (edges, rule) => {
-    for name in rule.names_used() {
+    for name, _ in rule.mentions() {
       if positions.get(name) is some(at) { edges.add(at) }
     }
   })
@@ -81,36 +84,39 @@ fn circle_mistake(rules: [Rule], circle: [u32]) -> Mistake {
 
 pub fn Rulebook.find(self, name: Str) -> Size? { @positions.get(name) }
 
-// This counts every step, even one whose condition no household meets.
-fn Rule.names_used(self) -> Set<Text> {
-  var names = Set<Text>()
-  for step in @steps {
-    match step.action {
-      :add(formula) | :withdraw(formula) | :cap(formula) => formula.add_names(edit names)
-      :only => {}
-    }
+// The names that a rule uses, each with a line that uses it.
+type Mentions = Map<Text, Int>
 
-    condition = step.condition else continue
-    for thresholds in condition.alternatives {
-      for threshold in thresholds {
-        threshold.left.add_names(edit names)
-        threshold.right.add_names(edit names)
-      }
-    }
+// This counts every step, even one whose condition no household meets.
+fn Rule.mentions(self) -> Mentions {
+  var mentions = Mentions()
+  for requirement in @requirements { requirement.add_mentions(edit mentions) }
+  for step in @steps {
+    step.formula.add_mentions(step.line, edit mentions)
+    if step.condition is some(condition) { condition.add_mentions(edit mentions) }
   }
 
-  names
+  mentions
 }
 
-fn Formula.add_names(self, edit names: Set<Text>) {
+fn Condition.add_mentions(self, edit mentions: Mentions) {
+  for thresholds in @alternatives {
+    for threshold in thresholds {
+      threshold.left.add_mentions(@line, edit mentions)
+      threshold.right.add_mentions(@line, edit mentions)
+    }
+  }
+}
+
+fn Formula.add_mentions(self, line: Int, edit mentions: Mentions) {
   match self {
     :number(_) => {}
-    :name(name) => names.add(name)
-    :sum(parts) | :product(parts) => for part in parts { part.add_names(edit names) }
-    :reciprocal(divisor) => divisor.add_names(edit names)
+    :name(name) => if not mentions.has(name) { mentions[name] = line }
+    :sum(parts) | :product(parts) => for part in parts { part.add_mentions(line, edit mentions) }
+    :reciprocal(divisor) => divisor.add_mentions(line, edit mentions)
     :excess(amount, floor) => {
-      amount.add_names(edit names)
-      floor.add_names(edit names)
+      amount.add_mentions(line, edit mentions)
+      floor.add_mentions(line, edit mentions)
     }
   }
 }

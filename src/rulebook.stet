@@ -84,6 +84,20 @@ fn circle_mistake(rules: [Rule], circle: [u32]) -> Mistake {
 
 pub fn Rulebook.find(self, name: Str) -> Size? { @positions.get(name) }
 
+// Fails unless each name in the rules has exactly one meaning, given a household's facts.
+pub fn Rulebook.check_names(self, facts: Map<Text, Fraction>) {
+  for rule in @rules {
+    if facts.has(rule.name) {
+      fail Mistake { line: rule.line, message: "{rule.name} is also a column of the households" }
+    }
+
+    for name, line in rule.mentions() {
+      if name == earnings_name or facts.has(name) or @positions.has(name) { continue }
+      fail Mistake { line, message: "{name} isn't a rule, or a column of the households" }
+    }
+  }
+}
+
 // The names that a rule uses, each with a line that uses it.
 type Mentions = Map<Text, Int>
 

@@ -1,0 +1,187 @@
+// Turns the rules and one household's facts into a calculation.
+import ./calculation { Calculation, Choice, Comparison, Node, holds }
+import ./fraction { Fraction }
+import ./households { Household }
+import ./rulebook { Condition, Formula, Mistake, Rule, Rulebook, Step, earnings_name }
+
+// What doesn't depend on earnings is worked out at once, so that it can be used as a rate.
+type Value = fixed(Fraction) | varying(Size)
+
+fn whole(n: Int) -> Value { :fixed(Fraction.whole(n)) }
+
+type Builder {
+  household: Text,
+  names: Map<Text, Value>,  // The earnings, the facts, and the rules that are done so far.
+  nodes: List<Node> = [],
+  positions: Map<Node, Size> = Map(),
+}
+
+pub fn translate(rulebook: Rulebook, household: Household) -> Calculation {
+  rulebook.check_names(household.facts)
+  var builder = Builder { household: household.name, names: Map() }
+  for name, fact in household.facts { builder.names[name] = :fixed(fact) }
+  var income = Value.varying(builder.node(:earnings))
+  builder.names[earnings_name] = income
+
+  var amounts = List.filled(rulebook.rules.size, Size(0))
+  for at in rulebook.order {
+    rule = rulebook.rules[at]
+    amount = builder.rule(rule)
+    builder.names[rule.name] = amount
+    amounts[at] = builder.position(amount)
+    if rule.kind.weight == 0 { continue }
+    income = builder.sum(income, builder.scaled(amount, Fraction.whole(rule.kind.weight)))
+  }
+
+  income_at = builder.position(income)
+  Calculation { nodes: builder.nodes, income: income_at, amounts }
+}
+
+// What can't apply to the household is skipped, here and below, so that a condition can guard a
+// division, as in `add rent / children if children > 0`.
+fn Builder.rule(edit self, rule: Rule) -> Value {
+  var eligible = whole(1)
+  for requirement in rule.requirements {
+    eligible = @either(@truth(requirement), eligible, whole(0))
+    if eligible == whole(0) { return whole(0) }
+  }
+
+  var amount = whole(0)
+  for step in rule.steps {
+    applies = if step.condition is some(condition) { @truth(condition) } else { whole(1) }
+    if applies != whole(0) { amount = @either(applies, @after_step(amount, step), amount) }
+  }
+
+  @either(eligible, amount, whole(0))
+}
+
+fn Builder.after_step(edit self, amount: Value, step: Step) -> Value {
+  value = @formula(step.formula, step.line)
+  match step.action {
+    :add => @sum(amount, value)
+    :cap => @smaller(amount, value)
+    // A withdrawal stops at zero, and never raises the amount.
+    :withdraw => @smaller(amount, @excess(amount, value))
+  }
+}
+
+// Returns a value that's 1 where the condition holds, and 0 elsewhere.
+fn Builder.truth(edit self, condition: Condition) -> Value {
+  var any_met = whole(0)
+  for thresholds in condition.alternatives {
+    var all_met = whole(1)
+    for threshold in thresholds {
+      left = @formula(threshold.left, condition.line)
+      right = @formula(threshold.right, condition.line)
+      all_met = @choice(left, threshold.comparison, right, all_met, whole(0))
+      if all_met == whole(0) { break }
+    }
+
+    any_met = @either(all_met, whole(1), any_met)
+    if any_met == whole(1) { break }
+  }
+
+  any_met
+}
+
+fn Builder.formula(edit self, formula: Formula, line: Int) -> Value {
+  match formula {
+    :number(number) => :fixed(number)
+    :name(name) => @names.get(name) else panic("names are checked, and rules are done in order")
+    :sum(terms) => {
+      var total = whole(0)
+      for term in terms { total = @sum(total, @formula(term, line)) }
+      total
+    }
+    :product(factors) => {
+      var total = whole(1)
+      for factor in factors { total = @product(total, @formula(factor, line), line) }
+      total
+    }
+    :reciprocal(divisor) => {
+      :fixed(number) = @formula(divisor, line) else fail @mistake(
+        line,
+        "dividing by an amount that depends on earnings isn't a straight line",
+      )
+
+      :fixed(number.reciprocal() else fail @mistake(line, "this divides by zero"))
+    }
+    :excess(amount, floor) => @excess(@formula(amount, line), @formula(floor, line))
+  }
+}
+
+fn Builder.mistake(self, line: Int, problem: Str) -> Mistake {
+  Mistake { line, message: "for {@household}, {problem}" }
+}
+
+fn Builder.product(edit self, a: Value, b: Value, line: Int) -> Value {
+  if a is :fixed(rate) { return @scaled(b, rate) }
+  if b is :fixed(rate) { return @scaled(a, rate) }
+  fail @mistake(line, "multiplying two amounts that depend on earnings isn't a straight line")
+}
+
+fn Builder.scaled(edit self, value: Value, rate: Fraction) -> Value {
+  if rate == Fraction.whole(1) { return value }
+  match value {
+    :fixed(number) => :fixed(number.times(rate))
+    :varying(at) => :varying(@node(:scaled(at, rate)))
+  }
+}
+
+fn Builder.sum(edit self, a: Value, b: Value) -> Value {
+  if a == whole(0) { return b }
+  if b == whole(0) { return a }
+  if a is :fixed(first) and b is :fixed(second) { return :fixed(first.plus(second)) }
+  :varying(@node(:sum(@position(a), @position(b))))
+}
+
+fn Builder.excess(edit self, amount: Value, floor: Value) -> Value {
+  difference = @sum(amount, @scaled(floor, Fraction.whole(-1)))
+  @choice(amount, :above, floor, difference, whole(0))
+}
+
+fn Builder.smaller(edit self, a: Value, b: Value) -> Value { @choice(a, :at_most, b, a, b) }
+
+fn Builder.either(edit self, truth: Value, if_true: Value, if_false: Value) -> Value {
+  if if_true == whole(1) and if_false == whole(0) { return truth }
+  @choice(truth, :above, whole(0), if_true, if_false)
+}
+
+fn Builder.choice(
+  edit self,
+  left: Value,
+  comparison: Comparison,
+  right: Value,
+  if_true: Value,
+  if_false: Value,
+) -> Value {
+  if if_true == if_false { return if_true }
+  if left is :fixed(a) and right is :fixed(b) {
+    return if holds(comparison, a.compare(b)) { if_true } else { if_false }
+  }
+
+  choice = Choice {
+    left: @position(left),
+    comparison,
+    right: @position(right),
+    if_true: @position(if_true),
+    if_false: @position(if_false),
+  }
+
+  :varying(@node(:choice(choice)))
+}
+
+fn Builder.position(edit self, value: Value) -> Size {
+  match value {
+    :fixed(number) => @node(:number(number))
+    :varying(at) => at
+  }
+}
+
+// Returns the node's position, and adds it if it's new.
+fn Builder.node(edit self, node: Node) -> Size {
+  if @positions.get(node) is some(at) { return at }
+  @positions[node] = @nodes.size
+  @nodes.push(node)
+  @nodes.size - 1
+}

@@ -67,6 +67,25 @@ pub fn Line.times(self, rate: Fraction) -> Line {
 // How much the amount changes for each extra 1 that's earned.
 pub fn Line.slope(self) -> Fraction { Fraction.reduced(@rise, @scale) }
 
+pub spec fn Line.falls(self) -> Bool { @rise.value() < 0 }
+
+pub fn Line.is_falling(self) -> Bool {
+  claim result == @falls()
+
+  @rise.compare(Integer.from_int(0)) < 0
+}
+
+pub proof fn Line.falls_everywhere_or_nowhere(self, low: Ratio, high: Ratio) {
+  require not high.is_below(low)
+  claim @value(high).is_below(@value(low)) == (@falls() and low.is_below(high))
+
+  distance = high.top * low.bottom - low.top * high.bottom
+  prove @value(high).top * @value(low).bottom - @value(low).top * @value(high).bottom
+    == @rise.value() * distance * @scale.value()
+  scaling_keeps_sign(@rise.value() * distance, @scale.value())
+  if distance > 0 { scaling_keeps_sign(@rise.value(), distance) }
+}
+
 // The amount at no earnings.
 pub fn Line.intercept(self) -> Fraction { Fraction.reduced(@base, @scale) }
 

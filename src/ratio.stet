@@ -35,3 +35,7 @@ pub proof fn equals_are_interchangeable(a: Ratio, same_a: Ratio, b: Ratio, same_
   claim a.times(b).equals(same_a.times(same_b))
   claim a.order(b) == same_a.order(same_b)
 }
+
+pub proof fn order_chains(a: Ratio, b: Ratio, c: Ratio) {
+  claim if not b.is_below(a) and not c.is_below(b) { not c.is_below(a) }
+}

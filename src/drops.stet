@@ -1,0 +1,99 @@
+// The places where earning more leaves a household with less.
+import ./curve { Curve, Segment }
+import ./fraction { Fraction }
+import ./line { Line }
+import ./ratio { Ratio, order_chains }
+import ./span { Edge }
+
+part lemmas/drops
+
+// Income falls either at once, as a segment starts, or steadily all along it.
+pub type Shape = cliff | slope
+
+pub data Drop { shape: Shape, segment: Size }
+
+// Whether income really falls there.
+pub spec fn Drop.is_in(self, curve: Curve) -> Bool {
+  if @segment >= curve.segments.size { return false }
+
+  segment = curve.segments[@segment]
+  start = segment.span.start.at.value()
+  match @shape {
+    :cliff => @segment > 0
+      and segment.income.value(start).is_below(curve.segments[@segment - 1].income.value(start))
+    :slope => segment.income.falls() and start.is_below(segment.span.end.at.value())
+  }
+}
+
+// Returns the drops in order of earnings.
+pub fn find_drops(curve: Curve) -> List<Drop> {
+  claim every drop: Drop { result.has(drop) == drop.is_in(curve) }
+
+  var drops = List<Drop>()
+  for at, segment in curve.segments {
+    invariant every drop: Drop { drops.has(drop) == (drop.segment < at and drop.is_in(curve)) }
+
+    if at > 0
+        and segment.income.order_at(curve.segments[at - 1].income, segment.span.start.at) < 0 {
+      drops.push(Drop { shape: :cliff, segment: at })
+    }
+
+    if segment.income.is_falling() and not segment.span.is_point() {
+      drops.push(Drop { shape: :slope, segment: at })
+    }
+  }
+
+  drops
+}
+
+// Nobody loses by a raise without warning. If a raise from `low`, in segment `first`, to `high`, in
+// segment `last`, passes no drop, it doesn't lower income.
+pub proof fn no_drop_is_missed(curve: Curve, first: Size, low: Ratio, last: Size, high: Ratio) {
+  require first <= last < curve.segments.size, not high.is_below(low)
+  require curve.segments[first].span.has(low), curve.segments[last].span.has(high)
+  require has_no_drop(curve, first, last)
+  claim not curve.segments[last].income.value(high)
+    .is_below(curve.segments[first].income.value(low))
+
+  never_falls(curve, first, low, last, high)
+}
+
+spec fn has_no_drop(curve: Curve, first: Size, last: Size) -> Bool {
+  every at in first..=last {
+    not Drop { shape: :slope, segment: at }.is_in(curve)
+      and (at == first or not Drop { shape: :cliff, segment: at }.is_in(curve))
+  }
+}
+
+// The edge past which the household first has less than it had before the drop.
+pub fn Drop.start(self, curve: Curve) -> Edge {
+  start = curve.segments[@segment].span.start
+  match @shape {
+    :cliff => start
+    :slope => Edge.above(start.at)
+  }
+}
+
+// Some amount just before the drop and just after it. At an exclusive edge, that's the amount which
+// it comes ever closer to.
+pub data Change { before: Fraction, after: Fraction }
+
+pub fn Change.gain(self) -> Fraction { @after.minus(@before) }
+
+pub fn Drop.income(self, curve: Curve) -> Change { @change(curve, segment => segment.income) }
+
+pub fn Drop.amount(self, curve: Curve, rule: Size) -> Change {
+  @change(curve, segment => segment.amounts[rule])
+}
+
+fn Drop.change(self, curve: Curve, line_of: fn(Segment) -> Line) -> Change {
+  span = curve.segments[@segment].span
+  line = line_of(curve.segments[@segment])
+  match @shape {
+    :cliff => Change {
+      before: line_of(curve.segments[@segment - 1]).at(span.start.at),
+      after: line.at(span.start.at),
+    }
+    :slope => Change { before: line.at(span.start.at), after: line.at(span.end.at) }
+  }
+}

@@ -113,3 +113,8 @@ def of_choices(nodes, low, high):
                 raise ValueError(f"unknown node {node!r}")
         curves.append(curve)
     return [to_stet(point) for point in sorted(found)]
+
+
+def of_level(slope, intercept, level):
+    line = Line(from_stet(slope), from_stet(intercept))
+    return to_stet(crossing(line, Line(Fraction(0), from_stet(level))))

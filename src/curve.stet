@@ -22,6 +22,17 @@ pub proof fn Curve.covers_once(self, earnings: Ratio) {
   tiles_cover_once(@segments, @span.start, @span.end, earnings)
 }
 
+// Earnings that have reached a segment are past all those before it.
+pub proof fn Curve.is_in_order(self, earlier: Size, later: Size, earnings: Ratio) {
+  require earlier < later < @segments.size, @segments[later].span.start.is_passed_by(earnings)
+  claim @segments[earlier].span.end.is_passed_by(earnings)
+  decreases later
+
+  previous = @segments[later - 1].span
+  edges_are_passed_in_order(previous.start, previous.end, earnings)
+  if earlier < later - 1 { @is_in_order(earlier, later - 1, earnings) }
+}
+
 // Whether the segments run from `start` to `end`, and each begins where the one before it ends.
 spec fn tiles(segments: [Segment], start: Edge, end: Edge) -> Bool {
   if segments.size == 0 { return start == end }

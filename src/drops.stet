@@ -67,11 +67,19 @@ spec fn has_no_drop(curve: Curve, first: Size, last: Size) -> Bool {
 
 // The edge past which the household first has less than it had before the drop.
 pub fn Drop.start(self, curve: Curve) -> Edge {
+  claim every earnings: Ratio { result.is_passed_by(earnings) == @starts_by(curve, earnings) }
+
   start = curve.segments[@segment].span.start
   match @shape {
     :cliff => start
     :slope => Edge.above(start.at)
   }
+}
+
+pub spec fn Drop.starts_by(self, curve: Curve, earnings: Ratio) -> Bool {
+  segment = curve.segments.get(@segment) else return false
+  start = segment.span.start
+  if @shape == :cliff { start.is_passed_by(earnings) } else { start.at.value().is_below(earnings) }
 }
 
 // Some amount just before the drop and just after it. At an exclusive edge, that's the amount which
@@ -80,7 +88,18 @@ pub data Change { before: Fraction, after: Fraction }
 
 pub fn Change.gain(self) -> Fraction { @after.minus(@before) }
 
-pub fn Drop.income(self, curve: Curve) -> Change { @change(curve, segment => segment.income) }
+pub fn Drop.income(self, curve: Curve) -> Change {
+  claim if @is_in(curve) { result.before.value().equals(@income_before(curve)) }
+
+  @change(curve, segment => segment.income)
+}
+
+pub spec fn Drop.income_before(self, curve: Curve) -> Ratio {
+  if not @is_in(curve) { return Ratio { top: 0, bottom: 1 } }
+
+  source = curve.segments[if @shape == :cliff { @segment - 1 } else { @segment }]
+  source.income.value(curve.segments[@segment].span.start.at.value())
+}
 
 pub fn Drop.amount(self, curve: Curve, rule: Size) -> Change {
   @change(curve, segment => segment.amounts[rule])

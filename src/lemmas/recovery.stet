@@ -1,0 +1,56 @@
+part of recovery
+
+spec fn is_short_until(segment: Segment, level: Ratio, end: Edge?) -> Bool {
+  every x: Ratio {
+    if segment.span.has(x) and is_short_of_edge(x, end) { segment.income.value(x).is_below(level) }
+  }
+}
+
+// Whether the search stopped rightly at segment `last`, which is past the end if it found nothing.
+spec fn is_searched(curve: Curve, drop: Drop, last: Size, end: Edge?) -> Bool {
+  level = drop.income_before(curve)
+  drop.is_in(curve)
+    and first_after(drop) <= last <= curve.segments.size
+    and (every at in first_after(drop)..last { is_short_until(curve.segments[at], level, none) })
+    and if end is some(edge) {
+      last < curve.segments.size
+        and is_short_until(curve.segments[last], level, end)
+        and has_reached(curve.segments[last], level, edge)
+    } else {
+      last == curve.segments.size
+    }
+}
+
+proof fn is_short_at(curve: Curve, drop: Drop, last: Size, end: Edge?, at: Size, x: Ratio) {
+  require is_searched(curve, drop, last, end), at < curve.segments.size
+  require curve.segments[at].span.has(x), drop.starts_by(curve, x), is_short_of_edge(x, end)
+  claim curve.segments[at].income.value(x).is_below(drop.income_before(curve))
+
+  own = curve.segments[drop.segment]
+  if at < drop.segment {
+    curve.is_in_order(at, drop.segment, x)
+  } else if at < first_after(drop) {
+    own.income.falls_everywhere_or_nowhere(own.span.start.at.value(), x)
+  } else if at < last {
+    prove is_short_until(curve.segments[at], drop.income_before(curve), none)
+  } else if at > last and end is some(edge) {
+    curve.is_in_order(last, at, x)
+    prove edge.precedes(curve.segments[last].span.end)
+    edges_are_passed_in_order(edge, curve.segments[last].span.end, x)
+  }
+}
+
+proof fn shortfalls_join(curve: Curve, drop: Drop, last: Size, end: Edge?) {
+  require is_searched(curve, drop, last, end)
+  claim is_worse_off_until(curve, drop, end)
+
+  prove every at, segment in curve.segments {
+    every x: Ratio {
+      if segment.span.has(x) and drop.starts_by(curve, x) and is_short_of_edge(x, end) {
+        segment.income.value(x).is_below(drop.income_before(curve))
+      }
+    }
+  } by {
+    is_short_at(curve, drop, last, end, at, x)
+  }
+}

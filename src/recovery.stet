@@ -1,0 +1,100 @@
+// The earnings that a household needs to get back the income it had before a drop.
+import ./crossings { Crossings, WrongCrossing }
+import ./curve { Curve, Segment }
+import ./drops { Drop }
+import ./fraction { Fraction }
+import ./line { Line }
+import ./ratio { Ratio, equality_chains, equals_are_interchangeable }
+import ./span { Edge, Span, edges_are_passed_in_order }
+
+part lemmas/recovery
+
+// Returns the edge past which income is first back to what it was before the drop, or none if it
+// never is within the curve's range.
+pub fn find_recovery(curve: Curve, drop: Drop) -> Edge? {
+  proved require drop.is_in(curve)
+
+  // The household is worse off all the way from the drop to its recovery.
+  claim if succeeds { is_worse_off_until(curve, drop, result) }
+
+  // And there it has recovered.
+  claim if succeeds and result is some(edge) {
+    any at in first_after(drop)..curve.segments.size {
+      has_reached(curve.segments[at], drop.income_before(curve), edge)
+    }
+  }
+
+  level = drop.income(curve).before
+  spec before = drop.income_before(curve)
+  for at in first_after(drop)..curve.segments.size {
+    invariant every done in first_after(drop)..at {
+      is_short_until(curve.segments[done], before, none)
+    }
+
+    edge = first_reaching(curve.segments[at], level, proof_only(before)) else continue
+    proof shortfalls_join(curve, drop, at, edge)
+    return edge
+  }
+
+  proof shortfalls_join(curve, drop, curve.segments.size, none)
+  none
+}
+
+// A slope's own segment only gets worse, so the search starts after it.
+fn first_after(drop: Drop) -> Int {
+  if drop.shape == :cliff { drop.segment } else { drop.segment + 1 }
+}
+
+spec fn is_short_of_edge(earnings: Ratio, edge: Edge?) -> Bool {
+  not (edge is some(end) and end.is_passed_by(earnings))
+}
+
+spec fn is_worse_off_until(curve: Curve, drop: Drop, end: Edge?) -> Bool {
+  every segment in curve.segments {
+    every earnings: Ratio {
+      if segment.span.has(earnings)
+          and drop.starts_by(curve, earnings)
+          and is_short_of_edge(earnings, end) {
+        segment.income.value(earnings).is_below(drop.income_before(curve))
+      }
+    }
+  }
+}
+
+// Whether income is at least `level` for the first earnings past the edge. Past an exclusive edge
+// there are no first earnings, so income has to start out higher, or level and not falling.
+spec fn has_reached(segment: Segment, level: Ratio, edge: Edge) -> Bool {
+  order = segment.income.value(edge.at.value()).order(level)
+  match edge.side {
+    :below => segment.span.has(edge.at.value()) and order >= 0
+    :above => edge == segment.span.start
+      and (order > 0
+        or (order == 0 and segment.income.value(segment.span.end.at.value()).order(level) >= 0))
+  }
+}
+
+fn first_reaching(segment: Segment, level: Fraction, exact: ProofOnly<Ratio>) -> Edge? {
+  proved require level.value().equals(exact) and segment.span.start.precedes(segment.span.end)
+  claim if succeeds { is_short_until(segment, exact, result) }
+  claim if succeeds and result is some(edge) { has_reached(segment, exact, edge) }
+
+  (income, span, target) = (segment.income, segment.span, Line.level(level))
+  prove every x: Ratio {
+    income.value(x).order(target.value(x)) == income.value(x).order(exact)
+  } by {
+    equality_chains(target.value(x), level.value(), exact)
+    equals_are_interchangeable(income.value(x), income.value(x), target.value(x), exact)
+  }
+
+  if income.order_over(target, span) == -1 { return none }
+  if income.order_at(target, span.start.at) >= 0 { return span.start }
+
+  point = Crossings.of_level(income.slope(), income.intercept(), level)
+  edge = Edge.below(point)
+  is_right = span.start.is_before(edge)
+    and edge.is_before(span.end)
+    and income.order_at(target, point) == 0
+    and income.order_over(target, Span { start: span.start, end: edge }) == -1
+  if not is_right { fail WrongCrossing {} }
+  edge
+}

@@ -105,6 +105,15 @@ pub fn Drop.amount(self, curve: Curve, rule: Size) -> Change {
   @change(curve, segment => segment.amounts[rule])
 }
 
+// Whether a rule's amount jumps or bends at a cliff, or moves along a slope.
+pub fn Drop.disturbs(self, curve: Curve, rule: Size) -> Bool {
+  line = curve.segments[@segment].amounts[rule]
+  match @shape {
+    :cliff => line != curve.segments[@segment - 1].amounts[rule]
+    :slope => line.slope().sign() != 0
+  }
+}
+
 fn Drop.change(self, curve: Curve, line_of: fn(Segment) -> Line) -> Change {
   span = curve.segments[@segment].span
   line = line_of(curve.segments[@segment])

@@ -1,10 +1,10 @@
+import ./analysis { Analysis, analyze }
 import ./curve { Curve }
 import ./fraction { Fraction }
 import ./households { parse_households }
 import ./line { Line }
 import ./parser { parse_rules }
 import ./rulebook { Rulebook }
-import ./translation { translate }
 
 pub fn number(text: Str) -> Fraction { Fraction.read(text) else panic("{text} isn't a number") }
 
@@ -12,7 +12,12 @@ pub fn line(slope: Str, intercept: Str) -> Line {
   Line.earnings().times(number(slope)).plus(Line.level(number(intercept)))
 }
 
-pub fn curve_for(rules: Str, first: Str, last: Str) -> Curve {
+// For a household with no children and 600 of rent.
+pub fn analysis_for(rules: Str, first: Str, last: Str) -> Analysis {
   household = parse_households("household,children,rent\nAda,0,600")[0]
-  Curve.compose(translate(Rulebook(parse_rules(rules)), household), number(first), number(last))
+  analyze(Rulebook(parse_rules(rules)), household, number(first), number(last))
+}
+
+pub fn curve_for(rules: Str, first: Str, last: Str) -> Curve {
+  analysis_for(rules, first, last).curve
 }

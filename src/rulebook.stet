@@ -82,7 +82,15 @@ fn circle_mistake(rules: [Rule], circle: [u32]) -> Mistake {
   }
 }
 
-pub fn Rulebook.find(self, name: Str) -> Size? { @positions.get(name) }
+// The rules that this one depends on, directly or through others.
+pub fn Rulebook.sources(self, rule: Size) -> List<Size> {
+  var sources = List<Size>()
+  for at, is_reached in @dependencies.reached([rule]) {
+    if is_reached and at != rule { sources.push(at) }
+  }
+
+  sources
+}
 
 // Fails unless each name in the rules has exactly one meaning, given a household's facts.
 pub fn Rulebook.check_names(self, facts: Map<Text, Fraction>) {

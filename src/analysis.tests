@@ -1,4 +1,5 @@
-import ./helpers { analysis_for }
+import ./helpers { analysis_for, number }
+import ./model { SampleRule, apply, rules_text }
 
 fn findings(rules: Str) -> List<Finding> { analysis_for(rules, "0", "1000").findings }
 
@@ -59,4 +60,84 @@ test "one point may be all that's safe, or all that's worse" {
   expect ranges("benefit a\nadd 50 if earnings < 100\nadd 5 if earnings <= 150")
     == ["100 <= earnings < 150", "150 < earnings < 155"]
   expect ranges("tax a\nadd 5 if earnings = 100") == ["earnings = 100"]
+}
+
+type SampleRules = [SampleRule; 4]
+
+// Both are far smaller than any segment or loss that the sample rules can make.
+const small = "0.000000000001"
+const tiny = "0.000000000000000000000001"
+
+// A grid over the range, and the earnings at each end of a segment or a recovery and `step` from
+// it.
+fn probes(analysis: Analysis, step: Str) -> List<Fraction> {
+  var marks = analysis.curve.segments.map(segment => segment.span.end.at)
+  marks.extend(analysis.findings.filter_map(finding => finding.recovery?.at))
+  for halves in 0..=16 { marks.push(number("{halves}/2")) }
+
+  var points = Set<Fraction>()
+  for mark in marks {
+    points.extend([mark.minus(number(step)), mark, mark.plus(number(step))])
+  }
+
+  points.keys().filter(point => is_inside(point, analysis.curve.span))
+}
+
+fn is_inside(point: Fraction, span: Span) -> Bool {
+  (from_start, from_end) = (point.compare(span.start.at), point.compare(span.end.at))
+  (from_start > 0 or (from_start == 0 and span.start.side == :below))
+    and (from_end < 0 or (from_end == 0 and span.end.side == :above))
+}
+
+fn is_close(a: Fraction, b: Fraction) -> Bool {
+  a.minus(b).compare(number(small)) < 0 and b.minus(a).compare(number(small)) < 0
+}
+
+test "the segments give what applying the rules directly does" (rules: SampleRules) {
+  analysis = analysis_for(rules_text(rules), "0", "8")
+  for earnings in probes(analysis, small) {
+    direct = apply(rules, earnings)
+    segments = analysis.curve.segments.filter(segment => is_inside(earnings, segment.span))
+    expect segments.size == 1
+    expect segments[0].income.at(earnings) == direct.income
+    expect segments[0].amounts.map(line => line.at(earnings)).reversed() == direct.amounts
+  }
+}
+
+test "a household is warned exactly where lower earnings would leave it with more" (
+  rules: SampleRules,
+) {
+  analysis = analysis_for(rules_text(rules), "0", "8")
+  others = probes(analysis, tiny).map(earnings => apply(rules, earnings))
+  for earnings in probes(analysis, small) {
+    income = apply(rules, earnings).income
+    is_worse_off =
+      others.any(other => other.earnings.compare(earnings) < 0 and other.income.compare(income) > 0)
+    expect analysis.worse_off.count(span => is_inside(earnings, span)) == Int(is_worse_off)
+  }
+}
+
+test "each drop shows what every rule costs or gives there" (rules: SampleRules) {
+  for finding in analysis_for(rules_text(rules), "0", "8").findings {
+    at = finding.start.at
+    (low, high) = match (finding.shape, finding.start.side) {
+      (:slope, _) => (at.plus(number(tiny)), finding.end.minus(number(tiny)))
+      (:cliff, :below) => (at.minus(number(tiny)), at)
+      (:cliff, :above) => (at, at.plus(number(tiny)))
+    }
+
+    (before, after) = (apply(rules, low), apply(rules, high))
+    expect is_close(finding.income.before, before.income)
+      and is_close(finding.income.after, after.income)
+    expect after.income.compare(before.income) < 0
+
+    for rule in 0..rules.size {
+      gain = after.gains[rule].minus(before.gains[rule])
+      direction = if is_close(gain, Fraction.whole(0)) { 0 } else { gain.sign() }
+      blamed = finding.responsible.filter(effect => effect.rule == "r{rule}")
+      credited = finding.offsetting.filter(effect => effect.rule == "r{rule}")
+      expect blamed.size == Int(direction < 0) and credited.size == Int(direction > 0)
+      expect (blamed + credited).all(effect => is_close(effect.gain, gain))
+    }
+  }
 }

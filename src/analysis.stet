@@ -25,6 +25,11 @@ pub data Finding {
   recovery: Edge?,
 }
 
+pub fn Finding.loss(self) -> Fraction { @income.gain().negated() }
+
+// The income that's lost for each extra 1 earned, or none for a cliff.
+pub fn Finding.loss_rate(self) -> Fraction? { @end.minus(@start.at).reciprocal()?.times(@loss()) }
+
 pub data Effect {
   rule: Text,
   amount: Change,
@@ -72,7 +77,7 @@ fn effects_of(drop: Drop, curve: Curve, rulebook: Rulebook) -> List<Effect> {
   for at, rule in rulebook.rules {
     if not drop.disturbs(curve, at) { continue }
     amount = drop.amount(curve, at)
-    sources = rulebook.sources(at).filter(source => drop.disturbs(curve, source))
+    sources = rulebook.sources(at, source => drop.disturbs(curve, source))
     effects.push(Effect {
       rule: rule.name,
       amount,

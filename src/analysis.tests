@@ -51,6 +51,11 @@ test "a lost benefit names the one behind it that ran out" {
   expect findings(rules)[0].responsible[0].sources == ["passport", "cash"]
 }
 
+test "a rule isn't said to depend on a change that doesn't reach it" {
+  rules = "tax a\nadd 2 * earnings + b\nmeasure b\nadd 1 if c >= 0\nmeasure c\nadd earnings"
+  expect findings(rules)[0].responsible[0].sources == []
+}
+
 test "a range in which the household is worse off takes in the drops inside it" {
   rules = "benefit a\nadd 50 if earnings <= 100\nadd 5 if earnings < 120\nadd 700 if earnings < 400"
   expect ranges(rules) == ["100 < earnings < 155", "400 <= earnings <= 1,000"]

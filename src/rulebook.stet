@@ -82,10 +82,12 @@ fn circle_mistake(rules: [Rule], circle: [u32]) -> Mistake {
   }
 }
 
-// The rules that this one depends on, directly or through others.
-pub fn Rulebook.sources(self, rule: Size) -> List<Size> {
+// The rules that this one depends on, directly or through others, going only by those that pass.
+pub fn Rulebook.sources(self, rule: Size, passes: fn(Size) -> Bool) -> List<Size> {
   var sources = List<Size>()
-  for at, is_reached in @dependencies.reached([rule]) {
+
+  // allow(slow-guard): the list that it checks has one item.
+  for at, is_reached in @dependencies.reached_along([rule], (_, source) => passes(source)) {
     if is_reached and at != rule { sources.push(at) }
   }
 

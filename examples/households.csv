@@ -1,0 +1,3 @@
+household,adults,children,rent
+Single adult,1,0,7200
+Parent of two,1,2,10800

@@ -1,0 +1,84 @@
+// The report that's for people to read.
+import printf
+import unicode
+import ./analysis { Analysis, Effect, Finding }
+import ./curve { Curve }
+import ./drops { Change }
+import ./fraction { Fraction }
+import ./line { Line }
+import ./span { Edge }
+
+pub fn text_report(analysis: Analysis, shows_segments: Bool) -> Text {
+  name = printf.replace_control_chars(analysis.household)
+  drops = analysis.findings.size.with_noun("drop", "drops")
+  var text = "{name}: {drops} for {analysis.curve.span}\n"
+  for span in analysis.worse_off { text.add("  Worse off than on lower earnings: {span}\n") }
+  for finding in analysis.findings {
+    text.add("\n{paragraph(finding, analysis.curve.span.end.at)}")
+  }
+
+  if shows_segments { text.add("\n{segment_table(analysis.curve)}") }
+  text
+}
+
+fn paragraph(finding: Finding, last: Fraction) -> Text {
+  var text = match finding.shape {
+    :cliff => "  Cliff when earnings {passing(finding.start)}\n"
+    :slope => {
+      stretch = "from {finding.start.at.for_people()} to {finding.end.for_people()}"
+      rate = finding.loss_rate() else panic("a slope has a length")
+      "  Slope as earnings go {stretch}, losing {rate.for_people()} for each extra 1\n"
+    }
+  }
+
+  text.add(
+    "    Total income falls by {finding.loss().for_people()}, {from_and_to(finding.income)}.\n"
+  )
+  for effect in finding.responsible {
+    text.add("    {effect.rule} costs {effect.gain.negated().for_people()}: {cause(effect)}.\n")
+  }
+
+  for effect in finding.offsetting {
+    text.add("    {effect.rule} makes up {effect.gain.for_people()}: {cause(effect)}.\n")
+  }
+
+  text + match finding.recovery {
+    some(edge) => "    Income recovers when earnings {passing(edge)}.\n"
+    none => "    Income hasn't recovered by {last.for_people()}, the end of the range.\n"
+  }
+}
+
+fn passing(edge: Edge) -> Text {
+  match edge.side {
+    :below => "reach {edge.at.for_people()}"
+    :above => "go above {edge.at.for_people()}"
+  }
+}
+
+fn from_and_to(change: Change) -> Text {
+  "from {change.before.for_people()} to {change.after.for_people()}"
+}
+
+fn cause(effect: Effect) -> Text {
+  text = "it goes {from_and_to(effect.amount)}"
+  if effect.sources.is_empty() {
+    text
+  } else {
+    "{text}, and depends on {effect.sources.join(", ")}"
+  }
+}
+
+fn segment_table(curve: Curve) -> Text {
+  var rows: List<List<Text>> = [["  Segment", "Total income"]]
+  for segment in curve.segments { rows.push(["  {segment.span}", formula(segment.income)]) }
+  unicode.format_table(rows, [])
+}
+
+fn formula(line: Line) -> Text {
+  (base, slope) = (line.intercept().for_people(), line.slope())
+  match slope.sign() {
+    0 => base
+    1 => "{base} + {slope.for_people()} * earnings"
+    else => "{base} - {slope.negated().for_people()} * earnings"
+  }
+}

@@ -8,7 +8,8 @@ import system
 import ./analysis { Analysis, analyze }
 import ./crossings { WrongCrossing }
 import ./fraction { Fraction }
-import ./households { parse_households }
+import ./households { Household, parse_households }
+import ./json_report { json_report }
 import ./parser { parse_rules }
 import ./rulebook { Mistake, Rulebook }
 import ./text_report { text_report }
@@ -20,6 +21,7 @@ data Options {
   from: Fraction = Fraction.whole(0),  // the lowest earnings to look at
   to: Fraction,                        // the highest earnings to look at
   segments: Bool,                      // also list the straight-line segments of total income
+  json: Bool,                          // write JSON, which always has the segments
 } where from.compare(to) <= 0, "--from is above --to"
 
 Options is cli.Cli {
@@ -43,11 +45,7 @@ fn refusal(file: cli.File, mistake: Mistake) -> Failure {
   Failure { problem: :refused, message: "{file.text()}:{mistake.line}: {mistake.message}" }
 }
 
-fn analyze_all(options: Options) -> List<Analysis> {
-  (rules_text, households_text) = (read_file(options.rules), read_file(options.households))
-  rulebook = Rulebook(parse_rules(rules_text)) catch e { fail refusal(options.rules, e) }
-  households = parse_households(households_text) catch e { fail refusal(options.households, e) }
-
+fn analyze_all(rulebook: Rulebook, households: [Household], options: Options) -> List<Analysis> {
   households.map(household => analyze(rulebook, household, options.from, options.to)) catch e {
     fail match e {
       Mistake(mistake) => refusal(options.rules, mistake)
@@ -65,7 +63,16 @@ fn analyze_all(options: Options) -> List<Analysis> {
 
 // Nothing is printed until every household is done, so a refusal never leaves part of a report.
 fn run(options: Options) {
-  report = analyze_all(options).map(analysis => text_report(analysis, options.segments)).join("\n")
+  (rules_text, households_text) = (read_file(options.rules), read_file(options.households))
+  rulebook = Rulebook(parse_rules(rules_text)) catch e { fail refusal(options.rules, e) }
+  households = parse_households(households_text) catch e { fail refusal(options.households, e) }
+  analyses = analyze_all(rulebook, households, options)
+  report = if options.json {
+    json_report(analyses, rulebook)
+  } else {
+    analyses.map(analysis => text_report(analysis, options.segments)).join("\n")
+  }
+
   io.write_stdout(report) catch e {
     fail Failure { problem: :output_lost, message: "the output is incomplete: {e.unquoted()}" }
   }

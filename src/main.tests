@@ -63,6 +63,29 @@ test "each drop is listed with its rules and its recovery" {
     """
 }
 
+test "the JSON report has exact numbers, and says which edges are inclusive" {
+  Fs.files["rules"] = copy "benefit aid\nadd 100 / 3 if earnings <= 10".bytes
+  expect command("rules homes --to 50 --json") == 0
+  expect Stdout.out.trim()
+    == [
+      `{"households":[{"household":"Ada","worse_off":[`,
+      `{"from":{"earnings":"10","inclusive":false},"to":{"earnings":"130/3","inclusive":false}}],`,
+      `"drops":[{"shape":"cliff","from":{"earnings":"10","inclusive":false},"bottom_at":"10",`,
+      `"income_before":"130/3","income_after":"10","loss":"100/3","responsible":[`,
+      `{"rule":"aid","before":"100/3","after":"0","gain":"-100/3","depends_on":[]}],`,
+      `"offsetting":[],"recovery":{"earnings":"130/3","inclusive":true}}],"segments":[`,
+      `{"from":{"earnings":"0","inclusive":true},"to":{"earnings":"10","inclusive":true},`,
+      `"income":{"intercept":"100/3","slope":"1"},"rules":{"aid":{"intercept":"100/3","slope":"0"}}},`,
+      `{"from":{"earnings":"10","inclusive":false},"to":{"earnings":"50","inclusive":true},`,
+      `"income":{"intercept":"0","slope":"1"},"rules":{"aid":{"intercept":"0","slope":"0"}}}]}]}`,
+    ].join("")
+}
+
+test "in JSON, a drop that doesn't recover says so" {
+  expect command("rules homes --to 2000 --json") == 0
+  expect Stdout.out.contains(`"offsetting":[],"recovery":null}],"segments"`)
+}
+
 test "each household has its own report" {
   Fs.files["homes"] = copy "household,children\nAda,1\nBo\u{1b},0\n".bytes
   expect command("rules homes --from 0.5 --to 900") == 0

@@ -1,0 +1,104 @@
+// The report that's for programs to read. Numbers are strings, since JSON has no exact fractions.
+import json { Json }
+import ./analysis { Analysis, Effect, Finding }
+import ./curve { Segment }
+import ./drops { Shape }
+import ./fraction { Fraction }
+import ./line { Line }
+import ./rulebook { Rulebook }
+import ./span { Edge, Span }
+
+data Report is Json { households: List<HouseholdEntry> }
+
+data HouseholdEntry {
+  household: Text,
+  worse_off: List<Range>,
+  drops: List<DropEntry>,
+  segments: List<SegmentEntry>,
+}
+
+data Bound { earnings: Fraction, inclusive: Bool }
+data Range { from: Bound, to: Bound }
+
+data DropEntry {
+  shape: Shape,
+  from: Bound,
+  bottom_at: Fraction,
+  income_before: Fraction,
+  income_after: Fraction,
+  loss: Fraction,
+  responsible: List<EffectEntry>,
+  offsetting: List<EffectEntry>,
+  recovery: Bound?,
+}
+
+DropEntry is Json { writes_null = true }
+
+data EffectEntry {
+  rule: Text,
+  before: Fraction,
+  after: Fraction,
+  gain: Fraction,
+  depends_on: List<Text>,
+}
+
+data SegmentEntry { from: Bound, to: Bound, income: LineEntry, rules: Map<Text, LineEntry> }
+data LineEntry { intercept: Fraction, slope: Fraction }
+
+pub fn json_report(analyses: [Analysis], rulebook: Rulebook) -> Text {
+  households = analyses.map(analysis => HouseholdEntry {
+    household: analysis.household,
+    worse_off: analysis.worse_off.map(range),
+    drops: analysis.findings.map(drop_entry),
+    segments: analysis.curve.segments.map(segment => segment_entry(segment, rulebook)),
+  })
+
+  json.encode(Report { households }) + "\n"
+}
+
+fn lower_bound(edge: Edge) -> Bound { Bound { earnings: edge.at, inclusive: edge.side == :below } }
+
+fn upper_bound(edge: Edge) -> Bound { Bound { earnings: edge.at, inclusive: edge.side == :above } }
+
+fn range(span: Span) -> Range {
+  Range { from: lower_bound(span.start), to: upper_bound(span.end) }
+}
+
+fn drop_entry(finding: Finding) -> DropEntry {
+  DropEntry {
+    shape: finding.shape,
+    from: lower_bound(finding.start),
+    bottom_at: finding.end,
+    income_before: finding.income.before,
+    income_after: finding.income.after,
+    loss: finding.loss(),
+    responsible: finding.responsible.map(effect_entry),
+    offsetting: finding.offsetting.map(effect_entry),
+    recovery: finding.recovery.map(lower_bound),
+  }
+}
+
+fn effect_entry(effect: Effect) -> EffectEntry {
+  EffectEntry {
+    rule: effect.rule,
+    before: effect.amount.before,
+    after: effect.amount.after,
+    gain: effect.gain,
+    depends_on: effect.sources,
+  }
+}
+
+fn segment_entry(segment: Segment, rulebook: Rulebook) -> SegmentEntry {
+  var rules = Map<Text, LineEntry>()
+  for at, rule in rulebook.rules { rules[rule.name] = line_entry(segment.amounts[at]) }
+  SegmentEntry {
+    from: lower_bound(segment.span.start),
+    to: upper_bound(segment.span.end),
+    income: line_entry(segment.income),
+    rules,
+  }
+}
+
+fn line_entry(line: Line) -> LineEntry {
+  LineEntry { intercept: line.intercept(), slope: line.slope() }
+}

@@ -49,13 +49,18 @@ pub fn find_drops(curve: Curve) -> List<Drop> {
 // Nobody loses by a raise without warning. If a raise from `low`, in segment `first`, to `high`, in
 // segment `last`, passes no drop, it doesn't lower income.
 pub proof fn no_drop_is_missed(curve: Curve, first: Size, low: Ratio, last: Size, high: Ratio) {
-  require first <= last < curve.segments.size, not high.is_below(low)
+  require first < curve.segments.size, last < curve.segments.size, not high.is_below(low)
   require curve.segments[first].span.has(low), curve.segments[last].span.has(high)
   require has_no_drop(curve, first, last)
   claim not curve.segments[last].income.value(high)
     .is_below(curve.segments[first].income.value(low))
 
-  never_falls(curve, first, low, last, high)
+  if last < first {
+    curve.is_in_order(last, first, low)
+    prove curve.segments[last].span.end.is_passed_by(high)
+  } else {
+    never_falls(curve, first, low, last, high)
+  }
 }
 
 spec fn has_no_drop(curve: Curve, first: Size, last: Size) -> Bool {

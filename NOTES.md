@@ -15,3 +15,19 @@
 5. At the earnings that I'm told I need to recover, I have recovered, and at no lower earnings after the drop.
 6. The rules that are blamed for a drop are the ones that cost me money there.
 7. Rules that depend on each other in a circle are refused.
+
+## Other rules
+- Each falling segment is a drop of its own, so a slope that bends, or ends in a cliff, is listed in parts.
+- Income that stays level isn't a drop, and nor is a loss that another rule makes up at the same point.
+- At an exclusive edge, the income before or after a drop is the amount that it comes ever closer to.
+- A cliff just above `--to` isn't listed, since no raise within the range meets it.
+- The rules responsible are those that lower income across the drop, with the costliest first. A measure
+  is never one, but is named beside a rule that depends on it, if it jumps, bends or moves there.
+- Where no threshold says which segment a shared point is in, as at a cap, both give the same amounts.
+- A circle is refused even if it runs through a step that applies to no household.
+- A step that a household's facts rule out is skipped, so a condition on them can guard a division.
+- Amounts and earnings may be negative. Only `withdraw` stops at 0.
+- A name is ASCII letters, digits and `_`, doesn't start with a digit, and isn't `earnings`, `if`, `and`,
+  `or`, `of` or `above`. Two rules, two households, or a rule and a column can't share one.
+- A file with no households is refused, and so is a blank cell. One refused household stops the whole run.
+- Parentheses nest at most 999 deep, so that the parser can't run out of stack.

@@ -93,6 +93,7 @@ pub fn Calculation.lines_over(self, span: Span) -> List<Line>? {
 
   var lines = List<Line>()
   for at in 0..@nodes.size {
+    // A node only uses earlier ones, whose lines are already right.
     invariant lines.size == at and every earlier, line in lines { @follows(earlier, line, span) }
 
     lines.push(try @next_line(lines, span))

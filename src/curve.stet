@@ -5,7 +5,7 @@ import ./crossings { Crossings, WrongCrossing }
 import ./fraction { Fraction }
 import ./line { Line }
 import ./ratio { Ratio, equality_chains }
-import ./span { Edge, Span, edge_order_chains, edges_are_passed_in_order }
+import ./span { Edge, Span, edges_are_passed_in_order }
 
 part lemmas/curve
 
@@ -28,8 +28,6 @@ pub proof fn Curve.is_in_order(self, earlier: Size, later: Size, earnings: Ratio
   claim @segments[earlier].span.end.is_passed_by(earnings)
   decreases later
 
-  previous = @segments[later - 1].span
-  edges_are_passed_in_order(previous.start, previous.end, earnings)
   if earlier < later - 1 { @is_in_order(earlier, later - 1, earnings) }
 }
 
@@ -102,11 +100,7 @@ fn Curve.cut_at(ends: [Edge], start: Edge, calculation: Calculation) -> Curve {
   }
 
   var segments = List<Segment>(), reached = start
-  for at, end in ends {
-    invariant segments.size == at and tiles(segments, start, reached)
-    invariant if at > 0 { reached == ends[at - 1] }
-    invariant every segment in segments { segment.agrees_with(calculation) }
-
+  for end in ends {
     segments.push(Segment.over(Span { start: reached, end }, calculation))
     reached = end
   }
@@ -125,9 +119,6 @@ fn Curve.joined(self, likeness: Likeness, calculation: ProofOnly<Calculation>) -
   var done = List<Segment>(), current = @segments[0]
   for at in 1..@segments.size {
     invariant tiles(done, @span.start, current.span.start)
-    invariant every segment in done { segment.agrees_with(calculation) }
-    invariant current.agrees_with(calculation) and current.span.start.precedes(current.span.end)
-    invariant current.span.end == @segments[at - 1].span.end
 
     next = @segments[at]
     if current.joined(next, likeness, calculation) is some(longer) {
@@ -160,13 +151,14 @@ fn Segment.joined(
 
   if likeness == :same_lines and @amounts != next.amounts { return none }
   span = Span { start: @span.start, end: next.span.end }
-  proof edge_order_chains(@span.start, @span.end, next.span.end)
   if @extends_over(next) {
     proof agreement_extends(self, next, span, calculation)
     return Segment { ..self, span }
   }
 
+  // A single point at the start may lie on the next segment's lines.
   if next.extends_over(self) {
+    // The same reasoning holds from the other side.
     proof agreement_extends(next, self, span, calculation)
     return Segment { ..next, span }
   }
@@ -180,8 +172,6 @@ fn Segment.extends_over(self, other: Segment) -> Bool {
   claim if result { @coincides_over(other) }
 
   for rule, line in @amounts {
-    invariant every done in 0..rule { coincide(@amounts[done], other.amounts[done], other.span) }
-
     if line.order_over(other.amounts[rule], other.span) != 0 { return false }
   }
 

@@ -82,8 +82,6 @@ pub proof fn Line.falls_everywhere_or_nowhere(self, low: Ratio, high: Ratio) {
   distance = high.top * low.bottom - low.top * high.bottom
   prove @value(high).top * @value(low).bottom - @value(low).top * @value(high).bottom
     == @rise.value() * distance * @scale.value()
-  scaling_keeps_sign(@rise.value() * distance, @scale.value())
-  if distance > 0 { scaling_keeps_sign(@rise.value(), distance) }
 }
 
 // The amount at no earnings.

@@ -4,7 +4,7 @@ import ./curve { Curve, Segment }
 import ./drops { Drop }
 import ./fraction { Fraction }
 import ./line { Line }
-import ./ratio { Ratio, equality_chains, equals_are_interchangeable }
+import ./ratio { Ratio, equality_chains }
 import ./span { Edge, Span, edges_are_passed_in_order }
 
 part lemmas/recovery
@@ -83,7 +83,6 @@ fn first_reaching(segment: Segment, level: Fraction, exact: ProofOnly<Ratio>) ->
     income.value(x).order(target.value(x)) == income.value(x).order(exact)
   } by {
     equality_chains(target.value(x), level.value(), exact)
-    equals_are_interchangeable(income.value(x), income.value(x), target.value(x), exact)
   }
 
   if income.order_over(target, span) == -1 { return none }

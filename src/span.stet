@@ -21,10 +21,6 @@ pub spec fn Edge.precedes(self, other: Edge) -> Bool {
     or (@at.value().equals(other.at.value()) and @side == :below and other.side == :above)
 }
 
-pub proof fn edge_order_chains(first: Edge, second: Edge, third: Edge) {
-  claim if first.precedes(second) and second.precedes(third) { first.precedes(third) }
-}
-
 pub proof fn edges_are_passed_in_order(first: Edge, second: Edge, earnings: Ratio) {
   claim if first.precedes(second) and second.is_passed_by(earnings) { first.is_passed_by(earnings) }
 }

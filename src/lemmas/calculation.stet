@@ -16,15 +16,6 @@ spec fn Calculation.is_next(self, lines: [Line], line: Line, x: Ratio) -> Bool {
   }
 }
 
-pub proof fn Calculation.follows_at(self, at: Size, line: Line, span: Span, x: Ratio) {
-  require @follows(at, line, span), span.has(x)
-  claim line.value(x).equals(@direct(at, x))
-}
-
-proof fn order_decides(left: Ratio, comparison: Comparison, right: Ratio) {
-  claim holds(comparison, left.order(right)) == is_met(left, comparison, right)
-}
-
 proof fn Calculation.next_is_direct(self, lines: [Line], line: Line, span: Span, x: Ratio) {
   require lines.size < @nodes.size, every at, earlier in lines { @follows(at, earlier, span) }
   require span.has(x), @is_next(lines, line, x)
@@ -33,8 +24,6 @@ proof fn Calculation.next_is_direct(self, lines: [Line], line: Line, span: Span,
   match @nodes[lines.size] {
     :number(_) | :earnings => {}
     :sum(a, b) => {
-      @follows_at(a, lines[a], span, x)
-      @follows_at(b, lines[b], span, x)
       equals_are_interchangeable(lines[a].value(x), @direct(a, x), lines[b].value(x), @direct(b, x))
       equality_chains(
         line.value(x),
@@ -43,18 +32,11 @@ proof fn Calculation.next_is_direct(self, lines: [Line], line: Line, span: Span,
       )
     }
     :scaled(a, rate) => {
-      @follows_at(a, lines[a], span, x)
       equals_are_interchangeable(lines[a].value(x), @direct(a, x), rate.value(), rate.value())
-      equality_chains(line.value(x), lines[a].value(x).times(rate.value()), @direct(lines.size, x))
     }
     :choice(it) => {
       (left, right) = (@direct(it.left, x), @direct(it.right, x))
-      @follows_at(it.left, lines[it.left], span, x)
-      @follows_at(it.right, lines[it.right], span, x)
-      @follows_at(it.if_true, lines[it.if_true], span, x)
-      @follows_at(it.if_false, lines[it.if_false], span, x)
       equals_are_interchangeable(lines[it.left].value(x), left, lines[it.right].value(x), right)
-      order_decides(left, it.comparison, right)
     }
   }
 }

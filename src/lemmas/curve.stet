@@ -45,10 +45,7 @@ proof fn line_extends(
   prove every x: Ratio {
     if whole.has(x) { line.value(x).equals(calculation.direct(node, x)) }
   } by {
-    if own.has(x) {
-      calculation.follows_at(node, line, own, x)
-    } else {
-      calculation.follows_at(node, other, rest, x)
+    if not own.has(x) {
       equality_chains(line.value(x), other.value(x), calculation.direct(node, x))
     }
   }

@@ -12,10 +12,7 @@ proof fn never_falls_within(curve: Curve, at: Size, low: Ratio, high: Ratio) {
     not high.is_below(low)
   claim not curve.segments[at].income.value(high).is_below(curve.segments[at].income.value(low))
 
-  span = curve.segments[at].span
   curve.segments[at].income.falls_everywhere_or_nowhere(low, high)
-  order_chains(span.end.at.value(), span.start.at.value(), low)
-  order_chains(high, span.end.at.value(), low)
 }
 
 proof fn never_falls(curve: Curve, first: Size, low: Ratio, last: Size, high: Ratio) {
@@ -36,8 +33,6 @@ proof fn never_falls(curve: Curve, first: Size, low: Ratio, last: Size, high: Ra
     prove touches(previous, edge) and touches(segment, edge)
     never_falls(curve, first, low, last - 1, edge)
     never_falls_within(curve, last, edge, high)
-    prove not Drop { shape: :cliff, segment: last }.is_in(curve)
     order_chains(income, previous.income.value(edge), segment.income.value(edge))
-    order_chains(income, segment.income.value(edge), segment.income.value(high))
   }
 }

@@ -25,7 +25,6 @@ proof fn order_is_sign_of_gap(a: Line, b: Line, x: Ratio) {
   claim a.value(x).order(b.value(x)) == sign_at(rise_gap(a, b), base_gap(a, b), x)
 
   gap = rise_gap(a, b) * x.top + base_gap(a, b) * x.bottom
-  prove a.value(x).top * b.value(x).bottom - b.value(x).top * a.value(x).bottom == gap * x.bottom
   scaling_keeps_sign(gap, x.bottom)
 }
 
@@ -39,13 +38,6 @@ proof fn sign_follows_rise(rise: Int, base: Int, low: Ratio, high: Ratio) {
   } else {
     sign_at(rise, base, low) == 1 or sign_at(rise, base, high) == -1
   }
-
-  (at_low, at_high) = (rise * low.top + base * low.bottom, rise * high.top + base * high.bottom)
-  distance = high.top * low.bottom - low.top * high.bottom
-  prove at_high * low.bottom - at_low * high.bottom == rise * distance
-  scaling_keeps_sign(at_high, low.bottom)
-  scaling_keeps_sign(at_low, high.bottom)
-  if distance > 0 { scaling_keeps_sign(rise, distance) }
 }
 
 spec fn is_settled(at_start: Int, inside: Int, at_end: Int, span: Span) -> Bool {

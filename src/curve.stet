@@ -65,7 +65,8 @@ fn Segment.over(span: Span, calculation: Calculation) -> Segment {
 pub fn Curve.compose(calculation: Calculation, first: Fraction, last: Fraction) -> Curve {
   require first.compare(last) <= 0
   claim if succeeds {
-    result.span == Span { start: Edge.below(first), end: Edge.above(last) }
+    result.span.start == Edge { side: :below, at: first }
+      and result.span.end == Edge { side: :above, at: last }
   }
 
   claim if succeeds {

@@ -24,6 +24,9 @@ pub fn find_recovery(curve: Curve, drop: Drop) -> Edge? {
     }
   }
 
+  // Nobody is told that they've recovered at earnings that are short of the drop.
+  claim if succeeds and result is some(edge) { is_past_drop(curve, drop, edge) }
+
   level = drop.income(curve).before
   spec before = drop.income_before(curve)
   for at in first_after(drop)..curve.segments.size {
@@ -33,6 +36,7 @@ pub fn find_recovery(curve: Curve, drop: Drop) -> Edge? {
 
     edge = first_reaching(curve.segments[at], level, proof_only(before)) else continue
     proof shortfalls_join(curve, drop, at, edge)
+    proof recovery_is_past_drop(curve, drop, at, edge)
     return edge
   }
 
@@ -58,6 +62,12 @@ spec fn is_worse_off_until(curve: Curve, drop: Drop, end: Edge?) -> Bool {
         segment.income.value(earnings).is_below(drop.income_before(curve))
       }
     }
+  }
+}
+
+spec fn is_past_drop(curve: Curve, drop: Drop, edge: Edge) -> Bool {
+  every earnings: Ratio {
+    if edge.is_passed_by(earnings) { drop.starts_by(curve, earnings) }
   }
 }
 

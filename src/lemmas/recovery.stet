@@ -54,3 +54,16 @@ proof fn shortfalls_join(curve: Curve, drop: Drop, last: Size, end: Edge?) {
     is_short_at(curve, drop, last, end, at, x)
   }
 }
+
+proof fn recovery_is_past_drop(curve: Curve, drop: Drop, at: Size, edge: Edge) {
+  require drop.is_in(curve), first_after(drop) <= at < curve.segments.size
+  require has_reached(curve.segments[at], drop.income_before(curve), edge)
+  claim is_past_drop(curve, drop, edge)
+
+  prove every x: Ratio {
+    if edge.is_passed_by(x) { drop.starts_by(curve, x) }
+  } by {
+    prove curve.segments[at].span.start.is_passed_by(x)
+    if drop.segment < at { curve.is_in_order(drop.segment, at, x) }
+  }
+}

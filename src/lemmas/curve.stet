@@ -46,6 +46,7 @@ proof fn line_extends(
     if whole.has(x) { line.value(x).equals(calculation.direct(node, x)) }
   } by {
     if not own.has(x) {
+      // Outside its own span, the line equals the other one, which is right there.
       equality_chains(line.value(x), other.value(x), calculation.direct(node, x))
     }
   }

@@ -1,5 +1,7 @@
 import ./helpers { analysis_for, number }
-import ./model { SampleRule, apply, rules_text }
+import ./households { parse_households }
+import ./model { Sample }
+import ./parser { parse_rules }
 
 fn findings(rules: Str) -> List<Finding> { analysis_for(rules, "0", "1000").findings }
 
@@ -67,18 +69,31 @@ test "one point may be all that's safe, or all that's worse" {
   expect ranges("tax a\nadd 5 if earnings = 100") == ["earnings = 100"]
 }
 
-type SampleRules = [SampleRule; 4]
+test "a jump that recovers and then falls at once begins a range of its own" {
+  rules = "benefit a\nadd 50 if earnings < 100\nadd 400 - 2 * earnings if earnings > 120 and earnings < 130"
+  expect ranges(rules) == ["100 <= earnings <= 120", "120 < earnings < 280"]
+}
+
+fn analysis_of(sample: Sample) -> Analysis {
+  analyze(
+    Rulebook(parse_rules(sample.rules_text())),
+    parse_households(sample.households_text())[0],
+    number(sample.first_text()),
+    number(sample.last_text()),
+  )
+}
 
 // Both are far smaller than any segment or loss that the sample rules can make.
-const small = "0.000000000001"
-const tiny = "0.000000000000000000000001"
+const small = "0.000000000000000000000001"
+const tiny = "0.000000000000000000000000000000000000000000000001"
 
 // A grid over the range, and the earnings at each end of a segment or a recovery and `step` from
 // it.
 fn probes(analysis: Analysis, step: Str) -> List<Fraction> {
   var marks = analysis.curve.segments.map(segment => segment.span.end.at)
+  marks.push(analysis.curve.span.start.at)
   marks.extend(analysis.findings.filter_map(finding => finding.recovery?.at))
-  for halves in 0..=16 { marks.push(number("{halves}/2")) }
+  for halves in -2..=16 { marks.push(number("{halves}/2")) }
 
   var points = Set<Fraction>()
   for mark in marks {
@@ -98,32 +113,35 @@ fn is_close(a: Fraction, b: Fraction) -> Bool {
   a.minus(b).compare(number(small)) < 0 and b.minus(a).compare(number(small)) < 0
 }
 
-test "the segments give what applying the rules directly does" (rules: SampleRules) {
-  analysis = analysis_for(rules_text(rules), "0", "8")
+test "the segments give what applying the rules directly does" (sample: Sample) {
+  analysis = analysis_of(sample)
+  expect analysis.curve.span
+    == Span.through(number(sample.first_text()), number(sample.last_text()))
   for earnings in probes(analysis, small) {
-    direct = apply(rules, earnings)
+    direct = sample.apply(earnings)
     segments = analysis.curve.segments.filter(segment => is_inside(earnings, segment.span))
     expect segments.size == 1
     expect segments[0].income.at(earnings) == direct.income
-    expect segments[0].amounts.map(line => line.at(earnings)).reversed() == direct.amounts
+    expect segments[0].amounts.map(line => line.at(earnings))
+      == List.filled_by(sample.rules.size, position => direct.amounts[sample.rule_at(position)])
   }
 }
 
 test "a household is warned exactly where lower earnings would leave it with more" (
-  rules: SampleRules,
+  sample: Sample,
 ) {
-  analysis = analysis_for(rules_text(rules), "0", "8")
-  others = probes(analysis, tiny).map(earnings => apply(rules, earnings))
+  analysis = analysis_of(sample)
+  others = probes(analysis, tiny).map(earnings => sample.apply(earnings))
   for earnings in probes(analysis, small) {
-    income = apply(rules, earnings).income
+    income = sample.apply(earnings).income
     is_worse_off =
       others.any(other => other.earnings.compare(earnings) < 0 and other.income.compare(income) > 0)
     expect analysis.worse_off.count(span => is_inside(earnings, span)) == Int(is_worse_off)
   }
 }
 
-test "each drop shows what every rule costs or gives there" (rules: SampleRules) {
-  for finding in analysis_for(rules_text(rules), "0", "8").findings {
+test "each drop shows what every rule costs or gives there" (sample: Sample) {
+  for finding in analysis_of(sample).findings {
     at = finding.start.at
     (low, high) = match (finding.shape, finding.start.side) {
       (:slope, _) => (at.plus(number(tiny)), finding.end.minus(number(tiny)))
@@ -131,12 +149,12 @@ test "each drop shows what every rule costs or gives there" (rules: SampleRules)
       (:cliff, :above) => (at, at.plus(number(tiny)))
     }
 
-    (before, after) = (apply(rules, low), apply(rules, high))
+    (before, after) = (sample.apply(low), sample.apply(high))
     expect is_close(finding.income.before, before.income)
       and is_close(finding.income.after, after.income)
     expect after.income.compare(before.income) < 0
 
-    for rule in 0..rules.size {
+    for rule in 0..sample.rules.size {
       gain = after.gains[rule].minus(before.gains[rule])
       direction = if is_close(gain, Fraction.whole(0)) { 0 } else { gain.sign() }
       blamed = finding.responsible.filter(effect => effect.rule == "r{rule}")
@@ -144,5 +162,28 @@ test "each drop shows what every rule costs or gives there" (rules: SampleRules)
       expect blamed.size == Int(direction < 0) and credited.size == Int(direction > 0)
       expect (blamed + credited).all(effect => is_close(effect.gain, gain))
     }
+  }
+}
+
+test "a drop always has a rule to blame, and the effects add up to its loss" (sample: Sample) {
+  for finding in analysis_of(sample).findings {
+    var change = finding.end.minus(finding.start.at)
+    for effect in finding.responsible + finding.offsetting { change = change.plus(effect.gain) }
+    expect change.negated() == finding.loss() and not finding.responsible.is_empty()
+  }
+}
+
+test "income is short from a drop until its recovery, and is back there" (sample: Sample) {
+  analysis = analysis_of(sample)
+  outcomes = probes(analysis, tiny).map(earnings => sample.apply(earnings))
+  for finding in analysis.findings {
+    stretch = Span { start: finding.start, end: finding.recovery else analysis.curve.span.end }
+    short = outcomes.filter(outcome => is_inside(outcome.earnings, stretch))
+    expect not short.is_empty()
+    expect short.all(outcome => outcome.income.compare(finding.income.before) < 0)
+
+    edge = finding.recovery else continue
+    earnings = if edge.side == :below { edge.at } else { edge.at.plus(number(tiny)) }
+    expect sample.apply(earnings).income.compare(finding.income.before) >= 0
   }
 }

@@ -5,18 +5,38 @@ import ./helpers { number }
 
 // There are few numbers to choose from, so that thresholds often fall together.
 type Small = Int where 0 <= it <= 6
+type Signed = Int where -3 <= it <= 6
+type Children = Int where 0 <= it <= 2
 
-table Rate | text: Str {
-  third    | "1/3"
-  half     | "50%"
-  whole    | "1"
-  steep    | "2.5"
+// None of these is zero, so any can be a divisor.
+table Rate | written: Str | exact: Str {
+  third    | "(1/3)"      | "1/3"
+  half     | "50%"        | "1/2"
+  whole    | "1"          | "1"
+  steep    | "2.5"        | "5/2"
+  backward | "-2"         | "-2"
 }
 
 type Role = benefit | tax | measure
 
+// What doesn't depend on earnings. `savings` is a number of halves, and may be negative.
+type Constant = whole(Signed) | children | savings | savings_less(Small)
+
 // What a step looks at. The number picks one of the rules that were generated before.
-type Basis = earnings | earlier(Small) | earnings_and_earlier(Small)
+type Basis = earnings | earlier(Small) | earnings_and_earlier(Small) | earnings_less(Constant)
+
+type Term =
+  | constant(Constant)
+  | basis(Basis)
+  | opposite(Basis)
+  | multiple(Constant, Basis)
+  | part(Basis, Rate, Rate)  // Divided by the first rate, and then multiplied by the second.
+
+type Amount =
+  | term(Term)
+  | share(Rate, Basis, Constant?)
+  | sum(Term, Term)
+  | difference(Term, Term, Term)  // The first, less both of the others.
 
 table Relation | symbol: Str {
   less         | "<"
@@ -26,61 +46,152 @@ table Relation | symbol: Str {
   more         | ">"
 }
 
-data Limit { basis: Basis, relation: Relation, at: Small }
-type Test = one(Limit) | both(Limit, Limit) | either(Limit, Limit)
-data Share { rate: Rate, basis: Basis, above: Small }
-type Move = add(Small) | add_share(Share) | withdraw(Share) | cap(Small) | cap_at(Basis)
+type Limit = threshold(Basis, Relation, Small) | general(Amount, Relation, Term)
 
-pub data SampleRule { role: Role, start: Small, moves: [(Move, Test?); 2], only_if: Test? }
+type Test =
+  | one(Limit)
+  | both(Limit, Limit)
+  | either(Limit, Limit)
+  | first_or_both(Limit, Limit, Limit)
 
-fn Basis.text(self, rule: Int) -> Text {
-  match self {
-    :earlier(pick) if rule > 0 => "r{pick % rule}"
-    :earnings_and_earlier(pick) if rule > 0 => "(earnings + r{pick % rule})"
-    else => "earnings"
-  }
+type Verb = add | withdraw | cap
+
+type Move =
+  | step(Verb, Amount, Test?)
+  | per_child(Verb, Basis)  // A division that's guarded by a condition on the facts.
+  | only_if(Test)
+
+data SampleRule { role: Role, start: Signed, moves: [Move; 4] }
+
+pub data Sample {
+  rules: [SampleRule; 4],
+  rotation: Small,
+  children: Children,
+  savings: Signed,
+  first: Signed,  // In thirds.
+  shortened_by: Small,
+  is_one_point: Small,  // Only if it's 5, so that few samples are.
 }
 
-fn Limit.text(self, rule: Int) -> Text { "{@basis.text(rule)} {@relation.symbol} {@at}" }
+pub fn Sample.first_text(self) -> Text { "{@first}/3" }
+
+pub fn Sample.last_text(self) -> Text {
+  if @is_one_point == 5 { @first_text() } else { "{8 - @shortened_by}" }
+}
+
+pub fn Sample.households_text(self) -> Text {
+  "household,children,savings\nAda,{@children},{@savings}/2\n"
+}
+
+// Which rule is at that position of the file. Some come before those that they depend on.
+pub fn Sample.rule_at(self, position: Int) -> Int { (@rotation + 3 - position) % 4 }
+
+pub fn Sample.rules_text(self) -> Text {
+  var text = ""
+  for position in 0..@rules.size {
+    at = @rule_at(position)
+    text.add("{@rules[at].role.name} r{at}\nadd {@rules[at].start}\n")
+    for move in @rules[at].moves { text.add("{move.text(at)}\n") }
+  }
+
+  text
+}
+
+fn Move.text(self, rule: Int) -> Text {
+  match self {
+    :step(verb, amount, none) => "{verb.name} {amount.text(rule)}"
+    :step(verb, amount, some(check)) => "{verb.name} {amount.text(rule)} if {check.text(rule)}"
+    :per_child(verb, basis) => "{verb.name} {basis.text(rule)} / children if children > 0"
+    :only_if(check) => "only if {check.text(rule)}"
+  }
+}
 
 fn Test.text(self, rule: Int) -> Text {
   match self {
     :one(a) => a.text(rule)
     :both(a, b) => "{a.text(rule)} and {b.text(rule)}"
     :either(a, b) => "{a.text(rule)} or {b.text(rule)}"
+    :first_or_both(a, b, c) => "{a.text(rule)} or {b.text(rule)} and {c.text(rule)}"
   }
 }
 
-fn Share.text(self, rule: Int) -> Text { "({@rate.text}) of {@basis.text(rule)} above {@above}" }
-
-// The rules are written last first, so that each comes before those that it depends on.
-pub fn rules_text(rules: [SampleRule]) -> Text {
-  var text = ""
-  for at, rule in reverse rules {
-    text.add("{rule.role.name} r{at}\n")
-    if rule.only_if is some(check) { text.add("only if {check.text(at)}\n") }
-    text.add("add {rule.start}\n")
-    for (move, condition) in rule.moves {
-      text.add(match move {
-        :add(n) => "add {n}"
-        :add_share(share) => "add {share.text(at)}"
-        :withdraw(share) => "withdraw {share.text(at)}"
-        :cap(n) => "cap {n}"
-        :cap_at(basis) => "cap {basis.text(at)}"
-      })
-
-      text.add(if condition is some(check) { " if {check.text(at)}\n" } else { "\n" })
-    }
+fn Limit.text(self, rule: Int) -> Text {
+  match self {
+    :threshold(basis, relation, at) => "{basis.text(rule)} {relation.symbol} {at}"
+    :general(left, relation, right) => "{left.text(rule)} {relation.symbol} {right.text(rule)}"
   }
-
-  text
 }
 
+// Terms have no parentheses around them, so that the parser has to know what binds tighter.
+fn Amount.text(self, rule: Int) -> Text {
+  match self {
+    :term(term) => term.text(rule)
+    :share(rate, basis, none) => "{rate.written} of {basis.text(rule)}"
+    :share(rate, basis, some(floor)) => "{rate.written} of {basis.text(rule)} above {floor.text()}"
+    :sum(a, b) => "{a.text(rule)} + {b.text(rule)}"
+    :difference(a, b, c) => "{a.text(rule)} - {b.text(rule)} - {c.text(rule)}"
+  }
+}
+
+fn Term.text(self, rule: Int) -> Text {
+  match self {
+    :constant(constant) => constant.text()
+    :basis(basis) => basis.text(rule)
+    :opposite(basis) => "-{basis.text(rule)}"
+    :multiple(constant, basis) => "{constant.text()} * {basis.text(rule)}"
+    :part(basis, divisor, rate) => "{basis.text(rule)} / {divisor.written} * {rate.written}"
+  }
+}
+
+fn Basis.text(self, rule: Int) -> Text {
+  match self {
+    :earlier(pick) if rule > 0 => "r{pick % rule}"
+    :earnings_and_earlier(pick) if rule > 0 => "(earnings + r{pick % rule})"
+    :earnings_less(constant) => "(earnings - {constant.text()})"
+    else => "earnings"
+  }
+}
+
+fn Constant.text(self) -> Text {
+  match self {
+    :whole(n) => "{n}"
+    :children => "children"
+    :savings => "savings"
+    :savings_less(n) => "(savings - {n})"
+  }
+}
+
+// `amounts` and `gains` are in the order in which the rules were generated.
 pub data Outcome {
+  children: Fraction,
+  savings: Fraction,
   earnings: Fraction,
-  amounts: List<Fraction>,
-  gains: List<Fraction>,
+  amounts: List<Fraction> = [],
+  gains: List<Fraction> = [],
   income: Fraction,
+}
+
+const zero = Fraction.whole(0)
+
+fn quotient(a: Fraction, b: Fraction) -> Fraction {
+  a.times(b.reciprocal() else panic("no sample divides by zero"))
+}
+
+fn least(a: Fraction, b: Fraction) -> Fraction {
+  if a.compare(b) < 0 { a } else { b }
+}
+
+fn at_least_zero(a: Fraction) -> Fraction {
+  if a.sign() < 0 { zero } else { a }
+}
+
+fn Outcome.constant(self, constant: Constant) -> Fraction {
+  match constant {
+    :whole(n) => Fraction.whole(n)
+    :children => @children
+    :savings => @savings
+    :savings_less(n) => @savings.minus(Fraction.whole(n))
+  }
 }
 
 fn Outcome.basis(self, basis: Basis) -> Fraction {
@@ -88,13 +199,40 @@ fn Outcome.basis(self, basis: Basis) -> Fraction {
     :earlier(pick) if @amounts.size > 0 => @amounts[pick % @amounts.size]
     :earnings_and_earlier(pick) if @amounts.size > 0 =>
       @earnings.plus(@amounts[pick % @amounts.size])
+    :earnings_less(constant) => @earnings.minus(@constant(constant))
     else => @earnings
   }
 }
 
+fn Outcome.term(self, term: Term) -> Fraction {
+  match term {
+    :constant(constant) => @constant(constant)
+    :basis(basis) => @basis(basis)
+    :opposite(basis) => @basis(basis).negated()
+    :multiple(constant, basis) => @constant(constant).times(@basis(basis))
+    :part(basis, divisor, rate) =>
+      quotient(@basis(basis), number(divisor.exact)).times(number(rate.exact))
+  }
+}
+
+fn Outcome.amount(self, amount: Amount) -> Fraction {
+  match amount {
+    :term(term) => @term(term)
+    :share(rate, basis, none) => number(rate.exact).times(@basis(basis))
+    :share(rate, basis, some(floor)) =>
+      number(rate.exact).times(at_least_zero(@basis(basis).minus(@constant(floor))))
+    :sum(a, b) => @term(a).plus(@term(b))
+    :difference(a, b, c) => @term(a).minus(@term(b).plus(@term(c)))
+  }
+}
+
 fn Outcome.meets(self, limit: Limit) -> Bool {
-  over = @basis(limit.basis).minus(Fraction.whole(limit.at)).sign()
-  match limit.relation {
+  (relation, over) = match limit {
+    :threshold(basis, it, at) => (it, @basis(basis).minus(Fraction.whole(at)).sign())
+    :general(left, it, right) => (it, @amount(left).minus(@term(right)).sign())
+  }
+
+  match relation {
     :less => over < 0
     :no_more => over <= 0
     :same => over == 0
@@ -108,38 +246,47 @@ fn Outcome.passes(self, check: Test?) -> Bool {
     :one(a) => @meets(a)
     :both(a, b) => @meets(a) and @meets(b)
     :either(a, b) => @meets(a) or @meets(b)
+    :first_or_both(a, b, c) => @meets(a) or (@meets(b) and @meets(c))
   }
 }
 
-fn Outcome.share(self, share: Share) -> Fraction {
-  over = @basis(share.basis).minus(Fraction.whole(share.above))
-  if over.sign() > 0 { over.times(number(share.rate.text)) } else { Fraction.whole(0) }
+fn Verb.apply(self, amount: Fraction, value: Fraction) -> Fraction {
+  match self {
+    :add => amount.plus(value)
+    :withdraw => amount.minus(at_least_zero(least(amount, value)))
+    :cap => least(amount, value)
+  }
 }
 
-fn least(a: Fraction, b: Fraction) -> Fraction {
-  if a.compare(b) < 0 { a } else { b }
-}
-
-pub fn apply(rules: [SampleRule], earnings: Fraction) -> Outcome {
-  var outcome = Outcome { earnings, amounts: [], gains: [], income: earnings }
-  for rule in rules {
-    var amount = Fraction.whole(rule.start)
-    for (move, condition) in rule.moves {
-      if not outcome.passes(condition) { continue }
-      amount = match move {
-        :add(n) => amount.plus(Fraction.whole(n))
-        :add_share(share) => amount.plus(outcome.share(share))
-        :withdraw(share) => amount.minus(least(amount, outcome.share(share)))
-        :cap(n) => least(amount, Fraction.whole(n))
-        :cap_at(basis) => least(amount, outcome.basis(basis))
+fn Outcome.rule(self, rule: SampleRule) -> Fraction {
+  var amount = Fraction.whole(rule.start)
+  for move in rule.moves {
+    match move {
+      :step(verb, value, check) => if @passes(check) { amount = verb.apply(amount, @amount(value)) }
+      :per_child(verb, basis) => if @children != zero {
+        amount = verb.apply(amount, quotient(@basis(basis), @children))
       }
+      :only_if(check) => if not @passes(check) { return zero }
     }
+  }
 
-    if not outcome.passes(rule.only_if) { amount = Fraction.whole(0) }
+  amount
+}
+
+pub fn Sample.apply(self, earnings: Fraction) -> Outcome {
+  var outcome = Outcome {
+    children: Fraction.whole(@children),
+    savings: number("{@savings}/2"),
+    earnings,
+    income: earnings,
+  }
+
+  for rule in @rules {
+    amount = outcome.rule(rule)
     gain = match rule.role {
       :benefit => amount
       :tax => amount.negated()
-      :measure => Fraction.whole(0)
+      :measure => zero
     }
 
     outcome.income = outcome.income.plus(gain)

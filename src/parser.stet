@@ -14,6 +14,12 @@ pub fn parse_rules(text: Str) -> List<Rule> {
   var rules = List<Rule>()
   for index, content in text.trim_prefix("\u{feff}").lines() {
     line = index + 1
+
+    // An editor shows that as a new line, but a comment would run on through it.
+    if content.has('\r') {
+      fail Mistake { line, message: "a CR isn't followed by an LF" }
+    }
+
     parse_line(content.cut('#').0, line, edit rules) catch e {
       fail match e {
         scan.ParseError(error) => Mistake { line, message: error.message }

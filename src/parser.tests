@@ -52,6 +52,11 @@ test "a mistake is reported with its line" {
   expect parse_rules("benefit a\n{content}") fails Mistake { line: 2, message }
 }
 
+test "a line can't end in a CR alone, where a comment would hide the rules after it" {
+  text = each("# Aid\rbenefit a\radd 5 if earnings < 9\r", "benefit a\radd 5")
+  expect parse_rules(text) fails Mistake { line: 1, message: "a CR isn't followed by an LF" }
+}
+
 test "a step can't come before the first rule" {
   expect parse_rules("add 5") fails Mistake { line: 1, .. }
 }

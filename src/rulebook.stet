@@ -3,6 +3,8 @@ import graph
 import ./calculation { Comparison }
 import ./fraction { Fraction }
 
+part lemmas/rulebook
+
 // The name by which a formula refers to the household's earnings.
 pub const earnings_name = "earnings"
 
@@ -41,6 +43,32 @@ pub type Formula =
   | reciprocal(Formula)
   | excess(Formula, Formula)  // How far the first is above the second, or zero if it isn't.
 
+// Whether the name is written anywhere in the rule's requirements or steps.
+pub spec fn Rule.names(self, name: Text) -> Bool {
+  (any requirement in @requirements { requirement.names(name) })
+    or any step in @steps { step.names(name) }
+}
+
+spec fn Step.names(self, name: Text) -> Bool {
+  @formula.names(name) or (@condition is some(condition) and condition.names(name))
+}
+
+spec fn Condition.names(self, name: Text) -> Bool {
+  any thresholds in @alternatives {
+    any threshold in thresholds { threshold.left.names(name) or threshold.right.names(name) }
+  }
+}
+
+spec fn Formula.names(self, name: Text) -> Bool {
+  match self {
+    :number(_) => false
+    :name(own) => own == name
+    :sum(parts) | :product(parts) => any part in parts { part.names(name) }
+    :reciprocal(divisor) => divisor.names(name)
+    :excess(amount, floor) => amount.names(name) or floor.names(name)
+  }
+}
+
 // A mistake on a line of an input file.
 pub data Mistake { line: Int, message: Text }
 
@@ -52,10 +80,38 @@ pub type Rulebook {
   positions: Map<Text, Size>,
   dependencies: graph.Graph,
 }
+  claim @rules.all_distinct(rule => rule.name)
+  claim is_order_of(@order, @rules)
+
+// Whether each rule is listed once, and after all those that it names.
+pub spec fn is_order_of(order: [Size], rules: [Rule]) -> Bool {
+  order.all_distinct(at => at)
+    and (every at in order { at < rules.size })
+    and (every at in 0..rules.size { order.has(at) })
+    and every turn, at in order {
+      every other, rule in rules {
+        if rules[at].names(rule.name) { order[..turn].has(other) }
+      }
+    }
+}
+
+// No Rulebook has a circle: if each rule on a path names the next, it never comes back to its
+// start.
+pub proof fn Rulebook.has_no_circle(self, path: [Size]) {
+  require path.size > 1, every at in path { at < @rules.size }
+  require every i in 1..path.size { @rules[path[i - 1]].names(@rules[path[i]].name) }
+  claim path[path.size - 1] != path[0]
+
+  @path_leads_earlier(path, path.size - 1)
+}
 
 pub fn Rulebook.new(take rules: List<Rule>) -> Rulebook {
+  claim if succeeds { result.rules == old rules }
+
   var positions = Map<Text, Size>()
   for at, rule in rules {
+    invariant every done in 0..at { positions.get(rules[done].name) == some(done) }
+
     if positions.has(rule.name) {
       fail Mistake { line: rule.line, message: "there's already a rule named {rule.name}" }
     }
@@ -63,14 +119,55 @@ pub fn Rulebook.new(take rules: List<Rule>) -> Rulebook {
     positions[rule.name] = at
   }
 
-  dependencies = graph.Graph.of(rules, (edges, rule) => {
-    for name, _ in rule.mentions() {
-      if positions.get(name) is some(at) { edges.add(at) }
-    }
-  })
+  dependencies = graph.Graph.from_edges(rules.size, links(rules, positions))
+    else panic("the rules have fewer than 2^30 links")
 
-  order = dependencies.reverse_toposort() catch circle { fail circle_mistake(rules, circle.nodes) }
-  Rulebook { rules, order: order.map(at => Size(at)), positions, dependencies }
+  sorted = dependencies.reverse_toposort() catch circle { fail circle_mistake(rules, circle.nodes) }
+  order = sorted.map(at => Size(at))
+  prove every at in 0..rules.size { order.has(at) }
+  proof lists_each_once(order)
+  prove every turn, at in order {
+    every other, rule in rules {
+      if rules[at].names(rule.name) { order[..turn].has(other) }
+    }
+  } by {
+    prove positions.get(rule.name) == some(other)
+    prove links(rules, positions).has((at, other))
+    prove sorted[..turn].has(u32(other))
+  }
+
+  Rulebook { rules, order, positions, dependencies }
+}
+
+// Returns the positions of each rule and a rule that it names.
+fn links(rules: [Rule], positions: Map<Text, Size>) -> List<(Int, Int)> {
+  claim every at, rule in rules {
+    every name, source in positions {
+      if rule.names(name) { result.has((at, source)) }
+    }
+  }
+
+  var found = List<(Int, Int)>()
+  for at, rule in rules {
+    invariant every done in 0..at {
+      every name, source in positions {
+        if rules[done].names(name) { found.has((done, source)) }
+      }
+    }
+
+    spec before = found
+    mentions = rule.mentions()
+    for name, _ in mentions {
+      invariant every link in before { found.has(link) }
+      invariant every other, source in positions {
+        if rule.names(other) and not _rest.has(other) { found.has((at, source)) }
+      }
+
+      if positions.get(name) is some(source) { found.push((at, source)) }
+    }
+  }
+
+  found
 }
 
 fn circle_mistake(rules: [Rule], circle: [u32]) -> Mistake {
@@ -113,6 +210,8 @@ type Mentions = Map<Text, Int>
 
 // This counts every step, even one whose condition no household meets.
 fn Rule.mentions(self) -> Mentions {
+  claim every name: Text { result.has(name) == @names(name) }
+
   var mentions = Mentions()
   for requirement in @requirements { requirement.add_mentions(edit mentions) }
   for step in @steps {
@@ -124,6 +223,10 @@ fn Rule.mentions(self) -> Mentions {
 }
 
 fn Condition.add_mentions(self, edit mentions: Mentions) {
+  claim every name: Text {
+    mentions.has(name) == ((old mentions).has(name) or @names(name))
+  }
+
   for thresholds in @alternatives {
     for threshold in thresholds {
       threshold.left.add_mentions(@line, edit mentions)
@@ -133,6 +236,10 @@ fn Condition.add_mentions(self, edit mentions: Mentions) {
 }
 
 fn Formula.add_mentions(self, line: Int, edit mentions: Mentions) {
+  claim every name: Text {
+    mentions.has(name) == ((old mentions).has(name) or @names(name))
+  }
+
   match self {
     :number(_) => {}
     :name(name) => if not mentions.has(name) { mentions[name] = line }

@@ -49,7 +49,7 @@ pub data Calculation { nodes: List<Node>, income: Size, amounts: List<Size> }
   where every at, node in nodes { node.uses_only_before(at) },
     income < nodes.size and every amount in amounts { amount < nodes.size }
 
-spec fn is_met(left: Ratio, comparison: Comparison, right: Ratio) -> Bool {
+pub spec fn is_met(left: Ratio, comparison: Comparison, right: Ratio) -> Bool {
   match comparison {
     :at_most => left.is_below(right) or left.equals(right)
     :below => left.is_below(right)

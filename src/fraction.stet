@@ -12,6 +12,8 @@ pub spec fn Fraction.value(self) -> Ratio {
 }
 
 pub fn Fraction.whole(n: Int) -> Fraction {
+  claim result.value() == Ratio.whole(n)
+
   Fraction { numerator: Integer.from_int(n), denominator: Integer.from_int(1) }
 }
 
@@ -49,20 +51,32 @@ pub fn Fraction.negated(self) -> Fraction {
 }
 
 pub fn Fraction.plus(self, other: Fraction) -> Fraction {
+  claim result.value().equals(@value().plus(other.value()))
+
   Fraction.reduced(
     @numerator.mul(other.denominator).add(other.numerator.mul(@denominator)),
     @denominator.mul(other.denominator),
   )
 }
 
-pub fn Fraction.minus(self, other: Fraction) -> Fraction { @plus(other.negated()) }
+pub fn Fraction.minus(self, other: Fraction) -> Fraction {
+  claim result.value().equals(@value().minus(other.value()))
+
+  @plus(other.negated())
+}
 
 pub fn Fraction.times(self, other: Fraction) -> Fraction {
+  claim result.value().equals(@value().times(other.value()))
+
   Fraction.reduced(@numerator.mul(other.numerator), @denominator.mul(other.denominator))
 }
 
 // Returns one divided by this, or none for zero.
 pub fn Fraction.reciprocal(self) -> Fraction? {
+  claim (result is none) == (@value().top == 0)
+  claim if result is some(inverse) { inverse.value().times(@value()).equals(Ratio.whole(1)) }
+  claim if result is some(inverse) { inverse.value() == @value().reciprocal() }
+
   if @numerator.is_zero() { return none }
   Fraction { numerator: @denominator.mul_int(@sign()), denominator: @numerator.abs() }
 }

@@ -3,12 +3,28 @@
 
 pub spec data Ratio { top: Int, bottom: Int } where bottom > 0
 
+pub spec fn Ratio.whole(n: Int) -> Ratio { Ratio { top: n, bottom: 1 } }
+
 pub spec fn Ratio.plus(self, other: Ratio) -> Ratio {
   Ratio { top: @top * other.bottom + other.top * @bottom, bottom: @bottom * other.bottom }
 }
 
+pub spec fn Ratio.minus(self, other: Ratio) -> Ratio {
+  Ratio { top: @top * other.bottom - other.top * @bottom, bottom: @bottom * other.bottom }
+}
+
 pub spec fn Ratio.times(self, other: Ratio) -> Ratio {
   Ratio { top: @top * other.top, bottom: @bottom * other.bottom }
+}
+
+// Zero has none, and is left as it is.
+pub spec fn Ratio.reciprocal(self) -> Ratio {
+  if @top == 0 { return self }
+  if @top > 0 {
+    Ratio { top: @bottom, bottom: @top }
+  } else {
+    Ratio { top: -@bottom, bottom: -@top }
+  }
 }
 
 // A Ratio needn't be in lowest terms, so `==` would tell 1/2 from 2/4.
@@ -24,10 +40,12 @@ pub proof fn equality_chains(a: Ratio, b: Ratio, c: Ratio) {
   claim if a.equals(b) and b.equals(c) { a.equals(c) }
 }
 
-// Swapping numbers for equal ones changes no sum, product or comparison.
+// Swapping numbers for equal ones changes no arithmetic and no comparison.
 pub proof fn equals_are_interchangeable(a: Ratio, same_a: Ratio, b: Ratio, same_b: Ratio) {
   require a.equals(same_a), b.equals(same_b)
   claim a.plus(b).equals(same_a.plus(same_b))
+  claim a.minus(b).equals(same_a.minus(same_b))
+  claim a.reciprocal().equals(same_a.reciprocal())
   claim a.times(b).equals(same_a.times(same_b))
   claim a.order(b) == same_a.order(same_b)
 }

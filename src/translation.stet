@@ -1,13 +1,21 @@
 // Turns the rules and one household's facts into a calculation.
-import ./calculation { Calculation, Choice, Comparison, Node, holds }
+import ./calculation { Calculation, Choice, Comparison, Node, holds, is_met }
 import ./fraction { Fraction }
 import ./households { Household }
+import ./meaning { Situation }
+import ./ratio { Ratio, equality_chains, equals_are_interchangeable }
 import ./rulebook { Condition, Formula, Mistake, Rule, Rulebook, Step, earnings_name }
+
+part lemmas/translation
 
 // What doesn't depend on earnings is worked out at once, so that it can be used as a rate.
 type Value = fixed(Fraction) | varying(Size)
 
-fn whole(n: Int) -> Value { :fixed(Fraction.whole(n)) }
+fn whole(n: Int) -> Value {
+  claim every world: World { world.gives(result, Ratio.whole(n)) }
+
+  :fixed(Fraction.whole(n))
+}
 
 type Builder {
   household: Text,
@@ -15,6 +23,7 @@ type Builder {
   nodes: List<Node> = [],
   positions: Map<Node, Size> = Map(),
 }
+  claim every node, at in @positions { at < @nodes.size and @nodes[at] == node }
 
 pub fn translate(rulebook: Rulebook, household: Household) -> Calculation {
   rulebook.check_names(household.facts)
@@ -85,17 +94,40 @@ fn Builder.truth(edit self, condition: Condition) -> Value {
 }
 
 fn Builder.formula(edit self, formula: Formula, line: Int) -> Value {
+  claim @extends(old self)
+  claim if succeeds {
+    every world: World {
+      if @fits(world) { world.gives(result, world.situation.formula(formula)) }
+    }
+  }
+
   match formula {
     :number(number) => :fixed(number)
     :name(name) => @names.get(name) else panic("names are checked, and rules are done in order")
     :sum(terms) => {
       var total = whole(0)
-      for term in terms { total = @sum(total, @formula(term, line)) }
+      for at, term in terms {
+        invariant @extends(old self)
+        invariant every world: World {
+          if @fits(world) { world.gives(total, world.situation.sum(terms, at)) }
+        }
+
+        total = @sum(total, @formula(term, line))
+      }
+
       total
     }
     :product(factors) => {
       var total = whole(1)
-      for factor in factors { total = @product(total, @formula(factor, line), line) }
+      for at, factor in factors {
+        invariant @extends(old self)
+        invariant every world: World {
+          if @fits(world) { world.gives(total, world.situation.product(factors, at)) }
+        }
+
+        total = @product(total, @formula(factor, line), line)
+      }
+
       total
     }
     :reciprocal(divisor) => {
@@ -115,12 +147,24 @@ fn Builder.mistake(self, line: Int, problem: Str) -> Mistake {
 }
 
 fn Builder.product(edit self, a: Value, b: Value, line: Int) -> Value {
+  claim @extends(old self)
+  claim if succeeds {
+    every world: World {
+      if @fits(world) { world.gives(result, world.value(a).times(world.value(b))) }
+    }
+  }
+
   if a is :fixed(rate) { return @scaled(b, rate) }
   if b is :fixed(rate) { return @scaled(a, rate) }
   fail @mistake(line, "multiplying two amounts that depend on earnings isn't a straight line")
 }
 
 fn Builder.scaled(edit self, value: Value, rate: Fraction) -> Value {
+  claim @extends(old self)
+  claim every world: World {
+    if @fits(world) { world.gives(result, world.value(value).times(rate.value())) }
+  }
+
   if rate == Fraction.whole(1) { return value }
   match value {
     :fixed(number) => :fixed(number.times(rate))
@@ -129,6 +173,11 @@ fn Builder.scaled(edit self, value: Value, rate: Fraction) -> Value {
 }
 
 fn Builder.sum(edit self, a: Value, b: Value) -> Value {
+  claim @extends(old self)
+  claim every world: World {
+    if @fits(world) { world.gives(result, world.value(a).plus(world.value(b))) }
+  }
+
   if a == whole(0) { return b }
   if b == whole(0) { return a }
   if a is :fixed(first) and b is :fixed(second) { return :fixed(first.plus(second)) }
@@ -136,7 +185,29 @@ fn Builder.sum(edit self, a: Value, b: Value) -> Value {
 }
 
 fn Builder.excess(edit self, amount: Value, floor: Value) -> Value {
-  difference = @sum(amount, @scaled(floor, Fraction.whole(-1)))
+  claim @extends(old self)
+  claim every world: World {
+    if @fits(world) {
+      world.gives(result, meaning.excess(world.value(amount), world.value(floor)))
+    }
+  }
+
+  negated = @scaled(floor, Fraction.whole(-1))
+  difference = @sum(amount, negated)
+  prove every world: World {
+    if @fits(world) {
+      world.gives(difference, world.value(amount).minus(world.value(floor)))
+    }
+  } by {
+    world.adds(
+      difference,
+      amount,
+      world.value(amount),
+      negated,
+      world.value(floor).times(Ratio.whole(-1)),
+    )
+  }
+
   @choice(amount, :above, floor, difference, whole(0))
 }
 
@@ -155,6 +226,14 @@ fn Builder.choice(
   if_true: Value,
   if_false: Value,
 ) -> Value {
+  claim @extends(old self)
+  claim every world: World {
+    if @fits(world) {
+      world.value(result)
+        == world.value(if world.meets(left, comparison, right) { if_true } else { if_false })
+    }
+  }
+
   if if_true == if_false { return if_true }
   if left is :fixed(a) and right is :fixed(b) {
     return if holds(comparison, a.compare(b)) { if_true } else { if_false }
@@ -172,6 +251,11 @@ fn Builder.choice(
 }
 
 fn Builder.position(edit self, value: Value) -> Size {
+  claim @extends(old self)
+  claim every world: World {
+    if @fits(world) { world.node(result) == world.value(value) }
+  }
+
   match value {
     :fixed(number) => @node(:number(number))
     :varying(at) => at
@@ -180,6 +264,9 @@ fn Builder.position(edit self, value: Value) -> Size {
 
 // Returns the node's position, and adds it if it's new.
 fn Builder.node(edit self, node: Node) -> Size {
+  claim @extends(old self)
+  claim result < @nodes.size and @nodes[result] == node
+
   if @positions.get(node) is some(at) { return at }
   @positions[node] = @nodes.size
   @nodes.push(node)

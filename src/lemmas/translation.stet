@@ -1,0 +1,88 @@
+part of translation
+
+// Some finished calculation, and a situation to run it in. The builder's claims are about every
+// world that its work so far fits, so they stay true as it adds more.
+spec data World { calculation: Calculation, situation: Situation }
+
+spec fn World.node(self, at: Size) -> Ratio { @calculation.direct(at, @situation.earnings) }
+
+spec fn World.value(self, value: Value) -> Ratio {
+  match value {
+    :fixed(number) => number.value()
+    :varying(at) => @node(at)
+  }
+}
+
+spec fn World.gives(self, value: Value, exact: Ratio) -> Bool {
+  opaque
+  @value(value).equals(exact)
+}
+
+spec fn World.meets(self, left: Value, comparison: Comparison, right: Value) -> Bool {
+  is_met(@value(left), comparison, @value(right))
+}
+
+spec fn Builder.fits(self, world: World) -> Bool {
+  opaque
+  @nodes.is_prefix_of(world.calculation.nodes)
+    and every name, value in @names { world.gives(value, world.situation.value_of(name)) }
+}
+
+spec fn Builder.extends(self, earlier: Builder) -> Bool {
+  every world: World {
+    if @fits(world) { earlier.fits(world) }
+  }
+}
+
+proof fn World.adds(self, total: Value, a: Value, x: Ratio, b: Value, y: Ratio) {
+  about @gives(total, @value(a).plus(@value(b))), @gives(a, x), @gives(b, y)
+
+  require @gives(total, @value(a).plus(@value(b))), @gives(a, x), @gives(b, y)
+
+  claim @gives(total, x.plus(y))
+
+  equals_are_interchangeable(@value(a), x, @value(b), y)
+  equality_chains(@value(total), @value(a).plus(@value(b)), x.plus(y))
+}
+
+proof fn World.multiplies(self, total: Value, a: Value, x: Ratio, b: Value, y: Ratio) {
+  about @gives(total, @value(a).times(@value(b))), @gives(a, x), @gives(b, y)
+
+  require @gives(total, @value(a).times(@value(b))), @gives(a, x), @gives(b, y)
+
+  claim @gives(total, x.times(y))
+
+  equals_are_interchangeable(@value(a), x, @value(b), y)
+  equality_chains(@value(total), @value(a).times(@value(b)), x.times(y))
+}
+
+proof fn World.exceeds(self, over: Value, a: Value, x: Ratio, b: Value, y: Ratio) {
+  about @gives(over, meaning.excess(@value(a), @value(b))), @gives(a, x), @gives(b, y)
+
+  require @gives(over, meaning.excess(@value(a), @value(b))), @gives(a, x), @gives(b, y)
+
+  claim @gives(over, meaning.excess(x, y))
+
+  equals_are_interchangeable(@value(a), x, @value(b), y)
+  equality_chains(@value(over), meaning.excess(@value(a), @value(b)), meaning.excess(x, y))
+}
+
+proof fn World.inverts(self, number: Fraction, x: Ratio) {
+  about @gives(:fixed(number), x), x.reciprocal()
+
+  require @gives(:fixed(number), x)
+
+  claim number.value().reciprocal().equals(x.reciprocal())
+
+  equals_are_interchangeable(number.value(), x, x, x)
+}
+
+proof fn World.compares(self, a: Value, x: Ratio, comparison: Comparison, b: Value, y: Ratio) {
+  about @meets(a, comparison, b), @gives(a, x), @gives(b, y)
+
+  require @gives(a, x), @gives(b, y)
+
+  claim @meets(a, comparison, b) == is_met(x, comparison, y)
+
+  equals_are_interchangeable(@value(a), x, @value(b), y)
+}

@@ -49,7 +49,7 @@ pub spec fn Situation.after_step(self, amount: Ratio, step: Step) -> Ratio {
   match step.action {
     :add => amount.plus(value)
     :withdraw => withdrawn(amount, value)
-    :cap => if value.is_below(amount) { value } else { amount }
+    :cap => smaller(amount, value)
   }
 }
 
@@ -57,6 +57,10 @@ pub spec fn Situation.after_step(self, amount: Ratio, step: Step) -> Ratio {
 pub spec fn withdrawn(amount: Ratio, value: Ratio) -> Ratio {
   if amount.top <= 0 or value.top <= 0 { return amount }
   excess(amount, value)
+}
+
+pub spec fn smaller(a: Ratio, b: Ratio) -> Ratio {
+  if b.is_below(a) { b } else { a }
 }
 
 pub spec fn excess(amount: Ratio, floor: Ratio) -> Ratio {
@@ -68,9 +72,11 @@ pub spec fn Situation.condition(self, condition: Condition) -> Bool {
 }
 
 pub spec fn Situation.meets_all(self, thresholds: [Threshold]) -> Bool {
-  every threshold in thresholds {
-    is_met(@formula(threshold.left), threshold.comparison, @formula(threshold.right))
-  }
+  every threshold in thresholds { @meets(threshold) }
+}
+
+pub spec fn Situation.meets(self, threshold: Threshold) -> Bool {
+  is_met(@formula(threshold.left), threshold.comparison, @formula(threshold.right))
 }
 
 // A division by zero is given the value 0 here, but the program refuses one that it comes to.

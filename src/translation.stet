@@ -4,7 +4,7 @@ import ./fraction { Fraction }
 import ./households { Household }
 import ./meaning { Situation }
 import ./ratio { Ratio, equality_chains, equals_are_interchangeable }
-import ./rulebook { Condition, Formula, Mistake, Rule, Rulebook, Step, earnings_name }
+import ./rulebook { Condition, Formula, Mistake, Rule, Rulebook, Step, Threshold, earnings_name }
 
 part lemmas/translation
 
@@ -49,14 +49,34 @@ pub fn translate(rulebook: Rulebook, household: Household) -> Calculation {
 // What can't apply to the household is skipped, here and below, so that a condition can guard a
 // division, as in `add rent / children if children > 0`.
 fn Builder.rule(edit self, rule: Rule) -> Value {
+  claim @extends(old self)
+  claim if succeeds {
+    every world: World {
+      if @fits(world) { world.gives(result, world.situation.rule(rule)) }
+    }
+  }
+
   var eligible = whole(1)
-  for requirement in rule.requirements {
+  for at, requirement in rule.requirements {
+    invariant @extends(old self)
+    invariant every world: World {
+      if @fits(world) {
+        world.tells(eligible, every i in 0..at { world.situation.condition(rule.requirements[i]) })
+      }
+    }
+
     eligible = @either(@truth(requirement), eligible, whole(0))
     if eligible == whole(0) { return whole(0) }
   }
 
   var amount = whole(0)
-  for step in rule.steps {
+  spec checked = self
+  for at, step in rule.steps {
+    invariant @extends(checked)
+    invariant every world: World {
+      if @fits(world) { world.gives(amount, world.situation.steps(rule.steps, at)) }
+    }
+
     applies = if step.condition is some(condition) { @truth(condition) } else { whole(1) }
     if applies != whole(0) { amount = @either(applies, @after_step(amount, step), amount) }
   }
@@ -65,6 +85,15 @@ fn Builder.rule(edit self, rule: Rule) -> Value {
 }
 
 fn Builder.after_step(edit self, amount: Value, step: Step) -> Value {
+  claim @extends(old self)
+  claim if succeeds {
+    every world: World, before: Ratio {
+      if @fits(world) and world.gives(amount, before) {
+        world.gives(result, world.situation.after_step(before, step))
+      }
+    }
+  }
+
   value = @formula(step.formula, step.line)
   match step.action {
     :add => @sum(amount, value)
@@ -76,21 +105,55 @@ fn Builder.after_step(edit self, amount: Value, step: Step) -> Value {
 
 // Returns a value that's 1 where the condition holds, and 0 elsewhere.
 fn Builder.truth(edit self, condition: Condition) -> Value {
+  claim @extends(old self)
+  claim if succeeds {
+    every world: World {
+      if @fits(world) { world.tells(result, world.situation.condition(condition)) }
+    }
+  }
+
   var any_met = whole(0)
-  for thresholds in condition.alternatives {
-    var all_met = whole(1)
-    for threshold in thresholds {
-      left = @formula(threshold.left, condition.line)
-      right = @formula(threshold.right, condition.line)
-      all_met = @choice(left, threshold.comparison, right, all_met, whole(0))
-      if all_met == whole(0) { break }
+  for at, thresholds in condition.alternatives {
+    invariant @extends(old self)
+    invariant every world: World {
+      if @fits(world) {
+        world.tells(any_met, any i in 0..at {
+          world.situation.meets_all(condition.alternatives[i])
+        })
+      }
     }
 
-    any_met = @either(all_met, whole(1), any_met)
+    any_met = @either(@all_met(thresholds, condition.line), whole(1), any_met)
     if any_met == whole(1) { break }
   }
 
   any_met
+}
+
+fn Builder.all_met(edit self, thresholds: [Threshold], line: Int) -> Value {
+  claim @extends(old self)
+  claim if succeeds {
+    every world: World {
+      if @fits(world) { world.tells(result, world.situation.meets_all(thresholds)) }
+    }
+  }
+
+  var all_met = whole(1)
+  for at, threshold in thresholds {
+    invariant @extends(old self)
+    invariant every world: World {
+      if @fits(world) {
+        world.tells(all_met, every i in 0..at { world.situation.meets(thresholds[i]) })
+      }
+    }
+
+    left = @formula(threshold.left, line)
+    right = @formula(threshold.right, line)
+    all_met = @choice(left, threshold.comparison, right, all_met, whole(0))
+    if all_met == whole(0) { break }
+  }
+
+  all_met
 }
 
 fn Builder.formula(edit self, formula: Formula, line: Int) -> Value {
@@ -211,9 +274,27 @@ fn Builder.excess(edit self, amount: Value, floor: Value) -> Value {
   @choice(amount, :above, floor, difference, whole(0))
 }
 
-fn Builder.smaller(edit self, a: Value, b: Value) -> Value { @choice(a, :at_most, b, a, b) }
+fn Builder.smaller(edit self, a: Value, b: Value) -> Value {
+  claim @extends(old self)
+  claim every world: World, x: Ratio, y: Ratio {
+    if @fits(world) and world.gives(a, x) and world.gives(b, y) {
+      world.gives(result, meaning.smaller(x, y))
+    }
+  }
+
+  @choice(a, :at_most, b, a, b)
+}
 
 fn Builder.either(edit self, truth: Value, if_true: Value, if_false: Value) -> Value {
+  claim @extends(old self)
+  claim every world: World, is_true: Bool, exact: Ratio {
+    if @fits(world)
+        and world.tells(truth, is_true)
+        and world.gives(if is_true { if_true } else { if_false }, exact) {
+      world.gives(result, exact)
+    }
+  }
+
   if if_true == whole(1) and if_false == whole(0) { return truth }
   @choice(truth, :above, whole(0), if_true, if_false)
 }

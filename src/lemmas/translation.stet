@@ -18,6 +18,10 @@ spec fn World.gives(self, value: Value, exact: Ratio) -> Bool {
   @value(value).equals(exact)
 }
 
+spec fn World.tells(self, value: Value, is_true: Bool) -> Bool {
+  @gives(value, Ratio.whole(Int(is_true)))
+}
+
 spec fn World.meets(self, left: Value, comparison: Comparison, right: Value) -> Bool {
   is_met(@value(left), comparison, @value(right))
 }
@@ -85,4 +89,15 @@ proof fn World.compares(self, a: Value, x: Ratio, comparison: Comparison, b: Val
   claim @meets(a, comparison, b) == is_met(x, comparison, y)
 
   equals_are_interchangeable(@value(a), x, @value(b), y)
+}
+
+proof fn World.withdraws(self, left: Value, x: Ratio, y: Ratio) {
+  about @gives(left, meaning.smaller(x, meaning.excess(x, y)))
+
+  require @gives(left, meaning.smaller(x, meaning.excess(x, y)))
+
+  claim @gives(left, meaning.withdrawn(x, y))
+
+  prove meaning.smaller(x, meaning.excess(x, y)).equals(meaning.withdrawn(x, y))
+  equality_chains(@value(left), meaning.smaller(x, meaning.excess(x, y)), meaning.withdrawn(x, y))
 }

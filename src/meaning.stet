@@ -1,7 +1,7 @@
 // What the rules mean, as README.md gives it, for one household at one amount of earnings. None of
 // this is built into the program, and it shares nothing with the translation that's proved to
 // follow it.
-import ./calculation { is_met }
+import ./calculation { Calculation, is_met }
 import ./fraction { Fraction }
 import ./ratio { Ratio }
 import ./rulebook { Condition, Formula, Rule, Step, Threshold }
@@ -13,6 +13,31 @@ pub spec data Situation {
   earnings: Ratio,
   amounts: List<Ratio>,
 } where amounts.size == rules.size
+
+// Whether, at any earnings, the calculation's amounts obey the rules and add up to its income.
+pub spec fn is_translation(
+  calculation: Calculation,
+  rules: [Rule],
+  facts: Map<Text, Fraction>,
+) -> Bool {
+  calculation.amounts.size == rules.size and every situation: Situation {
+    if situation.is_under(rules, facts) and situation.comes_from(calculation) {
+      situation.obeys_rules()
+        and calculation.direct(calculation.income, situation.earnings)
+          .equals(situation.income(rules.size))
+    }
+  }
+}
+
+pub spec fn Situation.is_under(self, rules: [Rule], facts: Map<Text, Fraction>) -> Bool {
+  @rules == rules and identical(@facts, facts)
+}
+
+pub spec fn Situation.comes_from(self, calculation: Calculation) -> Bool {
+  @amounts.size == calculation.amounts.size and every at, node in calculation.amounts {
+    calculation.direct(node, @earnings).equals(@amounts[at])
+  }
+}
 
 // Whether each amount is what its rule gives, from the earnings, the facts and the other amounts.
 pub spec fn Situation.obeys_rules(self) -> Bool {
@@ -107,4 +132,9 @@ pub spec fn Situation.value_of(self, name: Text) -> Ratio {
   if @facts.get(name) is some(fact) { return fact.value() }
   at = @rules.find_where(rule => rule.name == name) else return Ratio.whole(0)
   @amounts[at]
+}
+
+// Whether each rule's name stands for that rule's amount.
+pub spec fn Situation.knows_rules(self) -> Bool {
+  every at, rule in @rules { @value_of(rule.name) == @amounts[at] }
 }

@@ -81,6 +81,7 @@ pub type Rulebook {
   dependencies: graph.Graph,
 }
   claim @rules.all_distinct(rule => rule.name)
+    and every rule in @rules { rule.name != earnings_name }
   claim is_order_of(@order, @rules)
 
 // Whether each rule is listed once, and after all those that it names.
@@ -111,6 +112,10 @@ pub fn Rulebook.new(take rules: List<Rule>) -> Rulebook {
   var positions = Map<Text, Size>()
   for at, rule in rules {
     invariant every done in 0..at { positions.get(rules[done].name) == some(done) }
+
+    if rule.name == earnings_name {
+      fail Mistake { line: rule.line, message: "a rule can't be named earnings" }
+    }
 
     if positions.has(rule.name) {
       fail Mistake { line: rule.line, message: "there's already a rule named {rule.name}" }
@@ -193,6 +198,8 @@ pub fn Rulebook.sources(self, rule: Size, passes: fn(Size) -> Bool) -> List<Size
 
 // Fails unless each name in the rules has exactly one meaning, given a household's facts.
 pub fn Rulebook.check_names(self, facts: Map<Text, Fraction>) {
+  claim if succeeds { @has_own_names(facts) }
+
   for rule in @rules {
     if facts.has(rule.name) {
       fail Mistake { line: rule.line, message: "{rule.name} is also a column of the households" }
@@ -203,6 +210,10 @@ pub fn Rulebook.check_names(self, facts: Map<Text, Fraction>) {
       fail Mistake { line, message: "{name} isn't a rule, or a column of the households" }
     }
   }
+}
+
+pub spec fn Rulebook.has_own_names(self, facts: Map<Text, Fraction>) -> Bool {
+  every rule in @rules { rule.name != earnings_name and not facts.has(rule.name) }
 }
 
 // The names that a rule uses, each with a line that uses it.

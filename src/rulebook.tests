@@ -13,6 +13,10 @@ test "two rules can't share a name" {
   }
 }
 
+test "a rule can't take the name of the earnings, even if it didn't come from the parser" {
+  expect Rulebook([Rule { line: 1, kind: :tax, name: "earnings" }]) fails Mistake { line: 1, .. }
+}
+
 test "a circle is refused, and only the rules on it are named" {
   expect rulebook("benefit a\nadd b\nbenefit b\nadd c\ntax c\nadd b") fails Mistake {
     line: 3,

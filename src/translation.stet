@@ -26,24 +26,154 @@ type Builder {
   claim every node, at in @positions { at < @nodes.size and @nodes[at] == node }
 
 pub fn translate(rulebook: Rulebook, household: Household) -> Calculation {
-  rulebook.check_names(household.facts)
-  var builder = Builder { household: household.name, names: Map() }
-  for name, fact in household.facts { builder.names[name] = :fixed(fact) }
-  var income = Value.varying(builder.node(:earnings))
-  builder.names[earnings_name] = income
-
-  var amounts = List.filled(rulebook.rules.size, Size(0))
-  for at in rulebook.order {
-    rule = rulebook.rules[at]
-    amount = builder.rule(rule)
-    builder.names[rule.name] = amount
-    amounts[at] = builder.position(amount)
-    if rule.kind.weight == 0 { continue }
-    income = builder.sum(income, builder.scaled(amount, Fraction.whole(rule.kind.weight)))
+  claim if succeeds {
+    meaning.is_translation(result, rulebook.rules, household.facts)
   }
 
-  income_at = builder.position(income)
-  Calculation { nodes: builder.nodes, income: income_at, amounts }
+  rulebook.check_names(household.facts)
+  var builder = Builder(household)
+  amounts = builder.define_all(rulebook, proof_only(household.facts))
+  income = builder.income(rulebook.rules)
+  spec finished = builder
+  calculation = Calculation { nodes: builder.nodes, income, amounts }
+  prove every situation: Situation {
+    if situation.is_under(rulebook.rules, household.facts) and situation.comes_from(calculation) {
+      situation.obeys_rules()
+        and calculation.direct(income, situation.earnings)
+          .equals(situation.income(situation.rules.size))
+    }
+  } by {
+    prove finished.fits(World { calculation, situation })
+  }
+
+  calculation
+}
+
+fn Builder.new(household: Household) -> Builder {
+  claim result.is_ready_for(household.facts)
+
+  var builder = Builder { household: household.name, names: Map() }
+  for name, fact in household.facts {
+    invariant every known, value in builder.names {
+      household.facts.get(known) is some(it) and value == :fixed(it)
+    }
+
+    builder.names[name] = :fixed(fact)
+  }
+
+  earnings = builder.node(:earnings)
+  builder.names[earnings_name] = :varying(earnings)
+  builder
+}
+
+// Returns the node for each rule's amount.
+fn Builder.define_all(
+  edit self,
+  rulebook: Rulebook,
+  facts: ProofOnly<Map<Text, Fraction>>,
+) -> List<Size> {
+  proved require @is_ready_for(facts) and rulebook.has_own_names(facts)
+  claim if succeeds {
+    result.size == rulebook.rules.size
+      and @has_defined(rulebook.order, result, rulebook.rules, facts)
+  }
+
+  var amounts = List.filled(rulebook.rules.size, Size(0))
+  for turn, at in rulebook.order {
+    invariant amounts.size == rulebook.rules.size
+    invariant @has_defined(rulebook.order[..turn], amounts, rulebook.rules, facts)
+
+    spec (earlier, earlier_amounts) = (self, amounts)
+    amounts[at] = @define(rulebook.rules[at])
+    prove every world: World {
+      if @leads_to(world)
+          and world.situation.is_under(rulebook.rules, facts)
+          and world.reads(rulebook.order[..turn + 1], amounts) {
+        @fits(world) and world.obeys(rulebook.order[..turn + 1])
+      }
+    } by {
+      prove earlier.leads_to(world)
+      prove world.reads(rulebook.order[..turn], earlier_amounts)
+      prove earlier.fits(world)
+      prove world.situation.value_of(rulebook.rules[at].name) == world.situation.amounts[at]
+      prove world.node(amounts[at]).equals(world.situation.amounts[at])
+      equality_chains(
+        world.situation.amounts[at],
+        world.node(amounts[at]),
+        world.situation.rule(rulebook.rules[at]),
+      )
+    }
+  }
+
+  amounts
+}
+
+// Gives the rule's name its meaning, and returns the node for its amount.
+fn Builder.define(edit self, rule: Rule) -> Size {
+  claim (old @nodes).is_prefix_of(@nodes)
+  claim if succeeds {
+    every world: World {
+      if (old self).fits(world) and @leads_to(world) {
+        world.node(result).equals(world.situation.rule(rule))
+          and if world.node(result).equals(world.situation.value_of(rule.name)) { @fits(world) }
+      }
+    }
+  }
+
+  amount = @rule(rule)
+  at = @position(amount)
+  prove every world: World {
+    if (old self).fits(world) and @leads_to(world) { @fits(world) }
+  }
+
+  @names[rule.name] = amount
+  at
+}
+
+// Returns the node for total income.
+fn Builder.income(edit self, rules: [Rule]) -> Size {
+  claim @extends(old self) and identical(@names, old @names)
+  claim every world: World {
+    if @fits(world) and world.situation.rules == rules and world.situation.knows_rules() {
+      world.node(result).equals(world.situation.income(rules.size))
+    }
+  }
+
+  var income = @named(earnings_name)
+  for at, rule in rules {
+    invariant @extends(old self)
+    invariant every world: World {
+      if @fits(world) and world.situation.rules == rules and world.situation.knows_rules() {
+        world.gives(income, world.situation.income(at))
+      }
+    }
+
+    if rule.kind.weight == 0 { continue }
+    gain = @scaled(@named(rule.name), Fraction.whole(rule.kind.weight))
+    income = @sum(income, gain)
+    prove every world: World {
+      if @fits(world) and world.situation.rules == rules and world.situation.knows_rules() {
+        world.gives(income, world.situation.income(at + 1))
+      }
+    } by {
+      prove world.gives(gain, world.situation.amounts[at].times(Ratio.whole(rule.kind.weight)))
+      prove world.gives(
+        income,
+        world.situation.income(at)
+          .plus(world.situation.amounts[at].times(Ratio.whole(rule.kind.weight))),
+      )
+    }
+  }
+
+  @position(income)
+}
+
+fn Builder.named(self, name: Text) -> Value {
+  claim every world: World {
+    if @fits(world) { world.gives(result, world.situation.value_of(name)) }
+  }
+
+  @names.get(name) else panic("names are checked, and rules are done in order")
 }
 
 // What can't apply to the household is skipped, here and below, so that a condition can guard a
@@ -166,7 +296,7 @@ fn Builder.formula(edit self, formula: Formula, line: Int) -> Value {
 
   match formula {
     :number(number) => :fixed(number)
-    :name(name) => @names.get(name) else panic("names are checked, and rules are done in order")
+    :name(name) => @named(name)
     :sum(terms) => {
       var total = whole(0)
       for at, term in terms {

@@ -26,15 +26,55 @@ spec fn World.meets(self, left: Value, comparison: Comparison, right: Value) -> 
   is_met(@value(left), comparison, @value(right))
 }
 
+spec fn Builder.leads_to(self, world: World) -> Bool {
+  @nodes.is_prefix_of(world.calculation.nodes)
+}
+
 spec fn Builder.fits(self, world: World) -> Bool {
   opaque
-  @nodes.is_prefix_of(world.calculation.nodes)
+  @leads_to(world)
     and every name, value in @names { world.gives(value, world.situation.value_of(name)) }
 }
 
 spec fn Builder.extends(self, earlier: Builder) -> Bool {
-  every world: World {
+  earlier.nodes.is_prefix_of(@nodes) and every world: World {
     if @fits(world) { earlier.fits(world) }
+  }
+}
+
+spec fn Builder.is_ready_for(self, facts: Map<Text, Fraction>) -> Bool {
+  every world: World {
+    if @leads_to(world) and identical(world.situation.facts, facts) { @fits(world) }
+  }
+}
+
+// Whether the situation has the calculation's amounts for those rules.
+spec fn World.reads(self, done: [Size], amounts: [Size]) -> Bool {
+  every at in done {
+    at < amounts.size
+      and at < @situation.amounts.size
+      and @node(amounts[at]).equals(@situation.amounts[at])
+  }
+}
+
+spec fn World.obeys(self, done: [Size]) -> Bool {
+  every at in done {
+    at < @situation.rules.size
+      and @situation.amounts[at].equals(@situation.rule(@situation.rules[at]))
+  }
+}
+
+spec fn Builder.has_defined(
+  self,
+  done: [Size],
+  amounts: [Size],
+  rules: [Rule],
+  facts: Map<Text, Fraction>,
+) -> Bool {
+  every world: World {
+    if @leads_to(world) and world.situation.is_under(rules, facts) and world.reads(done, amounts) {
+      @fits(world) and world.obeys(done)
+    }
   }
 }
 
@@ -100,4 +140,12 @@ proof fn World.withdraws(self, left: Value, x: Ratio, y: Ratio) {
 
   prove meaning.smaller(x, meaning.excess(x, y)).equals(meaning.withdrawn(x, y))
   equality_chains(@value(left), meaning.smaller(x, meaning.excess(x, y)), meaning.withdrawn(x, y))
+}
+
+proof fn World.deducts(self, total: Value, x: Ratio, y: Ratio) {
+  about @gives(total, x.plus(y.times(Ratio.whole(-1))))
+
+  require @gives(total, x.plus(y.times(Ratio.whole(-1))))
+
+  claim @gives(total, x.minus(y))
 }

@@ -1,12 +1,17 @@
 // All that's reported about one household.
-import ./curve { Curve }
+import ./calculation { Calculation }
+import ./curve { Curve, Segment }
 import ./drops { Change, Drop, Shape, find_drops }
 import ./fraction { Fraction }
 import ./households { Household }
-import ./recovery { find_recovery }
-import ./rulebook { Rulebook }
+import ./meaning { Situation, is_translation }
+import ./ratio { Ratio, equality_chains, equals_are_interchangeable }
+import ./recovery { find_recovery, is_recovery }
+import ./rulebook { Rule, Rulebook }
 import ./span { Edge, Span }
 import ./translation { translate }
+
+part lemmas/analysis
 
 pub data Analysis {
   household: Text,
@@ -25,7 +30,11 @@ pub data Finding {
   recovery: Edge?,
 }
 
-pub fn Finding.loss(self) -> Fraction { @income.gain().negated() }
+pub fn Finding.loss(self) -> Fraction {
+  claim result.value().equals(@income.before.value().minus(@income.after.value()))
+
+  @income.gain().negated()
+}
 
 // The income that's lost for each extra 1 earned, or none for a cliff.
 pub fn Finding.loss_rate(self) -> Fraction? { @end.minus(@start.at).reciprocal()?.times(@loss()) }
@@ -44,10 +53,23 @@ pub fn analyze(
   last: Fraction,
 ) -> Analysis {
   require first.compare(last) <= 0
+  claim if succeeds { result.is_right_for(rulebook.rules, household, first, last) }
 
-  curve = Curve.compose(translate(rulebook, household), first, last)
+  calculation = translate(rulebook, household)
+  curve = Curve.compose(calculation, first, last)
+  prove every segment in curve.segments { applies_rules(segment, rulebook.rules, household) } by {
+    translation_carries_over(segment, calculation, rulebook.rules, household)
+  }
+
+  drops = find_drops(curve)
   var findings = List<Finding>()
-  for drop in find_drops(curve) { findings.push(explain(drop, curve, rulebook)) }
+  for done, drop in drops {
+    invariant findings.size == done
+      and every at, finding in findings { finding.describes(drops[at], curve) }
+
+    findings.push(explain(drop, curve, rulebook))
+  }
+
   Analysis {
     household: household.name,
     worse_off: worse_off(findings, curve.span.end),
@@ -56,16 +78,69 @@ pub fn analyze(
   }
 }
 
+// All that's proved of an analysis.
+pub spec fn Analysis.is_right_for(
+  self,
+  rules: [Rule],
+  household: Household,
+  first: Fraction,
+  last: Fraction,
+) -> Bool {
+  drops = find_drops(@curve)
+  @household == household.name
+    and @curve.span.start == Edge { side: :below, at: first }
+    and @curve.span.end == Edge { side: :above, at: last }
+    and (every segment in @curve.segments { applies_rules(segment, rules, household) })
+    and @findings.size == drops.size
+    and every at, finding in @findings { finding.describes(drops[at], @curve) }
+}
+
+// Whether, at all the segment's earnings, its amounts are what the rules as written give, and its
+// income is the earnings plus the benefits, less the taxes.
+spec fn applies_rules(segment: Segment, rules: [Rule], household: Household) -> Bool {
+  opaque
+  segment.amounts.size == rules.size and every earnings: Ratio {
+    amounts = segment.amounts.map(line => line.value(earnings))
+    situation = Situation { rules, facts: household.facts, earnings, amounts }
+    if segment.span.has(earnings) {
+      situation.obeys_rules()
+        and segment.income.value(earnings).equals(situation.income(rules.size))
+    }
+  }
+}
+
+// Whether the finding has that drop's own place, incomes and recovery, and shows a real loss.
+spec fn Finding.describes(self, drop: Drop, curve: Curve) -> Bool {
+  opaque
+  drop.is_in(curve)
+    and @shape == drop.shape
+    and @start == drop.start(curve)
+    and @end.value() == drop.bottom(curve)
+    and @income.before.value().equals(drop.income_before(curve))
+    and @income.after.value().equals(drop.income_after(curve))
+    and @income.after.value().is_below(@income.before.value())
+    and is_recovery(curve, drop, @recovery)
+}
+
 fn explain(drop: Drop, curve: Curve, rulebook: Rulebook) -> Finding {
   proved require drop.is_in(curve)
+  claim if succeeds { result.describes(drop, curve) }
 
+  proof drop.loses(curve)
+  income = drop.income(curve)
+  proof equals_are_interchangeable(
+    income.after.value(),
+    drop.income_after(curve),
+    income.before.value(),
+    drop.income_before(curve),
+  )
   effects = effects_of(drop, curve, rulebook)
   span = curve.segments[drop.segment].span
   Finding {
     shape: drop.shape,
     start: drop.start(curve),
     end: if drop.shape == :cliff { span.start.at } else { span.end.at },
-    income: drop.income(curve),
+    income,
     responsible: effects.filter(effect => effect.gain.sign() < 0),
     offsetting: effects.filter(effect => effect.gain.sign() > 0),
     recovery: find_recovery(curve, drop),

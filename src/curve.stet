@@ -42,7 +42,7 @@ spec fn tiles(segments: [Segment], start: Edge, end: Edge) -> Bool {
 }
 
 // Whether the segment gives what applying the rules directly does, at all of its earnings.
-spec fn Segment.agrees_with(self, calculation: Calculation) -> Bool {
+pub spec fn Segment.agrees_with(self, calculation: Calculation) -> Bool {
   calculation.follows(calculation.income, @income, @span)
     and @amounts.size == calculation.amounts.size
     and every rule, line in @amounts { calculation.follows(calculation.amounts[rule], line, @span) }

@@ -25,13 +25,23 @@ pub spec fn Drop.is_in(self, curve: Curve) -> Bool {
   }
 }
 
-// Returns the drops in order of earnings.
+// A segment's cliff comes before its slope.
+pub spec fn Drop.rank(self) -> Int { 2 * @segment + Int(@shape == :slope) }
+
+// Returns each drop once, in order of earnings.
 pub fn find_drops(curve: Curve) -> List<Drop> {
   claim every drop: Drop { result.has(drop) == drop.is_in(curve) }
+  claim every later, drop in result {
+    every earlier in 0..later { result[earlier].rank() < drop.rank() }
+  }
 
   var drops = List<Drop>()
   for at, segment in curve.segments {
     invariant every drop: Drop { drops.has(drop) == (drop.segment < at and drop.is_in(curve)) }
+    invariant every drop in drops { drop.segment < at }
+    invariant every later, drop in drops {
+      every earlier in 0..later { drops[earlier].rank() < drop.rank() }
+    }
 
     if at > 0
         and segment.income.order_at(curve.segments[at - 1].income, segment.span.start.at) < 0 {
@@ -91,10 +101,15 @@ pub spec fn Drop.starts_by(self, curve: Curve, earnings: Ratio) -> Bool {
 // it comes ever closer to.
 pub data Change { before: Fraction, after: Fraction }
 
-pub fn Change.gain(self) -> Fraction { @after.minus(@before) }
+pub fn Change.gain(self) -> Fraction {
+  claim result.value().equals(@after.value().minus(@before.value()))
+
+  @after.minus(@before)
+}
 
 pub fn Drop.income(self, curve: Curve) -> Change {
   claim if @is_in(curve) { result.before.value().equals(@income_before(curve)) }
+  claim if @is_in(curve) { result.after.value().equals(@income_after(curve)) }
 
   @change(curve, segment => segment.income)
 }
@@ -104,6 +119,31 @@ pub spec fn Drop.income_before(self, curve: Curve) -> Ratio {
 
   source = curve.segments[if @shape == :cliff { @segment - 1 } else { @segment }]
   source.income.value(curve.segments[@segment].span.start.at.value())
+}
+
+pub spec fn Drop.income_after(self, curve: Curve) -> Ratio {
+  if not @is_in(curve) { return Ratio.whole(0) }
+  curve.segments[@segment].income.value(@bottom(curve))
+}
+
+// The earnings at which income stops falling.
+pub spec fn Drop.bottom(self, curve: Curve) -> Ratio {
+  segment = curve.segments.get(@segment) else return Ratio.whole(0)
+  if @shape == :cliff { segment.span.start.at.value() } else { segment.span.end.at.value() }
+}
+
+// No drop is a loss of nothing, or a gain.
+pub proof fn Drop.loses(self, curve: Curve) {
+  require @is_in(curve)
+  claim @income_after(curve).is_below(@income_before(curve))
+
+  segment = curve.segments[@segment]
+  if @shape == :slope {
+    segment.income.falls_everywhere_or_nowhere(
+      segment.span.start.at.value(),
+      segment.span.end.at.value(),
+    )
+  }
 }
 
 pub fn Drop.amount(self, curve: Curve, rule: Size) -> Change {

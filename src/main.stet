@@ -46,6 +46,12 @@ fn refusal(file: cli.File, mistake: Mistake) -> Failure {
 }
 
 fn analyze_all(rulebook: Rulebook, households: [Household], options: Options) -> List<Analysis> {
+  claim if succeeds {
+    result.size == households.size and every at, household in households {
+      result[at].is_right_for(rulebook.rules, household, options.from, options.to)
+    }
+  }
+
   households.map(household => analyze(rulebook, household, options.from, options.to)) catch e {
     fail match e {
       Mistake(mistake) => refusal(options.rules, mistake)

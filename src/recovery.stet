@@ -13,19 +13,7 @@ part lemmas/recovery
 // never is within the curve's range.
 pub fn find_recovery(curve: Curve, drop: Drop) -> Edge? {
   proved require drop.is_in(curve)
-
-  // The household is worse off all the way from the drop to its recovery.
-  claim if succeeds { is_worse_off_until(curve, drop, result) }
-
-  // And there it has recovered.
-  claim if succeeds and result is some(edge) {
-    any at in first_after(drop)..curve.segments.size {
-      has_reached(curve.segments[at], drop.income_before(curve), edge)
-    }
-  }
-
-  // Nobody is told that they've recovered at earnings that are short of the drop.
-  claim if succeeds and result is some(edge) { is_past_drop(curve, drop, edge) }
+  claim if succeeds { is_recovery(curve, drop, result) }
 
   level = drop.income(curve).before
   spec before = drop.income_before(curve)
@@ -42,6 +30,21 @@ pub fn find_recovery(curve: Curve, drop: Drop) -> Edge? {
 
   proof shortfalls_join(curve, drop, curve.segments.size, none)
   none
+}
+
+pub spec fn is_recovery(curve: Curve, drop: Drop, recovery: Edge?) -> Bool {
+  // The household is worse off all the way from the drop to its recovery.
+  if not is_worse_off_until(curve, drop, recovery) { return false }
+  edge = recovery else return true
+
+  // Nobody is told that they've recovered at earnings that are short of the drop.
+  if not is_past_drop(curve, drop, edge) { return false }
+
+  // And there it has recovered.
+  any at, segment in curve.segments {
+    (at > drop.segment or (at == drop.segment and drop.shape == :cliff))
+      and has_reached(segment, drop.income_before(curve), edge)
+  }
 }
 
 // A slope's own segment only gets worse, so the search starts after it.

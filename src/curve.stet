@@ -31,6 +31,35 @@ pub proof fn Curve.is_in_order(self, earlier: Size, later: Size, earnings: Ratio
   if earlier < later - 1 { @is_in_order(earlier, later - 1, earnings) }
 }
 
+pub proof fn Curve.holds_segment(self, at: Size, earnings: Ratio) {
+  require at < @segments.size
+  claim if @segments[at].span.start.is_passed_by(earnings) { @span.start.is_passed_by(earnings) }
+  claim if @span.end.is_passed_by(earnings) { @segments[at].span.end.is_passed_by(earnings) }
+
+  last = @segments.size - 1
+  edges_are_passed_in_order(@segments[0].span.start, @segments[0].span.end, earnings)
+  edges_are_passed_in_order(@segments[last].span.start, @span.end, earnings)
+  if at > 0 and @segments[at].span.start.is_passed_by(earnings) { @is_in_order(0, at, earnings) }
+  if at < last and @span.end.is_passed_by(earnings) { @is_in_order(at, last, earnings) }
+}
+
+// Whether these earnings are in the range, and some lower earnings in it give more income.
+pub spec fn Curve.is_worse_off_at(self, earnings: Ratio) -> Bool {
+  any segment in @segments {
+    segment.span.has(earnings) and @gives_more_below(earnings, segment.income.value(earnings))
+  }
+}
+
+pub spec fn Curve.gives_more_below(self, earnings: Ratio, income: Ratio) -> Bool {
+  any segment in @segments {
+    any lower: Ratio {
+      segment.span.has(lower)
+        and lower.is_below(earnings)
+        and income.is_below(segment.income.value(lower))
+    }
+  }
+}
+
 // Whether the segments run from `start` to `end`, and each begins where the one before it ends.
 spec fn tiles(segments: [Segment], start: Edge, end: Edge) -> Bool {
   if segments.size == 0 { return start == end }

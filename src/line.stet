@@ -84,6 +84,26 @@ pub proof fn Line.falls_everywhere_or_nowhere(self, low: Ratio, high: Ratio) {
     == @rise.value() * distance * @scale.value()
 }
 
+// Some earnings between `from` and `toward`, so close to `from` that the line is still above the
+// level there.
+pub spec fn Line.still_above(self, level: Ratio, from: Ratio, toward: Ratio) -> Ratio {
+  opaque
+
+  claim if level.is_below(@value(from)) { level.is_below(@value(result)) }
+  claim if from.is_below(toward) { from.is_below(result) and result.is_below(toward) }
+  claim if toward.is_below(from) { toward.is_below(result) and result.is_below(from) }
+
+  weight = 1 + max(0, level.minus(@value(toward)).top)
+  close = Ratio {
+    top: weight * from.top + toward.top,
+    bottom: weight * from.bottom + toward.bottom,
+  }
+
+  prove @value(close).minus(level).top
+    == weight * @value(from).minus(level).top + @value(toward).minus(level).top
+  close
+}
+
 // The amount at no earnings.
 pub fn Line.intercept(self) -> Fraction { Fraction.reduced(@base, @scale) }
 

@@ -1,7 +1,7 @@
 // The earnings that a household needs to get back the income it had before a drop.
 import ./crossings { Crossings, WrongCrossing }
 import ./curve { Curve, Segment }
-import ./drops { Drop }
+import ./drops { Drop, touches }
 import ./fraction { Fraction }
 import ./line { Line }
 import ./ratio { Ratio, equality_chains }
@@ -47,6 +47,40 @@ pub spec fn is_recovery(curve: Curve, drop: Drop, recovery: Edge?) -> Bool {
   }
 }
 
+// The earnings from a drop until its recovery.
+pub spec fn shortfall(curve: Curve, drop: Drop, recovery: Edge?) -> Span {
+  if not drop.is_in(curve) { return curve.span }
+  Span { start: drop.start(curve), end: recovery else curve.span.end }
+}
+
+// Nobody is warned of a loss that isn't real.
+pub proof fn shortfall_is_real(curve: Curve, drop: Drop, recovery: Edge?, x: Ratio) {
+  require drop.is_in(curve),
+    is_recovery(curve, drop, recovery),
+    shortfall(curve, drop, recovery).has(x)
+  claim curve.is_worse_off_at(x)
+
+  curve.holds_segment(drop.segment, x)
+  if recovery is some(edge) {
+    prove every at, segment in curve.segments {
+      if has_reached(segment, drop.income_before(curve), edge) {
+        not curve.span.end.is_passed_by(x)
+      }
+    } by {
+      curve.holds_segment(at, x)
+      reached_edge_is_inside(segment, drop.income_before(curve), edge, x)
+    }
+  }
+
+  prove curve.span.has(x)
+  curve.covers_once(x)
+  prove every segment in curve.segments {
+    if segment.span.has(x) { curve.gives_more_below(x, segment.income.value(x)) }
+  } by {
+    drop.had_more(curve, x, segment.income.value(x))
+  }
+}
+
 // A slope's own segment only gets worse, so the search starts after it.
 fn first_after(drop: Drop) -> Int {
   if drop.shape == :cliff { drop.segment } else { drop.segment + 1 }
@@ -76,7 +110,7 @@ spec fn is_past_drop(curve: Curve, drop: Drop, edge: Edge) -> Bool {
 
 // Whether income is at least `level` for the first earnings past the edge. Past an exclusive edge
 // there are no first earnings, so income has to start out higher, or level and not falling.
-spec fn has_reached(segment: Segment, level: Ratio, edge: Edge) -> Bool {
+pub spec fn has_reached(segment: Segment, level: Ratio, edge: Edge) -> Bool {
   order = segment.income.value(edge.at.value()).order(level)
   match edge.side {
     :below => segment.span.has(edge.at.value()) and order >= 0

@@ -1,7 +1,7 @@
 part of drops
 
 // Whether x is in the segment, or at one of its ends.
-spec fn touches(segment: Segment, x: Ratio) -> Bool {
+pub spec fn touches(segment: Segment, x: Ratio) -> Bool {
   not x.is_below(segment.span.start.at.value()) and not segment.span.end.at.value().is_below(x)
 }
 
@@ -34,5 +34,31 @@ proof fn never_falls(curve: Curve, first: Size, low: Ratio, last: Size, high: Ra
     never_falls(curve, first, low, last - 1, edge)
     never_falls_within(curve, last, edge, high)
     order_chains(income, previous.income.value(edge), segment.income.value(edge))
+  }
+}
+
+// The income before a drop may only be a limit, but real earnings come as close to it as we like.
+pub proof fn Drop.had_more(self, curve: Curve, x: Ratio, income: Ratio) {
+  require @is_in(curve), @starts_by(curve, x), income.is_below(@income_before(curve))
+  claim curve.gives_more_below(x, income)
+
+  own = curve.segments[@segment]
+  start = own.span.start.at.value()
+  if @shape == :slope {
+    end = own.span.end.at.value()
+    lower = own.income.still_above(income, start, if x.is_below(end) { x } else { end })
+    prove own.span.has(lower) and lower.is_below(x)
+  } else {
+    previous = curve.segments[@segment - 1]
+    prove previous.span.end == own.span.start and previous.span.start.precedes(previous.span.end)
+    first = previous.span.start.at.value()
+    lower = if first.is_below(start) {
+      previous.income.still_above(income, start, first)
+    } else {
+      start
+    }
+
+    prove previous.span.has(lower)
+    prove lower.is_below(x) and income.is_below(previous.income.value(lower))
   }
 }

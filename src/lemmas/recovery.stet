@@ -67,3 +67,11 @@ proof fn recovery_is_past_drop(curve: Curve, drop: Drop, at: Size, edge: Edge) {
     if drop.segment < at { curve.is_in_order(drop.segment, at, x) }
   }
 }
+
+pub proof fn reached_edge_is_inside(segment: Segment, level: Ratio, edge: Edge, x: Ratio) {
+  require has_reached(segment, level, edge), segment.span.start.precedes(segment.span.end)
+  claim touches(segment, edge.at.value())
+    and not segment.income.value(edge.at.value()).is_below(level)
+  claim if edge.is_passed_by(x) { segment.span.start.is_passed_by(x) }
+  claim if segment.span.end.is_passed_by(x) { edge.is_passed_by(x) }
+}

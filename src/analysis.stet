@@ -1,17 +1,19 @@
 // All that's reported about one household.
 import ./calculation { Calculation }
 import ./curve { Curve, Segment }
-import ./drops { Change, Drop, Shape, find_drops }
+import ./drops { Change, Drop, Shape, are_all_drops, drops_start_in_order, find_drops, touches }
 import ./fraction { Fraction }
 import ./households { Household }
 import ./meaning { Situation, is_translation }
-import ./ratio { Ratio, equality_chains, equals_are_interchangeable }
-import ./recovery { find_recovery, is_recovery }
+import ./ratio { Ratio, equality_chains, equals_are_interchangeable, order_chains }
+import ./recovery {
+  find_recovery, has_reached, is_recovery, reached_edge_is_inside, shortfall_is_real,
+}
 import ./rulebook { Rule, Rulebook }
-import ./span { Edge, Span }
+import ./span { Edge, Span, are_apart, edges_are_passed_in_order, merged, starts_first }
 import ./translation { translate }
 
-part lemmas/analysis
+part lemmas/analysis, lemmas/worse_off
 
 pub data Analysis {
   household: Text,
@@ -72,7 +74,7 @@ pub fn analyze(
 
   Analysis {
     household: household.name,
-    worse_off: worse_off(findings, curve.span.end),
+    worse_off: worse_off(findings, proof_only(drops), curve),
     curve,
     findings,
   }
@@ -86,13 +88,25 @@ pub spec fn Analysis.is_right_for(
   first: Fraction,
   last: Fraction,
 ) -> Bool {
-  drops = find_drops(@curve)
   @household == household.name
     and @curve.span.start == Edge { side: :below, at: first }
     and @curve.span.end == Edge { side: :above, at: last }
     and (every segment in @curve.segments { applies_rules(segment, rules, household) })
-    and @findings.size == drops.size
-    and every at, finding in @findings { finding.describes(drops[at], @curve) }
+    and (any drops: List<Drop> { lists_drops(@findings, drops, @curve) })
+    and warns_exactly(@worse_off, @curve)
+}
+
+spec fn lists_drops(findings: [Finding], drops: [Drop], curve: Curve) -> Bool {
+  are_all_drops(drops, curve)
+    and findings.size == drops.size
+    and every at, finding in findings { finding.describes(drops[at], curve) }
+}
+
+// Whether the spans have just those earnings at which lower earnings would give more income.
+spec fn warns_exactly(spans: [Span], curve: Curve) -> Bool {
+  are_apart(spans) and every earnings: Ratio {
+    spans.any(span => span.has(earnings)) == curve.is_worse_off_at(earnings)
+  }
 }
 
 // Whether, at all the segment's earnings, its amounts are what the rules as written give, and its
@@ -114,7 +128,7 @@ spec fn Finding.describes(self, drop: Drop, curve: Curve) -> Bool {
   opaque
   drop.is_in(curve)
     and @shape == drop.shape
-    and @start == drop.start(curve)
+    and @start == drop.edge(curve)
     and @end.value() == drop.bottom(curve)
     and @income.before.value().equals(drop.income_before(curve))
     and @income.after.value().equals(drop.income_after(curve))
@@ -165,13 +179,26 @@ fn effects_of(drop: Drop, curve: Curve, rulebook: Rulebook) -> List<Effect> {
   effects
 }
 
-// A drop that starts before an earlier one has recovered starts from less income, so it recovers no
-// later. That leaves only the outermost drops to list.
-fn worse_off(findings: [Finding], end_of_range: Edge) -> List<Span> {
-  var spans = List<Span>()
-  for finding in findings {
-    if spans.last() is some(outer) and finding.start.is_before(outer.end) { continue }
-    spans.push(Span { start: finding.start, end: finding.recovery else end_of_range })
+// The earnings from the drop until its recovery.
+fn Finding.shortfall(self, curve: Curve) -> Span {
+  Span { start: @start, end: @recovery else curve.span.end }
+}
+
+fn worse_off(findings: [Finding], drops: ProofOnly<List<Drop>>, curve: Curve) -> List<Span> {
+  proved require lists_drops(findings, drops, curve)
+  claim warns_exactly(result, curve)
+
+  shortfalls = findings.map(finding => finding.shortfall(curve))
+  prove every later, span in shortfalls {
+    every earlier in 0..later { starts_first(shortfalls[earlier], span) }
+  } by {
+    shortfalls_are_in_order(findings, drops, curve, earlier, later)
+  }
+
+  spans = merged(shortfalls)
+  prove every x: Ratio { spans.any(span => span.has(x)) == curve.is_worse_off_at(x) } by {
+    shortfalls_are_exact(findings, drops, curve, x)
+    prove is_warned(findings, curve, x) == shortfalls.any(span => span.has(x))
   }
 
   spans

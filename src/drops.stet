@@ -3,7 +3,7 @@ import ./curve { Curve, Segment }
 import ./fraction { Fraction }
 import ./line { Line }
 import ./ratio { Ratio, order_chains }
-import ./span { Edge }
+import ./span { Edge, edges_are_passed_in_order }
 
 part lemmas/drops
 
@@ -28,12 +28,15 @@ pub spec fn Drop.is_in(self, curve: Curve) -> Bool {
 // A segment's cliff comes before its slope.
 pub spec fn Drop.rank(self) -> Int { 2 * @segment + Int(@shape == :slope) }
 
-// Returns each drop once, in order of earnings.
-pub fn find_drops(curve: Curve) -> List<Drop> {
-  claim every drop: Drop { result.has(drop) == drop.is_in(curve) }
-  claim every later, drop in result {
-    every earlier in 0..later { result[earlier].rank() < drop.rank() }
+// Whether each drop is listed once, in order of earnings, and nothing else is.
+pub spec fn are_all_drops(drops: [Drop], curve: Curve) -> Bool {
+  (every drop: Drop { drops.has(drop) == drop.is_in(curve) }) and every later, drop in drops {
+    every earlier in 0..later { drops[earlier].rank() < drop.rank() }
   }
+}
+
+pub fn find_drops(curve: Curve) -> List<Drop> {
+  claim are_all_drops(result, curve)
 
   var drops = List<Drop>()
   for at, segment in curve.segments {
@@ -82,12 +85,34 @@ spec fn has_no_drop(curve: Curve, first: Size, last: Size) -> Bool {
 
 // The edge past which the household first has less than it had before the drop.
 pub fn Drop.start(self, curve: Curve) -> Edge {
+  claim result == @edge(curve)
   claim every earnings: Ratio { result.is_passed_by(earnings) == @starts_by(curve, earnings) }
 
   start = curve.segments[@segment].span.start
   match @shape {
     :cliff => start
     :slope => Edge.above(start.at)
+  }
+}
+
+pub proof fn drops_start_in_order(curve: Curve, earlier: Drop, later: Drop, earnings: Ratio) {
+  require earlier.is_in(curve), later.is_in(curve), earlier.rank() < later.rank()
+  claim if later.starts_by(curve, earnings) { earlier.starts_by(curve, earnings) }
+
+  if earlier.segment < later.segment and later.starts_by(curve, earnings) {
+    curve.is_in_order(earlier.segment, later.segment, earnings)
+    span = curve.segments[earlier.segment].span
+    prove span.start.precedes(span.end)
+    edges_are_passed_in_order(span.start, span.end, earnings)
+  }
+}
+
+pub spec fn Drop.edge(self, curve: Curve) -> Edge {
+  segment = curve.segments.get(@segment) else return curve.span.end
+  if @shape == :cliff {
+    segment.span.start
+  } else {
+    Edge { side: :above, at: segment.span.start.at }
   }
 }
 

@@ -49,8 +49,7 @@ pub spec fn is_recovery(curve: Curve, drop: Drop, recovery: Edge?) -> Bool {
 
 // The earnings from a drop until its recovery.
 pub spec fn shortfall(curve: Curve, drop: Drop, recovery: Edge?) -> Span {
-  if not drop.is_in(curve) { return curve.span }
-  Span { start: drop.start(curve), end: recovery else curve.span.end }
+  Span { start: drop.edge(curve), end: recovery else curve.span.end }
 }
 
 // Nobody is warned of a loss that isn't real.

@@ -23,6 +23,14 @@ pub spec fn Edge.precedes(self, other: Edge) -> Bool {
 
 pub proof fn edges_are_passed_in_order(first: Edge, second: Edge, earnings: Ratio) {
   claim if first.precedes(second) and second.is_passed_by(earnings) { first.is_passed_by(earnings) }
+  claim if not first.precedes(second) and first.is_passed_by(earnings) {
+    second.is_passed_by(earnings)
+  }
+}
+
+pub proof fn edge_order_chains(a: Edge, b: Edge, c: Edge) {
+  claim if a.precedes(b) and b.precedes(c) { a.precedes(c) }
+  claim if a.precedes(b) and not c.precedes(b) { a.precedes(c) }
 }
 
 pub fn Edge.is_before(self, other: Edge) -> Bool {
@@ -53,6 +61,82 @@ pub fn Span.includes_start(self) -> Bool { @start.side == :below }
 pub fn Span.includes_end(self) -> Bool { @end.side == :above }
 
 pub fn Span.is_point(self) -> Bool { @start.at.compare(@end.at) == 0 }
+
+// Joins the spans that overlap. Two that only meet at an edge stay apart.
+pub fn merged(spans: [Span]) -> List<Span> {
+  proved require every later, span in spans {
+    every earlier in 0..later { starts_first(spans[earlier], span) }
+  }
+
+  claim are_apart(result)
+  claim every x: Ratio {
+    result.any(span => span.has(x)) == spans.any(span => span.has(x))
+  }
+
+  var done = List<Span>()
+  for at, span in spans {
+    invariant are_apart(done)
+    invariant every x: Ratio {
+      done.any(it => it.has(x)) == any i in 0..at { spans[i].has(x) }
+    }
+
+    invariant every it in done {
+      every i in at..spans.size { starts_first(it, spans[i]) }
+    }
+
+    add_span(edit done, span)
+  }
+
+  done
+}
+
+fn add_span(edit spans: List<Span>, span: Span) {
+  proved require are_apart(spans) and every it in spans { starts_first(it, span) }
+  claim are_apart(spans)
+  claim every x: Ratio {
+    spans.any(it => it.has(x)) == ((old spans).any(it => it.has(x)) or span.has(x))
+  }
+
+  claim every it in spans {
+    it.start == span.start or any was in old spans { it.start == was.start }
+  }
+
+  if not span.start.is_before(span.end) { return }
+  if edit spans.last() is some(last) and span.start.is_before(last.end) {
+    prove every x: Ratio {
+      if last.end.is_passed_by(x) { span.start.is_passed_by(x) }
+    } by {
+      edges_are_passed_in_order(span.start, last.end, x)
+    }
+
+    prove every x: Ratio {
+      if last.end.precedes(span.end) {
+        if span.end.is_passed_by(x) { last.end.is_passed_by(x) }
+      } else {
+        if last.end.is_passed_by(x) { span.end.is_passed_by(x) }
+      }
+    } by {
+      edges_are_passed_in_order(last.end, span.end, x)
+    }
+
+    proof edge_order_chains(last.start, last.end, span.end)
+    if last.end.is_before(span.end) { last.end = span.end }
+  } else {
+    spans.push(span)
+  }
+}
+
+pub spec fn starts_first(a: Span, b: Span) -> Bool {
+  every x: Ratio {
+    if b.start.is_passed_by(x) { a.start.is_passed_by(x) }
+  }
+}
+
+// Whether the spans are in order, none is empty, and no two overlap.
+pub spec fn are_apart(spans: [Span]) -> Bool {
+  (every span in spans { span.start.precedes(span.end) })
+    and every at in 1..spans.size { not spans[at].start.precedes(spans[at - 1].end) }
+}
 
 pub Span is Shown {
   // Such as "100 <= earnings < 1,200.50".

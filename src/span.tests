@@ -13,3 +13,14 @@ test "edges are in order of their numbers, and then of their sides" {
   (i, j) = (each(0..4), each(0..4))
   expect edges[i].is_before(edges[j]) == (i < j)
 }
+
+test "spans that overlap are joined, and those that only meet aren't" {
+  spans = [
+    Span.through(number("1"), number("5")),
+    Span.through(number("2"), number("3")),
+    Span.between(number("4"), number("6")),
+    Span.through(number("6"), number("7")),
+    Span.between(number("8"), number("8")),
+  ]
+  expect merged(spans).map(span => "{span}") == ["1 <= earnings < 6", "6 <= earnings <= 7"]
+}

@@ -1,4 +1,5 @@
 // All that's reported about one household.
+import ./blame { Effect, effects_of, lists_effects }
 import ./calculation { Calculation }
 import ./curve { Curve, Segment }
 import ./drops { Change, Drop, Shape, are_all_drops, drops_start_in_order, find_drops, touches }
@@ -41,13 +42,6 @@ pub fn Finding.loss(self) -> Fraction {
 // The income that's lost for each extra 1 earned, or none for a cliff.
 pub fn Finding.loss_rate(self) -> Fraction? { @end.minus(@start.at).reciprocal()?.times(@loss()) }
 
-pub data Effect {
-  rule: Text,
-  amount: Change,
-  gain: Fraction,       // What that adds to income.
-  sources: List<Text>,  // The rules that it depends on, and that change there too.
-}
-
 pub fn analyze(
   rulebook: Rulebook,
   household: Household,
@@ -68,6 +62,9 @@ pub fn analyze(
   for done, drop in drops {
     invariant findings.size == done
       and every at, finding in findings { finding.describes(drops[at], curve) }
+    invariant every at, finding in findings {
+      finding.blames_rightly(drops[at], curve, rulebook.rules)
+    }
 
     findings.push(explain(drop, curve, rulebook))
   }
@@ -92,7 +89,10 @@ pub spec fn Analysis.is_right_for(
     and @curve.span.start == Edge { side: :below, at: first }
     and @curve.span.end == Edge { side: :above, at: last }
     and (every segment in @curve.segments { applies_rules(segment, rules, household) })
-    and (any drops: List<Drop> { lists_drops(@findings, drops, @curve) })
+    and (any drops: List<Drop> {
+      lists_drops(@findings, drops, @curve)
+        and every at, finding in @findings { finding.blames_rightly(drops[at], @curve, rules) }
+    })
     and warns_exactly(@worse_off, @curve)
 }
 
@@ -136,9 +136,17 @@ spec fn Finding.describes(self, drop: Drop, curve: Curve) -> Bool {
     and is_recovery(curve, drop, @recovery)
 }
 
+spec fn Finding.blames_rightly(self, drop: Drop, curve: Curve, rules: [Rule]) -> Bool {
+  opaque
+  lists_effects(@responsible, -1, drop, curve, rules)
+    and lists_effects(@offsetting, 1, drop, curve, rules)
+}
+
 fn explain(drop: Drop, curve: Curve, rulebook: Rulebook) -> Finding {
   proved require drop.is_in(curve)
-  claim if succeeds { result.describes(drop, curve) }
+  claim if succeeds {
+    result.describes(drop, curve) and result.blames_rightly(drop, curve, rulebook.rules)
+  }
 
   proof drop.loses(curve)
   income = drop.income(curve)
@@ -148,35 +156,17 @@ fn explain(drop: Drop, curve: Curve, rulebook: Rulebook) -> Finding {
     income.before.value(),
     drop.income_before(curve),
   )
-  effects = effects_of(drop, curve, rulebook)
+  (responsible, offsetting) = effects_of(drop, curve, rulebook)
   span = curve.segments[drop.segment].span
   Finding {
     shape: drop.shape,
     start: drop.start(curve),
     end: if drop.shape == :cliff { span.start.at } else { span.end.at },
     income,
-    responsible: effects.filter(effect => effect.gain.sign() < 0),
-    offsetting: effects.filter(effect => effect.gain.sign() > 0),
+    responsible,
+    offsetting,
     recovery: find_recovery(curve, drop),
   }
-}
-
-fn effects_of(drop: Drop, curve: Curve, rulebook: Rulebook) -> List<Effect> {
-  var effects = List<Effect>()
-  for at, rule in rulebook.rules {
-    if not drop.disturbs(curve, at) { continue }
-    amount = drop.amount(curve, at)
-    sources = rulebook.sources(at, source => drop.disturbs(curve, source))
-    effects.push(Effect {
-      rule: rule.name,
-      amount,
-      gain: amount.gain().times(Fraction.whole(rule.kind.weight)),
-      sources: sources.map(source => rulebook.rules[source].name),
-    })
-  }
-
-  effects.sort_with((a, b) => a.gain.compare(b.gain) < 0)
-  effects
 }
 
 // The earnings from the drop until its recovery.

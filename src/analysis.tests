@@ -173,6 +173,13 @@ test "a drop always has a rule to blame, and the effects add up to its loss" (sa
   }
 }
 
+test "the costliest rule is always named first" (sample: Sample) {
+  for finding in analysis_of(sample).findings {
+    gains = finding.responsible.map(effect => effect.gain)
+    for at in 1..gains.size { expect gains[at - 1].compare(gains[at]) <= 0 }
+  }
+}
+
 test "income is short from a drop until its recovery, and is back there" (sample: Sample) {
   analysis = analysis_of(sample)
   outcomes = probes(analysis, tiny).map(earnings => sample.apply(earnings))

@@ -172,15 +172,33 @@ pub proof fn Drop.loses(self, curve: Curve) {
 }
 
 pub fn Drop.amount(self, curve: Curve, rule: Size) -> Change {
+  claim if @is_in(curve) { result.before.value().equals(@amount_before(curve, rule)) }
+  claim if @is_in(curve) { result.after.value().equals(@amount_after(curve, rule)) }
+
   @change(curve, segment => segment.amounts[rule])
+}
+
+pub spec fn Drop.amount_before(self, curve: Curve, rule: Size) -> Ratio {
+  source = curve.segments.get(if @shape == :cliff { @segment - 1 } else { @segment })
+  line = source?.amounts.get(rule) else return Ratio.whole(0)
+  line.value(@edge(curve).at.value())
+}
+
+pub spec fn Drop.amount_after(self, curve: Curve, rule: Size) -> Ratio {
+  line = curve.segments.get(@segment)?.amounts.get(rule) else return Ratio.whole(0)
+  line.value(@bottom(curve))
 }
 
 // Whether a rule's amount jumps or bends at a cliff, or moves along a slope.
 pub fn Drop.disturbs(self, curve: Curve, rule: Size) -> Bool {
+  claim if not result {
+    @amount_before(curve, rule).equals(@amount_after(curve, rule))
+  }
+
   line = curve.segments[@segment].amounts[rule]
   match @shape {
     :cliff => line != curve.segments[@segment - 1].amounts[rule]
-    :slope => line.slope().sign() != 0
+    :slope => not line.is_level()
   }
 }
 

@@ -1,6 +1,7 @@
 // The report that's for programs to read. Numbers are strings, since JSON has no exact fractions.
 import json { Json }
-import ./analysis { Analysis, Effect, Finding }
+import ./analysis { Analysis, Finding }
+import ./blame { Effect }
 import ./curve { Segment }
 import ./drops { Shape }
 import ./fraction { Fraction }

@@ -65,7 +65,19 @@ pub fn Line.times(self, rate: Fraction) -> Line {
 }
 
 // How much the amount changes for each extra 1 that's earned.
-pub fn Line.slope(self) -> Fraction { Fraction.reduced(@rise, @scale) }
+pub fn Line.slope(self) -> Fraction {
+  claim result.value().equals(@value(Ratio.whole(1)).minus(@value(Ratio.whole(0))))
+
+  Fraction.reduced(@rise, @scale)
+}
+
+pub fn Line.is_level(self) -> Bool {
+  claim if result {
+    every a: Ratio, b: Ratio { @value(a).equals(@value(b)) }
+  }
+
+  @rise.is_zero()
+}
 
 pub spec fn Line.falls(self) -> Bool { @rise.value() < 0 }
 

@@ -50,6 +50,10 @@ pub proof fn equals_are_interchangeable(a: Ratio, same_a: Ratio, b: Ratio, same_
   claim a.order(b) == same_a.order(same_b)
 }
 
+pub proof fn equals_have_one_sign(a: Ratio, b: Ratio) {
+  claim if a.equals(b) { a.top.sign() == b.top.sign() }
+}
+
 pub proof fn order_chains(a: Ratio, b: Ratio, c: Ratio) {
   claim if not b.is_below(a) and not c.is_below(b) { not c.is_below(a) }
 }

@@ -1,7 +1,8 @@
 // The report that's for people to read.
 import printf
 import unicode
-import ./analysis { Analysis, Effect, Finding }
+import ./analysis { Analysis, Finding }
+import ./blame { Effect }
 import ./curve { Curve }
 import ./drops { Change }
 import ./fraction { Fraction }

@@ -1,7 +1,5 @@
-import ./helpers { analysis_for, number }
-import ./households { parse_households }
+import ./helpers { analysis_for, analysis_of, number }
 import ./model { Sample }
-import ./parser { parse_rules }
 
 fn findings(rules: Str) -> List<Finding> { analysis_for(rules, "0", "1000").findings }
 
@@ -72,15 +70,6 @@ test "one point may be all that's safe, or all that's worse" {
 test "a jump that recovers and then falls at once begins a range of its own" {
   rules = "benefit a\nadd 50 if earnings < 100\nadd 400 - 2 * earnings if earnings > 120 and earnings < 130"
   expect ranges(rules) == ["100 <= earnings <= 120", "120 < earnings < 280"]
-}
-
-fn analysis_of(sample: Sample) -> Analysis {
-  analyze(
-    Rulebook(parse_rules(sample.rules_text())),
-    parse_households(sample.households_text())[0],
-    number(sample.first_text()),
-    number(sample.last_text()),
-  )
 }
 
 // Both are far smaller than any segment or loss that the sample rules can make.

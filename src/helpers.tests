@@ -3,6 +3,7 @@ import ./curve { Curve }
 import ./fraction { Fraction }
 import ./households { parse_households }
 import ./line { Line }
+import ./model { Sample }
 import ./parser { parse_rules }
 import ./rulebook { Rulebook }
 
@@ -20,4 +21,11 @@ pub fn analysis_for(rules: Str, first: Str, last: Str) -> Analysis {
 
 pub fn curve_for(rules: Str, first: Str, last: Str) -> Curve {
   analysis_for(rules, first, last).curve
+}
+
+pub fn rulebook_of(sample: Sample) -> Rulebook { Rulebook(parse_rules(sample.rules_text())) }
+
+pub fn analysis_of(sample: Sample) -> Analysis {
+  household = parse_households(sample.households_text())[0]
+  analyze(rulebook_of(sample), household, number(sample.first_text()), number(sample.last_text()))
 }

@@ -2,10 +2,12 @@
 import json { Json }
 import ./analysis { Analysis, Finding }
 import ./blame { Effect }
+import ./calculation { is_met }
 import ./curve { Segment }
 import ./drops { Shape }
 import ./fraction { Fraction }
 import ./line { Line }
+import ./ratio { Ratio }
 import ./rulebook { Rulebook }
 import ./span { Edge, Span }
 
@@ -57,9 +59,26 @@ pub fn json_report(analyses: [Analysis], rulebook: Rulebook) -> Text {
   json.encode(Report { households }) + "\n"
 }
 
-fn lower_bound(edge: Edge) -> Bound { Bound { earnings: edge.at, inclusive: edge.side == :below } }
+fn lower_bound(edge: Edge) -> Bound {
+  claim every earnings: Ratio {
+    edge.is_passed_by(earnings) == is_met(
+      earnings,
+      if result.inclusive { :at_least } else { :above },
+      result.earnings.value(),
+    )
+  }
 
-fn upper_bound(edge: Edge) -> Bound { Bound { earnings: edge.at, inclusive: edge.side == :above } }
+  Bound { earnings: edge.at, inclusive: edge.side == :below }
+}
+
+fn upper_bound(edge: Edge) -> Bound {
+  claim every earnings: Ratio {
+    edge.is_passed_by(earnings)
+      != is_met(earnings, if result.inclusive { :at_most } else { :below }, result.earnings.value())
+  }
+
+  Bound { earnings: edge.at, inclusive: edge.side == :above }
+}
 
 fn range(span: Span) -> Range {
   Range { from: lower_bound(span.start), to: upper_bound(span.end) }
@@ -101,5 +120,11 @@ fn segment_entry(segment: Segment, rulebook: Rulebook) -> SegmentEntry {
 }
 
 fn line_entry(line: Line) -> LineEntry {
+  claim every earnings: Ratio {
+    result.intercept.value().plus(result.slope.value().times(earnings)).equals(line.value(earnings))
+  } by {
+    line.has_equation(result.slope.value(), result.intercept.value(), earnings)
+  }
+
   LineEntry { intercept: line.intercept(), slope: line.slope() }
 }

@@ -1,4 +1,5 @@
 import system { FakeDisk, FakeEnv, FakeLog, FakeStdout }
+import ./calculation { Node }
 import ./crossings { Crossings }
 
 const rules = """
@@ -63,6 +64,27 @@ test "each drop is listed with its rules and its recovery" {
     """
 }
 
+test "the text keeps exclusive edges, single points and level stretches apart" {
+  Fs.files["rules"] = copy "tax a\nadd 5 if earnings = -1\nadd earnings if earnings > 0".bytes
+  expect command("rules homes --from -2 --to 3 --segments") == 0
+  expect Stdout.out == """
+    Ada: 1 drop for -2 <= earnings <= 3
+      Worse off than on lower earnings: earnings = -1
+
+      Cliff when earnings reach -1
+        Total income falls by 5, from -1 to -6.
+        a costs 5: it goes from 0 to 5.
+        Income recovers when earnings go above -1.
+
+      Segment              Total income
+      -2 <= earnings < -1  0 + 1 * earnings
+      earnings = -1        -5 + 1 * earnings
+      -1 < earnings <= 0   0 + 1 * earnings
+      0 < earnings <= 3    0
+
+    """
+}
+
 test "the JSON report has exact numbers, and says which edges are inclusive" {
   Fs.files["rules"] = copy "benefit aid\nadd 100 / 3 if earnings <= 10".bytes
   expect command("rules homes --to 50 --json") == 0
@@ -118,4 +140,24 @@ test "a wrong command line or a missing file exits with 2" {
 test "nothing is reported if Python misses a crossing" {
   Crossings.of_choices.answer_next([])
   expect command("rules homes --to 2000") == 4 and Stdout.out == ""
+}
+
+type BrokenPython {}
+
+BrokenPython is Crossings {
+  fn of_choices(self, _nodes: [Node], _low: Fraction, _high: Fraction) -> List<Fraction> {
+    fail glue.LibraryError { message: "out of memory" }
+  }
+
+  forward of_level
+}
+
+test "nothing is reported if Python fails" {
+  with Crossings = BrokenPython {} { expect command("rules homes --to 2000") == 4 }
+  expect Log.lines == ["cliffs: Python failed: out of memory"] and Stdout.out == ""
+}
+
+test "a report that can't be written exits with 3" {
+  Stdout.lost = true
+  expect command("rules homes --to 2000") == 3
 }

@@ -6,12 +6,12 @@ import ./drops { Change, Drop, Shape, are_all_drops, drops_start_in_order, find_
 import ./fraction { Fraction }
 import ./households { Household }
 import ./meaning { Situation, is_translation }
-import ./ratio { Ratio, equality_chains, equals_are_interchangeable, order_chains }
+import ./ratio { Ratio, equals_are_interchangeable }
 import ./recovery {
   find_recovery, has_reached, is_recovery, reached_edge_is_inside, shortfall_is_real,
 }
 import ./rulebook { Rule, Rulebook }
-import ./span { Edge, Span, are_apart, edges_are_passed_in_order, merged, starts_first }
+import ./span { Edge, Span, are_apart, merged, starts_first }
 import ./translation { translate }
 
 part lemmas/analysis, lemmas/worse_off
@@ -188,7 +188,6 @@ fn worse_off(findings: [Finding], drops: ProofOnly<List<Drop>>, curve: Curve) ->
   spans = merged(shortfalls)
   prove every x: Ratio { spans.any(span => span.has(x)) == curve.is_worse_off_at(x) } by {
     shortfalls_are_exact(findings, drops, curve, x)
-    prove is_warned(findings, curve, x) == shortfalls.any(span => span.has(x))
   }
 
   spans

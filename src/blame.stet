@@ -91,14 +91,8 @@ fn effect_of(at: Size, drop: Drop, curve: Curve, rulebook: Rulebook) -> Effect? 
     (before, after) = (drop.amount_before(curve, at), drop.amount_after(curve, at))
     weight = Ratio.whole(rule.kind.weight)
     equals_are_interchangeable(amount.after.value(), after, amount.before.value(), before)
-    equality_chains(
-      change.value(),
-      amount.after.value().minus(amount.before.value()),
-      after.minus(before),
-    )
     equals_are_interchangeable(change.value(), after.minus(before), weight, weight)
     equality_chains(gain.value(), change.value().times(weight), after.minus(before).times(weight))
-    cases rule.kind
   }
 
   proof equals_have_one_sign(gain.value(), gain_from(rule, at, drop, curve))

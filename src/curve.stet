@@ -37,10 +37,8 @@ pub proof fn Curve.holds_segment(self, at: Size, earnings: Ratio) {
   claim if @span.end.is_passed_by(earnings) { @segments[at].span.end.is_passed_by(earnings) }
 
   last = @segments.size - 1
-  edges_are_passed_in_order(@segments[0].span.start, @segments[0].span.end, earnings)
   edges_are_passed_in_order(@segments[last].span.start, @span.end, earnings)
   if at > 0 and @segments[at].span.start.is_passed_by(earnings) { @is_in_order(0, at, earnings) }
-  if at < last and @span.end.is_passed_by(earnings) { @is_in_order(at, last, earnings) }
 }
 
 // Whether these earnings are in the range, and some lower earnings in it give more income.

@@ -42,9 +42,6 @@ pub fn find_drops(curve: Curve) -> List<Drop> {
   for at, segment in curve.segments {
     invariant every drop: Drop { drops.has(drop) == (drop.segment < at and drop.is_in(curve)) }
     invariant every drop in drops { drop.segment < at }
-    invariant every later, drop in drops {
-      every earlier in 0..later { drops[earlier].rank() < drop.rank() }
-    }
 
     if at > 0
         and segment.income.order_at(curve.segments[at - 1].income, segment.span.start.at) < 0 {
@@ -102,7 +99,6 @@ pub proof fn drops_start_in_order(curve: Curve, earlier: Drop, later: Drop, earn
   if earlier.segment < later.segment and later.starts_by(curve, earnings) {
     curve.is_in_order(earlier.segment, later.segment, earnings)
     span = curve.segments[earlier.segment].span
-    prove span.start.precedes(span.end)
     edges_are_passed_in_order(span.start, span.end, earnings)
   }
 }

@@ -1,7 +1,7 @@
 // An amount that's a straight-line function of earnings.
 import big { Integer }
 import ./fraction { Fraction, without_factor }
-import ./ratio { Ratio, equality_chains, equals_are_interchangeable }
+import ./ratio { Ratio, equals_are_interchangeable }
 import ./span { Span }
 
 part lemmas/line
@@ -130,14 +130,7 @@ pub proof fn Line.has_equation(self, slope: Ratio, intercept: Ratio, earnings: R
 
   rise = Ratio { top: @rise.value(), bottom: @scale.value() }
   base = Ratio { top: @base.value(), bottom: @scale.value() }
-  equality_chains(slope, @value(Ratio.whole(1)).minus(@value(Ratio.whole(0))), rise)
-  equals_are_interchangeable(slope, rise, earnings, earnings)
   equals_are_interchangeable(intercept, base, slope.times(earnings), rise.times(earnings))
-  equality_chains(
-    intercept.plus(slope.times(earnings)),
-    base.plus(rise.times(earnings)),
-    @value(earnings),
-  )
 }
 
 pub fn Line.at(self, earnings: Fraction) -> Fraction {

@@ -18,6 +18,7 @@ pub fn find_recovery(curve: Curve, drop: Drop) -> Edge? {
   level = drop.income(curve).before
   spec before = drop.income_before(curve)
   for at in first_after(drop)..curve.segments.size {
+    // Income is short all through the segments that have been searched.
     invariant every done in first_after(drop)..at {
       is_short_until(curve.segments[done], before, none)
     }

@@ -129,14 +129,12 @@ pub fn Rulebook.new(take rules: List<Rule>) -> Rulebook {
 
   sorted = dependencies.reverse_toposort() catch circle { fail circle_mistake(rules, circle.nodes) }
   order = sorted.map(at => Size(at))
-  prove every at in 0..rules.size { order.has(at) }
   proof lists_each_once(order)
   prove every turn, at in order {
     every other, rule in rules {
       if rules[at].names(rule.name) { order[..turn].has(other) }
     }
   } by {
-    prove positions.get(rule.name) == some(other)
     prove links(rules, positions).has((at, other))
     prove sorted[..turn].has(u32(other))
   }
@@ -154,12 +152,6 @@ fn links(rules: [Rule], positions: Map<Text, Size>) -> List<(Int, Int)> {
 
   var found = List<(Int, Int)>()
   for at, rule in rules {
-    invariant every done in 0..at {
-      every name, source in positions {
-        if rules[done].names(name) { found.has((done, source)) }
-      }
-    }
-
     spec before = found
     mentions = rule.mentions()
     for name, _ in mentions {

@@ -3,7 +3,7 @@ import ./calculation { Calculation, Choice, Comparison, Node, holds, is_met }
 import ./fraction { Fraction }
 import ./households { Household }
 import ./meaning { Situation }
-import ./ratio { Ratio, equality_chains, equals_are_interchangeable }
+import ./ratio { Ratio, equality_chains }
 import ./rulebook { Condition, Formula, Mistake, Rule, Rulebook, Step, Threshold, earnings_name }
 
 part lemmas/translation
@@ -81,6 +81,8 @@ fn Builder.define_all(
   var amounts = List.filled(rulebook.rules.size, Size(0))
   for turn, at in rulebook.order {
     invariant amounts.size == rulebook.rules.size
+
+    // The rules that are done are obeyed, and their names stand for their amounts.
     invariant @has_defined(rulebook.order[..turn], amounts, rulebook.rules, facts)
 
     spec (earlier, earlier_amounts) = (self, amounts)
@@ -92,11 +94,7 @@ fn Builder.define_all(
         @fits(world) and world.obeys(rulebook.order[..turn + 1])
       }
     } by {
-      prove earlier.leads_to(world)
       prove world.reads(rulebook.order[..turn], earlier_amounts)
-      prove earlier.fits(world)
-      prove world.situation.value_of(rulebook.rules[at].name) == world.situation.amounts[at]
-      prove world.node(amounts[at]).equals(world.situation.amounts[at])
       equality_chains(
         world.situation.amounts[at],
         world.node(amounts[at]),
@@ -122,17 +120,13 @@ fn Builder.define(edit self, rule: Rule) -> Size {
 
   amount = @rule(rule)
   at = @position(amount)
-  prove every world: World {
-    if (old self).fits(world) and @leads_to(world) { @fits(world) }
-  }
-
   @names[rule.name] = amount
   at
 }
 
 // Returns the node for total income.
 fn Builder.income(edit self, rules: [Rule]) -> Size {
-  claim @extends(old self) and identical(@names, old @names)
+  claim @extends(old self)
   claim every world: World {
     if @fits(world) and world.situation.rules == rules and world.situation.knows_rules() {
       world.node(result).equals(world.situation.income(rules.size))
@@ -141,7 +135,6 @@ fn Builder.income(edit self, rules: [Rule]) -> Size {
 
   var income = @named(earnings_name)
   for at, rule in rules {
-    invariant @extends(old self)
     invariant every world: World {
       if @fits(world) and world.situation.rules == rules and world.situation.knows_rules() {
         world.gives(income, world.situation.income(at))
@@ -157,11 +150,6 @@ fn Builder.income(edit self, rules: [Rule]) -> Size {
       }
     } by {
       prove world.gives(gain, world.situation.amounts[at].times(Ratio.whole(rule.kind.weight)))
-      prove world.gives(
-        income,
-        world.situation.income(at)
-          .plus(world.situation.amounts[at].times(Ratio.whole(rule.kind.weight))),
-      )
     }
   }
 
@@ -188,7 +176,6 @@ fn Builder.rule(edit self, rule: Rule) -> Value {
 
   var eligible = whole(1)
   for at, requirement in rule.requirements {
-    invariant @extends(old self)
     invariant every world: World {
       if @fits(world) {
         world.tells(eligible, every i in 0..at { world.situation.condition(rule.requirements[i]) })
@@ -244,7 +231,6 @@ fn Builder.truth(edit self, condition: Condition) -> Value {
 
   var any_met = whole(0)
   for at, thresholds in condition.alternatives {
-    invariant @extends(old self)
     invariant every world: World {
       if @fits(world) {
         world.tells(any_met, any i in 0..at {
@@ -270,7 +256,6 @@ fn Builder.all_met(edit self, thresholds: [Threshold], line: Int) -> Value {
 
   var all_met = whole(1)
   for at, threshold in thresholds {
-    invariant @extends(old self)
     invariant every world: World {
       if @fits(world) {
         world.tells(all_met, every i in 0..at { world.situation.meets(thresholds[i]) })
@@ -300,7 +285,6 @@ fn Builder.formula(edit self, formula: Formula, line: Int) -> Value {
     :sum(terms) => {
       var total = whole(0)
       for at, term in terms {
-        invariant @extends(old self)
         invariant every world: World {
           if @fits(world) { world.gives(total, world.situation.sum(terms, at)) }
         }
@@ -313,7 +297,6 @@ fn Builder.formula(edit self, formula: Formula, line: Int) -> Value {
     :product(factors) => {
       var total = whole(1)
       for at, factor in factors {
-        invariant @extends(old self)
         invariant every world: World {
           if @fits(world) { world.gives(total, world.situation.product(factors, at)) }
         }

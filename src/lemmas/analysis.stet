@@ -19,13 +19,6 @@ proof fn translation_carries_over(
   } by {
     amounts = segment.amounts.map(line => line.value(earnings))
     situation = Situation { rules, facts: household.facts, earnings, amounts }
-    if segment.span.has(earnings) {
-      prove situation.comes_from(calculation)
-      equality_chains(
-        segment.income.value(earnings),
-        calculation.direct(calculation.income, earnings),
-        situation.income(rules.size),
-      )
-    }
+    if segment.span.has(earnings) { prove situation.comes_from(calculation) }
   }
 }

@@ -18,6 +18,7 @@ spec fn World.gives(self, value: Value, exact: Ratio) -> Bool {
   @value(value).equals(exact)
 }
 
+// Whether the value is 1 for true, or 0 for false.
 spec fn World.tells(self, value: Value, is_true: Bool) -> Bool {
   @gives(value, Ratio.whole(Int(is_true)))
 }
@@ -30,12 +31,14 @@ spec fn Builder.leads_to(self, world: World) -> Bool {
   @nodes.is_prefix_of(world.calculation.nodes)
 }
 
+// Whether the world has the builder's nodes, and each name has the value that it means there.
 spec fn Builder.fits(self, world: World) -> Bool {
   opaque
   @leads_to(world)
     and every name, value in @names { world.gives(value, world.situation.value_of(name)) }
 }
 
+// Nodes are only ever added, so what was known of the earlier builder still holds.
 spec fn Builder.extends(self, earlier: Builder) -> Bool {
   earlier.nodes.is_prefix_of(@nodes) and every world: World {
     if @fits(world) { earlier.fits(world) }
@@ -78,15 +81,14 @@ spec fn Builder.has_defined(
   }
 }
 
+// The builder's operations are claimed of the values that it has. These lemmas carry each one over
+// to the equal numbers that the rules mean.
 proof fn World.adds(self, total: Value, a: Value, x: Ratio, b: Value, y: Ratio) {
   about @gives(total, @value(a).plus(@value(b))), @gives(a, x), @gives(b, y)
 
   require @gives(total, @value(a).plus(@value(b))), @gives(a, x), @gives(b, y)
 
   claim @gives(total, x.plus(y))
-
-  equals_are_interchangeable(@value(a), x, @value(b), y)
-  equality_chains(@value(total), @value(a).plus(@value(b)), x.plus(y))
 }
 
 proof fn World.multiplies(self, total: Value, a: Value, x: Ratio, b: Value, y: Ratio) {
@@ -95,9 +97,6 @@ proof fn World.multiplies(self, total: Value, a: Value, x: Ratio, b: Value, y: R
   require @gives(total, @value(a).times(@value(b))), @gives(a, x), @gives(b, y)
 
   claim @gives(total, x.times(y))
-
-  equals_are_interchangeable(@value(a), x, @value(b), y)
-  equality_chains(@value(total), @value(a).times(@value(b)), x.times(y))
 }
 
 proof fn World.exceeds(self, over: Value, a: Value, x: Ratio, b: Value, y: Ratio) {
@@ -106,9 +105,6 @@ proof fn World.exceeds(self, over: Value, a: Value, x: Ratio, b: Value, y: Ratio
   require @gives(over, meaning.excess(@value(a), @value(b))), @gives(a, x), @gives(b, y)
 
   claim @gives(over, meaning.excess(x, y))
-
-  equals_are_interchangeable(@value(a), x, @value(b), y)
-  equality_chains(@value(over), meaning.excess(@value(a), @value(b)), meaning.excess(x, y))
 }
 
 proof fn World.inverts(self, number: Fraction, x: Ratio) {
@@ -117,8 +113,6 @@ proof fn World.inverts(self, number: Fraction, x: Ratio) {
   require @gives(:fixed(number), x)
 
   claim number.value().reciprocal().equals(x.reciprocal())
-
-  equals_are_interchangeable(number.value(), x, x, x)
 }
 
 proof fn World.compares(self, a: Value, x: Ratio, comparison: Comparison, b: Value, y: Ratio) {
@@ -127,8 +121,6 @@ proof fn World.compares(self, a: Value, x: Ratio, comparison: Comparison, b: Val
   require @gives(a, x), @gives(b, y)
 
   claim @meets(a, comparison, b) == is_met(x, comparison, y)
-
-  equals_are_interchangeable(@value(a), x, @value(b), y)
 }
 
 proof fn World.withdraws(self, left: Value, x: Ratio, y: Ratio) {
@@ -139,7 +131,6 @@ proof fn World.withdraws(self, left: Value, x: Ratio, y: Ratio) {
   claim @gives(left, meaning.withdrawn(x, y))
 
   prove meaning.smaller(x, meaning.excess(x, y)).equals(meaning.withdrawn(x, y))
-  equality_chains(@value(left), meaning.smaller(x, meaning.excess(x, y)), meaning.withdrawn(x, y))
 }
 
 proof fn World.deducts(self, total: Value, x: Ratio, y: Ratio) {

@@ -30,7 +30,6 @@ proof fn shortfalls_are_exact(findings: [Finding], drops: [Drop], curve: Curve, 
   prove every at, finding in findings {
     if finding.shortfall(curve).has(x) { curve.is_worse_off_at(x) }
   } by {
-    prove finding.describes(drops[at], curve)
     shortfall_is_real(curve, drops[at], finding.recovery, x)
   }
 
@@ -85,10 +84,7 @@ proof fn loss_is_warned(
     prove slope.is_in(curve) and slope.starts_by(curve, high)
     drop_is_warned(findings, drops, curve, slope, last, high)
   } else {
-    next = curve.segments[first + 1]
-    prove segment.span.end == next.span.start and next.span.start.precedes(next.span.end)
     prove income.is_below(segment.income.value(end))
-    if first + 1 < last { curve.is_in_order(first + 1, last, high) }
 
     cliff = Drop { shape: :cliff, segment: first + 1 }
     if cliff.is_in(curve) {
@@ -130,8 +126,6 @@ proof fn drop_is_warned(
           loss_is_warned(findings, drops, curve, at, edge.at.value(), last, high)
         }
       }
-    } else {
-      prove findings[index].shortfall(curve).has(high)
     }
   }
 }

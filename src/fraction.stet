@@ -37,7 +37,11 @@ pub fn without_factor(number: Integer, factor: Integer) -> Integer {
   division.quotient
 }
 
-pub fn Fraction.sign(self) -> Int { @numerator.sign() }
+pub fn Fraction.sign(self) -> Int {
+  claim result == @value().order(Ratio.whole(0))
+
+  @numerator.sign()
+}
 
 // Returns -1, 0 or 1, as this is less than, equal to or greater than `other`.
 pub fn Fraction.compare(self, other: Fraction) -> Int {

@@ -20,12 +20,14 @@
 - Each falling segment is a drop of its own, so a slope that bends, or ends in a cliff, is listed in parts.
 - Income that stays level isn't a drop, and nor is a loss that another rule makes up at the same point.
 - At an exclusive edge, the income before or after a drop is the amount that it comes ever closer to.
+- If income recovers with a jump and falls at once from there, the two worse-off ranges meet, and aren't joined.
 - A cliff just above `--to` isn't listed, since no raise within the range meets it.
 - The rules responsible are those that lower income across the drop, with the costliest first. A measure
   is never one, but is named beside a rule that depends on it, if it jumps, bends or moves there.
 - Where no threshold says which segment a shared point is in, as at a cap, both give the same amounts.
 - A circle is refused even if it runs through a step that applies to no household.
 - A step that a household's facts rule out is skipped, so a condition on them can guard a division.
+  Conditions and `only if` lines are tried in order, so a guard has to come before a division in them.
 - Amounts and earnings may be negative. Only `withdraw` stops at 0.
 - A name is ASCII letters, digits and `_`, doesn't start with a digit, and isn't `earnings`, `if`, `and`,
   `or`, `of` or `above`. Two rules, two households, or a rule and a column can't share one.

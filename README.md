@@ -68,20 +68,40 @@ in `household`, and these lists:
 - `segments`: each has `from`, `to`, and an `intercept` and a `slope` for `income` and each of the `rules`.
 
 ## What's proved, and what's tested
-The rules and a household's facts are first translated into a calculation of sums, rates and
-comparisons. Python's `fractions` module locates the crossings, in a sandbox. Its answers are checked on
-every run, and if they don't hold up, nothing is reported.
+The proofs begin with the rules and households once they've been parsed, and end with each household's
+results, before they're written out. src/meaning.stet says what the rules mean, and
+`Analysis.is_right_for` in src/analysis.stet gathers what's proved of the results. They rely on the claims
+of Stet's `big` and `graph` libraries.
 
-Whatever Python answers, these are **proved** of the results, for every rational amount of earnings:
-- Any earnings in the range are in exactly one segment, and no others are in any.
-- A segment gives the same total income and the same amount for each rule as doing the calculation
-  directly, including exactly at an inclusive or exclusive threshold.
-- The drops are just the places where income jumps down or slopes down, and a raise that passes none
-  never lowers income.
+These are **proved** of every run that gives results, for every rational amount of earnings:
+- Each household has its own results, over just the range that was asked for. Any earnings in that range
+  are in exactly one segment, and no others are in any.
+- A segment's amount for each rule is what that rule, as written, gives from the earnings, the
+  household's facts and the segment's amounts for the other rules. That includes earnings exactly at an
+  inclusive or exclusive threshold. Its total income is the earnings plus the benefits, less the taxes.
+- The drops are just the places where income jumps down or slopes down, each listed once and in order. A
+  raise that passes none never lowers income.
+- Each drop has its own start, bottom, and incomes before and after. Its loss is their difference, and is
+  more than 0.
 - From a drop until its recovery, or the end of the range if there's none, income is below what it was
   before the drop. At the recovery it's back.
+- The "worse off" ranges have just those earnings at which some lower earnings in the range give more.
+- The rules responsible for a drop are just those that lower income across it, and the offsetting ones
+  just those that raise it. Each is listed once, with its own amounts and its own cost or gain.
+- Rules that depend on each other in a circle are never accepted.
+- In the JSON, a bound is inclusive just when its edge is, and an intercept and a slope give their line.
 
-These are **only tested**: reading the files, translating the rules, refusing circles, that Python's
-answers pass the check, the size of each loss, which rules are blamed, the "worse off" ranges, and
-writing the reports. The tests include generated rules, which are compared with a separate, plain way of
-applying them.
+Python's `fractions` module locates the crossings, in a sandbox. Nothing is proved about it. Its answers
+are **checked on every run**, and if they don't hold up, nothing is reported.
+
+These are **only tested**:
+- Reading the command line, the rules and the households.
+- That good input gives results at all, without a refusal or a crash, and that Python's answers pass.
+- Refusing an unknown name or a division by zero, to which the proofs give the value 0.
+- That the costliest rule comes first, that a drop's effects add up to its loss, the rules that a blamed
+  one "depends on", and a slope's loss for each extra 1.
+- The rest of writing the reports, and the exit codes.
+
+The tests generate rules, households and ranges, with every kind of step, amount and condition. They
+compare the results and the JSON with a separate, plain way of applying the rules. test/large.py checks the
+built program's income, drops and recoveries on large inputs.

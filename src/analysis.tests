@@ -51,6 +51,18 @@ test "a lost benefit names the one behind it that ran out" {
   expect findings(rules)[0].responsible[0].sources == ["passport", "cash"]
 }
 
+test "a lost benefit names the one behind it that was withdrawn past a threshold" {
+  rules = """
+    benefit meals
+      add 40
+      only if cash > 20
+    benefit cash
+      add 50
+      withdraw 50% of earnings
+    """
+  expect findings(rules)[0].responsible[0].sources == ["cash"]
+}
+
 test "a rule isn't said to depend on a change that doesn't reach it" {
   rules = "tax a\nadd 2 * earnings + b\nmeasure b\nadd 1 if c >= 0\nmeasure c\nadd earnings"
   expect findings(rules)[0].responsible[0].sources == []

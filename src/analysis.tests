@@ -166,6 +166,38 @@ test "each drop shows what every rule costs or gives there" (sample: Sample) {
   }
 }
 
+// Earnings close to where the drop starts, in its slope's segment or the two that meet at its
+// cliff.
+fn earnings_around(finding: Finding, curve: Curve) -> List<Fraction> {
+  (at, step) = (finding.start.at, number(tiny))
+  nearby = [-2, -1, 0, 1, 2].map(steps => at.plus(step.times(Fraction.whole(steps))))
+  if finding.shape == :slope { return nearby.filter(point => point.compare(at) > 0) }
+
+  sides = curve.segments
+    .map(segment => segment.span)
+    .filter(span => span.start == finding.start or span.end == finding.start)
+  nearby.filter(point => sides.any(span => is_inside(point, span)))
+}
+
+test "an effect depends on just the changing rules that lead to it" (sample: Sample) {
+  analysis = analysis_of(sample)
+  for finding in analysis.findings {
+    outcomes = earnings_around(finding, analysis.curve).map(earnings => sample.apply(earnings))
+    for effect in finding.responsible + finding.offsetting {
+      rule = effect.rule.trim_prefix("r").to_int() else panic("a sample's rules are numbered")
+
+      // A sample's rules only mention earlier ones.
+      var reached: List<Int> = [rule]
+      for source in reverse 0..rule {
+        changes = outcomes.any(outcome => outcome.amounts[source] != outcomes[0].amounts[source])
+        if changes and reached.any(user => sample.mentions(user, source)) { reached.push(source) }
+      }
+
+      expect effect.sources.sorted() == reached[1..].map(source => "r{source}").sorted()
+    }
+  }
+}
+
 test "a drop always has a rule to blame, and the effects add up to its loss" (sample: Sample) {
   for finding in analysis_of(sample).findings {
     var change = finding.end.minus(finding.start.at)

@@ -90,11 +90,21 @@ pub fn Sample.rules_text(self) -> Text {
   var text = ""
   for position in 0..@rules.size {
     at = @rule_at(position)
-    text.add("{@rules[at].role.name} r{at}\nadd {@rules[at].start}\n")
-    for move in @rules[at].moves { text.add("{move.text(at)}\n") }
+    text.add("{@rules[at].role.name} r{at}\n{@steps_text(at)}")
   }
 
   text
+}
+
+fn Sample.steps_text(self, rule: Int) -> Text {
+  var text = "add {@rules[rule].start}\n"
+  for move in @rules[rule].moves { text.add("{move.text(rule)}\n") }
+  text
+}
+
+// Whether the rule is written in terms of `source`.
+pub fn Sample.mentions(self, rule: Int, source: Int) -> Bool {
+  @steps_text(rule).contains("r{source}")
 }
 
 fn Move.text(self, rule: Int) -> Text {

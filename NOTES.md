@@ -23,7 +23,9 @@
 - If income recovers with a jump and falls at once from there, the two worse-off ranges meet, and aren't joined.
 - A cliff just above `--to` isn't listed, since no raise within the range meets it.
 - The rules responsible are those that lower income across the drop, with the costliest first. A measure
-  is never one, but is named beside a rule that depends on it, if it jumps, bends or moves there.
+  is never one.
+- A rule is said to depend on those that it names, directly or through others, that change along the slope,
+  or at the cliff or on either side of it. They needn't be its cause, and a name in a skipped step counts.
 - Where no threshold says which segment a shared point is in, as at a cap, both give the same amounts.
 - A circle is refused even if it runs through a step that applies to no household.
 - A step that a household's facts rule out is skipped, so a condition on them can guard a division.

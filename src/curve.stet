@@ -12,6 +12,11 @@ part lemmas/curve
 // `income` is the total, and `amounts` has a line for each rule.
 pub data Segment { span: Span, income: Line, amounts: List<Line> }
 
+// Whether the rule's amount varies within the segment. At a single point, any slope would fit.
+pub fn Segment.moves(self, rule: Size) -> Bool {
+  not @span.is_point() and not @amounts[rule].is_level()
+}
+
 pub type Curve { pub readonly span: Span, pub readonly segments: List<Segment> }
   claim @segments.size > 0 and tiles(@segments, @span.start, @span.end)
 

@@ -185,15 +185,22 @@ pub spec fn Drop.amount_after(self, curve: Curve, rule: Size) -> Ratio {
   line.value(@bottom(curve))
 }
 
-// Whether a rule's amount jumps or bends at a cliff, or moves along a slope.
+// Whether a rule's amount changes along a slope, or at a cliff or on either side of it. One that
+// moves steadily through a cliff may be just what takes another rule past its threshold.
 pub fn Drop.disturbs(self, curve: Curve, rule: Size) -> Bool {
   claim if not result {
     @amount_before(curve, rule).equals(@amount_after(curve, rule))
   }
 
-  line = curve.segments[@segment].amounts[rule]
+  segment = curve.segments[@segment]
+  line = segment.amounts[rule]
   match @shape {
-    :cliff => line != curve.segments[@segment - 1].amounts[rule]
+    :cliff => {
+      previous = curve.segments[@segment - 1]
+      line.order_at(previous.amounts[rule], segment.span.start.at) != 0
+        or previous.moves(rule)
+        or segment.moves(rule)
+    }
     :slope => not line.is_level()
   }
 }

@@ -57,6 +57,14 @@ test "a line can't end in a CR alone, where a comment would hide the rules after
   expect parse_rules(text) fails Mistake { line: 1, message: "a CR isn't followed by an LF" }
 }
 
+test "a comment can't hide a step behind a line separator" {
+  text = "benefit aid\nadd 5000\n# Means test\u{2028}only if earnings < 20000"
+  expect parse_rules(text) fails Mistake {
+    line: 3,
+    message: "a comment has U+2028, which some editors show as a new line",
+  }
+}
+
 test "a step can't come before the first rule" {
   expect parse_rules("add 5") fails Mistake { line: 1, .. }
 }

@@ -1,3 +1,4 @@
+import extra/ucd/breaks
 import ./helpers { number }
 
 fn formula(text: Str) -> Formula { parse_rules("benefit a\nadd {text}")[0].steps[0].formula }
@@ -62,6 +63,24 @@ test "a comment can't hide a step behind a line separator" {
   expect parse_rules(text) fails Mistake {
     line: 3,
     message: "a comment has U+2028, which some editors show as a new line",
+  }
+}
+
+fn starts_new_line(char: Char) -> Bool {
+  // The end of the text is a mandatory break too.
+  breaks.line_segments("a{char}b").filter(part => part.break_kind == :mandatory).size > 1
+}
+
+test "a comment runs to the end of the line that Unicode gives, or else is refused" {
+  for code in 0..=0xffff {
+    char = Char.of(u32(code)) else continue
+    is_break = starts_new_line(char)
+    rules = parse_rules("benefit a\n# Note{char}add 5") catch _ {
+      expect is_break
+      continue
+    }
+
+    expect rules[0].steps.size == Int(is_break)
   }
 }
 

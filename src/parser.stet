@@ -14,13 +14,8 @@ pub fn parse_rules(text: Str) -> List<Rule> {
   var rules = List<Rule>()
   for index, content in text.trim_prefix("\u{feff}").lines() {
     line = index + 1
-
-    // An editor shows that as a new line, but a comment would run on through it.
-    if content.has('\r') {
-      fail Mistake { line, message: "a CR isn't followed by an LF" }
-    }
-
-    parse_line(content.cut('#').0, line, edit rules) catch e {
+    code = without_comment(content, line)
+    parse_line(code, line, edit rules) catch e {
       fail match e {
         scan.ParseError(error) => Mistake { line, message: error.message }
         TooDeep(_) => Mistake { line, message: "the parentheses are nested too deeply" }
@@ -29,6 +24,23 @@ pub fn parse_rules(text: Str) -> List<Rule> {
   }
 
   rules
+}
+
+// Fails if an editor may show a new line that the comment would run on through, and so hide.
+fn without_comment(content: Str, line: Int) -> Str {
+  if content.has('\r') {
+    fail Mistake { line, message: "a CR isn't followed by an LF" }
+  }
+
+  (code, some(comment)) = content.cut('#') else return content
+  for char in comment.chars {
+    if char is '\u{b}' | '\u{c}' | '\u{85}' | '\u{2028}' | '\u{2029}' {
+      name = "U+{Int(char).hex(4).upper_ascii()}"
+      fail Mistake { line, message: "a comment has {name}, which some editors show as a new line" }
+    }
+  }
+
+  code
 }
 
 // Whether a rule or a fact may be called this.

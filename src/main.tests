@@ -131,6 +131,12 @@ test "a refusal names the file and the line, and nothing is reported" {
   expect Log.lines == ["cliffs: {message}"] and Stdout.out == ""
 }
 
+test "a file with no rules is refused, and not reported as having no drops" {
+  Fs.files["rules"] = copy each("", "# The rules for next year\n\n").bytes
+  expect command("rules homes --to 2000") == 1
+  expect Log.lines == ["cliffs: rules:1: there are no rules"] and Stdout.out == ""
+}
+
 test "a wrong command line or a missing file exits with 2" {
   arguments =
     each("rules homes", "rules homes --to x", "rules homes --from 2 --to 1", "rules x --to 1")

@@ -72,14 +72,15 @@ spec fn Formula.names(self, name: Text) -> Bool {
 // A mistake on a line of an input file.
 pub data Mistake { line: Int, message: Text }
 
-// Rules that have distinct names, and don't depend on each other in a circle. A rule is known by
-// its position in `rules`, which are in the order of the file.
+// One or more rules that have distinct names, and don't depend on each other in a circle. A rule is
+// known by its position in `rules`, which are in the order of the file.
 pub type Rulebook {
   pub readonly rules: List<Rule>,
   pub readonly order: List<Size>,  // Each rule comes after those that it depends on.
   positions: Map<Text, Size>,
   dependencies: graph.Graph,
 }
+  claim @rules.size > 0
   claim @rules.all_distinct(rule => rule.name)
     and every rule in @rules { rule.name != earnings_name }
   claim is_order_of(@order, @rules)

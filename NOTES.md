@@ -33,7 +33,8 @@
 - Amounts and earnings may be negative. Only `withdraw` stops at 0.
 - A name is ASCII letters, digits and `_`, doesn't start with a digit, and isn't `earnings`, `if`, `and`,
   `or`, `of` or `above`. Two rules, two households, or a rule and a column can't share one.
-- A file with no households is refused, and so is a blank cell. One refused household stops the whole run.
+- A file with no rules or no households is refused, and so is a blank cell. One refused household stops the
+  whole run.
 - Lines end in LF or CR LF. A file with a CR alone is refused, since a comment would hide what follows it.
   So is a comment with any other of Unicode's line breaks, such as U+2028.
 - Parentheses nest at most 999 deep, so that the parser can't run out of stack.

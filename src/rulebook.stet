@@ -110,6 +110,9 @@ pub proof fn Rulebook.has_no_circle(self, path: [Size]) {
 pub fn Rulebook.new(take rules: List<Rule>) -> Rulebook {
   claim if succeeds { result.rules == old rules }
 
+  // The report would say that no household has a drop.
+  if rules.is_empty() { fail Mistake { line: 1, message: "there are no rules" } }
+
   var positions = Map<Text, Size>()
   for at, rule in rules {
     invariant every done in 0..at { positions.get(rules[done].name) == some(done) }

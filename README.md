@@ -25,7 +25,11 @@ from `--from` (0 by default) to `--to`, and includes both. `--segments` also lis
 segments of total income, and `--json` writes everything for a program to read.
 
 The exit code is 0 whether or not there are drops, 1 if the rules or households are refused, 2 for a
-wrong option or a file that can't be read, 3 if output was lost, and 4 if Python failed.
+wrong option or a file that can't be read, 3 if output was lost, and 4 if Python gave an error or a wrong
+answer. If Python's process is killed, it's 101.
+
+The time for each household grows with the square of the number of thresholds. A few dozen take a
+fraction of a second, and a table of 1,000 bands takes over ten seconds.
 
 ## Households
 A CSV file. Its first column, `household`, has their names. Every other column is a number that the
@@ -79,7 +83,7 @@ These are **proved** of every run that gives results, for every rational amount 
 - A segment's amount for each rule is what that rule, as written, gives from the earnings, the
   household's facts and the segment's amounts for the other rules. That includes earnings exactly at an
   inclusive or exclusive threshold. Its total income is the earnings plus the benefits, less the taxes.
-- The drops are just the places where income jumps down or slopes down, each listed once and in order. A
+- Each downward jump and each falling segment is listed once as a drop, in order, and nothing else is. A
   raise that passes none never lowers income.
 - Each drop has its own start, bottom, and incomes before and after. Its loss is their difference, and is
   more than 0.
@@ -89,7 +93,6 @@ These are **proved** of every run that gives results, for every rational amount 
 - The rules responsible for a drop are just those that lower income across it, and the offsetting ones
   just those that raise it. Each is listed once, with its own amounts and its own cost or gain.
 - Rules that depend on each other in a circle are never accepted.
-- In the JSON, a bound is inclusive just when its edge is, and an intercept and a slope give their line.
 
 Python's `fractions` module locates the crossings, in a sandbox. Nothing is proved about it. Its answers
 are **checked on every run**, and if they don't hold up, nothing is reported.
@@ -97,10 +100,13 @@ are **checked on every run**, and if they don't hold up, nothing is reported.
 These are **only tested**:
 - Reading the command line, the rules and the households.
 - That good input gives results at all, without a refusal or a crash, and that Python's answers pass.
+- That neighboring segments are joined where no rule changes, so that a slope isn't listed in more parts
+  than it needs, and which segment has a threshold if the amounts on both sides meet there.
 - Refusing an unknown name or a division by zero, to which the proofs give the value 0.
 - That the costliest rule comes first, that a drop's effects add up to its loss, the rules that a blamed
   one "depends on", and a slope's loss for each extra 1.
-- The rest of writing the reports, and the exit codes.
+- Writing the reports, and the exit codes. Turning one edge into a JSON bound, or one line into an intercept
+  and a slope, is proved, but not that each goes in the right field, or how its numbers are written.
 
 The tests generate rules, households and ranges, with every kind of step, amount and condition. They
 compare the results and the JSON with a separate, plain way of applying the rules. test/large.py checks the

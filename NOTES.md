@@ -6,6 +6,17 @@
 - **What counts as recovering?** It's taken to be the first earnings at which total income is back
   to what it was just before the drop. A later drop may take it below that again, and is listed too.
 - **Do the rules round, as to whole cents?** No. Earnings and amounts are exact fractions throughout.
+- **Should one straight fall in income always be one drop?** It's split wherever any rule changes, even a
+  measure that nothing uses, and each part recovers to its own starting income. So a later part may say
+  "recovers at 800" while the household is worse off until 1,000. Joining them would give one recovery.
+- **Should rules that can never pay or charge anything be refused?** A file of measures alone, a rule with no
+  `add`, and a `withdraw` before any `add` are accepted, since one may be switched off on purpose. If it's
+  a slip, or the file was cut short, drops go unreported.
+- **Should a guard work wherever it's written?** `only if rent / children > 1` is refused for a household
+  with no children if `only if children > 0` comes after it. So is a measure that divides by `children`,
+  even if only guarded steps use it. Both stop the run with the line's number, and give no wrong answer.
+- **Will rules come as long tables of bands?** They're taken to be short formulas. Tables of 1,000 bands
+  would take minutes for ten households, and would need a faster way of composing the segments.
 
 ## Rules that must always hold
 1. Any earnings in the range that I asked for are in exactly one segment.

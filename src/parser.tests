@@ -1,4 +1,4 @@
-import extra/ucd/breaks
+import unicode
 import ./helpers { number }
 
 fn formula(text: Str) -> Formula { parse_rules("benefit a\nadd {text}")[0].steps[0].formula }
@@ -67,8 +67,11 @@ test "a comment can't hide a step behind a line separator" {
 }
 
 fn starts_new_line(char: Char) -> Bool {
-  // The end of the text is a mandatory break too.
-  breaks.line_segments("a{char}b").filter(part => part.break_kind == :mandatory).size > 1
+  match unicode.category(char) {
+    :line_separator | :paragraph_separator => true
+    :control => char.is_space() and char != '\t'
+    else => false
+  }
 }
 
 test "a comment runs to the end of the line that Unicode gives, or else is refused" {

@@ -137,6 +137,56 @@ test "a file with no rules is refused, and not reported as having no drops" {
   expect Log.lines == ["cliffs: rules:1: there are no rules"] and Stdout.out == ""
 }
 
+test "an `only if` may come first, and an `add` may have a condition or follow a `withdraw`" {
+  Fs.files["rules"] = copy """
+    benefit aid
+      only if earnings < 1500
+      add 600 if children > 0
+      withdraw 200% of earnings above 400
+      add 50
+    """.bytes
+  Fs.files["homes"] = copy "household,children\nAda,1\nBo,0\n".bytes
+  expect command("rules homes --to 2000") == 0
+  expect Stdout.out == """
+    Ada: 2 drops for 0 <= earnings <= 2,000
+      Worse off than on lower earnings: 400 < earnings < 1,000
+      Worse off than on lower earnings: 1,500 <= earnings < 1,550
+
+      Slope as earnings go from 400 to 700, losing 1 for each extra 1
+        Total income falls by 300, from 1,050 to 750.
+        aid costs 600: it goes from 650 to 50.
+        Income recovers when earnings reach 1,000.
+
+      Cliff when earnings reach 1,500
+        Total income falls by 50, from 1,550 to 1,500.
+        aid costs 50: it goes from 50 to 0.
+        Income recovers when earnings reach 1,550.
+
+    Bo: 1 drop for 0 <= earnings <= 2,000
+      Worse off than on lower earnings: 1,500 <= earnings < 1,550
+
+      Cliff when earnings reach 1,500
+        Total income falls by 50, from 1,550 to 1,500.
+        aid costs 50: it goes from 50 to 0.
+        Income recovers when earnings reach 1,550.
+
+    """
+}
+
+test "a rule may be switched off, apply to nobody, or be a measure that nothing uses" {
+  Fs.files["rules"] = copy """
+    benefit aid  # Switched off
+      add 0
+    tax fee
+      add 900 if children > 5
+      cap 100
+    measure unused
+      add 1 if earnings >= 600
+    """.bytes
+  expect command("rules homes --to 2000") == 0
+  expect Stdout.out == "Ada: 0 drops for 0 <= earnings <= 2,000\n"
+}
+
 test "a wrong command line or a missing file exits with 2" {
   arguments =
     each("rules homes", "rules homes --to x", "rules homes --from 2 --to 1", "rules x --to 1")

@@ -137,6 +137,24 @@ test "a file with no rules is refused, and not reported as having no drops" {
   expect Log.lines == ["cliffs: rules:1: there are no rules"] and Stdout.out == ""
 }
 
+test "a rule with no `add` is refused where it begins, whatever other steps it has" {
+  (text, message) = each(
+    ("benefit aid\n  only if earnings < 1000\n", "rules:1: aid has no `add`"),
+    (
+      "tax fee\n  add 10% of earnings\nbenefit aid\n  only if earnings < 1000\n",
+      "rules:3: aid has no `add`",
+    ),
+    (
+      "benefit aid\n  add 600\ntax fee\n  withdraw 10% of earnings\n  cap 50\n",
+      "rules:3: fee has no `add`",
+    ),
+    ("benefit aid\n  add 600\nmeasure unused\n", "rules:3: unused has no `add`"),
+  )
+  Fs.files["rules"] = copy text.bytes
+  expect command("rules homes --to 2000") == 1
+  expect Log.lines == ["cliffs: {message}"] and Stdout.out == ""
+}
+
 test "an `only if` may come first, and an `add` may have a condition or follow a `withdraw`" {
   Fs.files["rules"] = copy """
     benefit aid

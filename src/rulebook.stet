@@ -84,6 +84,11 @@ pub type Rulebook {
   claim @rules.all_distinct(rule => rule.name)
     and every rule in @rules { rule.name != earnings_name }
   claim is_order_of(@order, @rules)
+  claim every rule in @rules { has_add(rule.steps) }
+
+spec fn has_add(steps: [Step]) -> Bool {
+  any step in steps { step.action == :add }
+}
 
 // Whether each rule is listed once, and after all those that it names.
 pub spec fn is_order_of(order: [Size], rules: [Rule]) -> Bool {

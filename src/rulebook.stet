@@ -130,6 +130,7 @@ pub fn Rulebook.new(take rules: List<Rule>) -> Rulebook {
       fail Mistake { line: rule.line, message: "there's already a rule named {rule.name}" }
     }
 
+    rule.check_steps()
     positions[rule.name] = at
   }
 
@@ -149,6 +150,16 @@ pub fn Rulebook.new(take rules: List<Rule>) -> Rulebook {
   }
 
   Rulebook { rules, order, positions, dependencies }
+}
+
+// This goes by how the steps are written, so an `add` counts even if no household meets its
+// condition.
+fn Rule.check_steps(self) {
+  claim if has_add(@steps) { succeeds } else { fails Mistake(mistake) and mistake.line == @line }
+
+  if not @steps.any(step => step.action == :add) {
+    fail Mistake { line: @line, message: "{@name} has no `add`" }
+  }
 }
 
 // Returns the positions of each rule and a rule that it names.

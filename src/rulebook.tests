@@ -3,18 +3,19 @@ import ./parser { parse_rules }
 fn rulebook(text: Str) -> Rulebook { Rulebook(parse_rules(text)) }
 
 test "a rule may depend on one that's written later" {
-  expect rulebook("benefit a\nadd b\nbenefit b\nadd c\nmeasure c").order == [2, 1, 0]
+  expect rulebook("benefit a\nadd b\nbenefit b\nadd c\nmeasure c\nadd 1").order == [2, 1, 0]
 }
 
 test "two rules can't share a name" {
-  expect rulebook("benefit a\ntax a") fails Mistake {
-    line: 2,
+  expect rulebook("benefit a\nadd 1\ntax a\nadd 1") fails Mistake {
+    line: 3,
     message: "there's already a rule named a",
   }
 }
 
 test "a rule can't take the name of the earnings, even if it didn't come from the parser" {
-  expect Rulebook([Rule { line: 1, kind: :tax, name: "earnings" }]) fails Mistake { line: 1, .. }
+  rule = Rule { ..parse_rules("tax a\nadd 1")[0], name: "earnings" }
+  expect Rulebook([rule]) fails Mistake { line: 1, message: "a rule can't be named earnings" }
 }
 
 test "a circle is refused, and only the rules on it are named" {
@@ -34,7 +35,7 @@ test "a circle is found wherever a step names the rule" {
     "only if a > 1",
     "add 1 if 1 > 2 or 1 > 2 and 1 > a",
   )
-  expect rulebook("benefit a\n{step}") fails Mistake {
+  expect rulebook("benefit a\nadd 1\n{step}") fails Mistake {
     line: 1,
     message: "rules depend on each other in a circle: a -> a",
   }
@@ -45,7 +46,7 @@ test "three rules are refused exactly when they have a circle, and are otherwise
     needs = List.filled_by(3, a => List.filled_by(3, b => ((links >> (3 * a + b)) & 1) == 1))
     var text = "", has_circle = false
     for a in 0..3 {
-      text.add("benefit r{a}\n")
+      text.add("benefit r{a}\nadd 1\n")
       for b in 0..3 {
         if not needs[a][b] { continue }
         text.add("add r{b}\n")

@@ -75,7 +75,7 @@ test "a step that has no straight line, or no meaning, is refused" {
       "for Ada, dividing by an amount that depends on earnings isn't a straight line",
     ),
     ("add rnet if children > 0", "rnet isn't a rule, or a column of the households"),
-    ("measure rent", "rent is also a column of the households"),
+    ("measure rent\nadd 1", "rent is also a column of the households"),
   )
-  expect outline("benefit a\n{step}") fails Mistake { line: 2, message }
+  expect outline("benefit a\nadd 1\n{step}") fails Mistake { line: 3, message }
 }

@@ -155,6 +155,32 @@ test "a rule with no `add` is refused where it begins, whatever other steps it h
   expect Log.lines == ["cliffs: {message}"] and Stdout.out == ""
 }
 
+test "a `withdraw` or a `cap` before its rule's first `add` is refused at that step" {
+  (text, message) = each(
+    (
+      "benefit aid\n  withdraw 200% of earnings above 400\n  add 600\n",
+      "rules:2: aid has a `withdraw` before its first `add`",
+    ),
+    (
+      """
+        benefit aid
+          add 600
+
+        # The most that's counted
+        measure counted
+          only if children > 0
+          cap 100 if children > 5
+          add earnings
+        """,
+      "rules:7: counted has a `cap` before its first `add`",
+    ),
+    ("tax fee\n  cap 50\n  add earnings\n", "rules:2: fee has a `cap` before its first `add`"),
+  )
+  Fs.files["rules"] = copy text.bytes
+  expect command("rules homes --to 2000 {each("", "--json")}") == 1
+  expect Log.lines == ["cliffs: {message}"] and Stdout.out == ""
+}
+
 test "an `only if` may come first, and an `add` may have a condition or follow a `withdraw`" {
   Fs.files["rules"] = copy """
     benefit aid

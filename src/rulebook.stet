@@ -85,9 +85,17 @@ pub type Rulebook {
     and every rule in @rules { rule.name != earnings_name }
   claim is_order_of(@order, @rules)
   claim every rule in @rules { has_add(rule.steps) }
+  claim every rule in @rules {
+    every at in 0..rule.steps.size { not is_too_early(rule.steps, at) }
+  }
 
 spec fn has_add(steps: [Step]) -> Bool {
   any step in steps { step.action == :add }
+}
+
+// Whether that step withdraws or caps before anything has been added.
+spec fn is_too_early(steps: [Step], at: Int) -> Bool {
+  0 <= at < steps.size and steps[at].action is :withdraw | :cap and not has_add(steps[..at])
 }
 
 // Whether each rule is listed once, and after all those that it names.

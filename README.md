@@ -53,8 +53,9 @@ in a circle. A rule's amount starts at 0, and its steps change it from top to bo
 | any of those, then `if CONDITION` | Takes that step only where the condition holds. |
 | `only if CONDITION` | Makes the whole rule 0 unless the condition holds, wherever it's written. |
 
-A rule with no `add` is refused, though an `add` with an `if` counts even if nobody meets its condition.
-To switch a rule off on purpose, give it just `add 0`.
+A rule with no `add` is refused, and so is a `withdraw` or a `cap` before its rule's first `add`. An `add`
+with an `if` counts, even if nobody meets its condition. To switch a rule off on purpose, give it just
+`add 0`.
 
 - An **amount** is made of numbers (`1200`, `0.35`, `7.65%`), `earnings`, the households' columns and
   other rules, with `+ - * /` and parentheses. Or it's `RATE of X`, or `RATE of X above THRESHOLD`,

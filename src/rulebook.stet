@@ -163,10 +163,26 @@ pub fn Rulebook.new(take rules: List<Rule>) -> Rulebook {
 // This goes by how the steps are written, so an `add` counts even if no household meets its
 // condition.
 fn Rule.check_steps(self) {
-  claim if has_add(@steps) { succeeds } else { fails Mistake(mistake) and mistake.line == @line }
+  claim succeeds
+    == (has_add(@steps) and every at in 0..@steps.size { not is_too_early(@steps, at) })
+  claim if fails Mistake(mistake) {
+    if has_add(@steps) {
+      any at, step in @steps { is_too_early(@steps, at) and mistake.line == step.line }
+    } else {
+      mistake.line == @line
+    }
+  }
 
   if not @steps.any(step => step.action == :add) {
     fail Mistake { line: @line, message: "{@name} has no `add`" }
+  }
+
+  first = @steps[0]
+  if first.action != :add {
+    fail Mistake {
+      line: first.line,
+      message: "{@name} has a `{first.action.name}` before its first `add`",
+    }
   }
 }
 

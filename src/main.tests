@@ -137,6 +137,14 @@ test "a file with no rules is refused, and not reported as having no drops" {
   expect Log.lines == ["cliffs: rules:1: there are no rules"] and Stdout.out == ""
 }
 
+test "a file that has only measures is refused at line 1" {
+  text = "measure aid\n  add 5000\n  only if earnings < 1000\n"
+  Fs.files["rules"] = copy "{each("", "# Next year's rules\n")}{text}".bytes
+  expect command("rules homes --to 2000") == 1
+  expect Log.lines == ["cliffs: rules:1: there's no benefit or tax, only measures"]
+  expect Stdout.out == ""
+}
+
 test "a rule with no `add` is refused where it begins, whatever other steps it has" {
   (text, message) = each(
     ("benefit aid\n  only if earnings < 1000\n", "rules:1: aid has no `add`"),

@@ -81,6 +81,7 @@ pub type Rulebook {
   dependencies: graph.Graph,
 }
   claim @rules.size > 0
+  claim any rule in @rules { rule.kind is :benefit | :tax }
   claim @rules.all_distinct(rule => rule.name)
     and every rule in @rules { rule.name != earnings_name }
   claim is_order_of(@order, @rules)

@@ -9,8 +9,6 @@
 - **Should one straight fall in income always be one drop?** It's split wherever any rule changes, even a
   measure that nothing uses, and each part recovers to its own starting income. So a later part may say
   "recovers at 800" while the household is worse off until 1,000. Joining them would give one recovery.
-- **Should rules that can never pay or charge anything be refused?** A file of measures alone is
-  accepted. If it's a slip, drops go unreported.
 - **Should a guard work wherever it's written?** `only if rent / children > 1` is refused for a household
   with no children if `only if children > 0` comes after it. So is a measure that divides by `children`,
   even if only guarded steps use it. Both stop the run with the line's number, and give no wrong answer.
@@ -25,7 +23,8 @@
 5. At the earnings that I'm told I need to recover, I have recovered, and at no lower earnings after the drop.
 6. The rules that are blamed for a drop are the ones that cost me money there.
 7. Rules that depend on each other in a circle are refused.
-8. If a rule has no `add`, or withdraws or caps before its first one, I'm told the line, and get no report.
+8. If a rule has no `add`, or withdraws or caps before its first one, or my file has only measures, I'm told
+   the line, and get no report.
 
 ## Other rules
 - Each falling segment is a drop of its own, so a slope that bends, or ends in a cliff, is listed in parts.
@@ -48,6 +47,7 @@
   whole run.
 - A rule with no `add` is refused at the line that begins it, whatever other steps it has. Otherwise it's
   refused at the first `withdraw` or `cap` that comes too early. Both messages name the rule.
+- A file with no benefit and no tax is refused at line 1. A measure that nothing uses is accepted.
 - Lines end in LF or CR LF. A file with a CR alone is refused, since a comment would hide what follows it.
   So is a comment with any other of Unicode's line breaks, such as U+2028.
 - Parentheses nest at most 999 deep, so that the parser can't run out of stack.

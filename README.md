@@ -42,8 +42,9 @@ rules can use by the column's name, such as `children` or `rent`.
       withdraw 24% of (earnings + cash_aid) above 2000
 
 A rule begins with `benefit`, `tax` or `measure`, and its name. A measure isn't paid or charged, and is
-there for other rules to use. Rules may come in any order, but are refused if they depend on each other
-in a circle. A rule's amount starts at 0, and its steps change it from top to bottom.
+there for other rules to use, so a file with no benefit and no tax is refused. Rules may come in any
+order, but are refused if they depend on each other in a circle. A rule's amount starts at 0, and its
+steps change it from top to bottom.
 
 | Line | What it does |
 |-|-|

@@ -71,7 +71,7 @@ pub data Sample {
   first: Signed,  // In thirds.
   shortened_by: Small,
   is_one_point: Small,  // Only if it's 5, so that few samples are.
-}
+} where rules.any(rule => rule.role != :measure)  // A file of measures alone is refused.
 
 pub fn Sample.first_text(self) -> Text { "{@first}/3" }
 

@@ -72,8 +72,9 @@ spec fn Formula.names(self, name: Text) -> Bool {
 // A mistake on a line of an input file.
 pub data Mistake { line: Int, message: Text }
 
-// One or more rules that have distinct names, and don't depend on each other in a circle. A rule is
-// known by its position in `rules`, which are in the order of the file.
+// Rules that have distinct names, and don't depend on each other in a circle. At least one is a
+// benefit or a tax, and each adds before it withdraws or caps. A rule is known by its position in
+// `rules`, which are in the order of the file.
 pub type Rulebook {
   pub readonly rules: List<Rule>,
   pub readonly order: List<Size>,  // Each rule comes after those that it depends on.
@@ -126,6 +127,9 @@ pub fn Rulebook.new(take rules: List<Rule>) -> Rulebook {
 
   // The report would say that no household has a drop.
   if rules.is_empty() { fail Mistake { line: 1, message: "there are no rules" } }
+  if rules.all(rule => rule.kind == :measure) {
+    fail Mistake { line: 1, message: "there's no benefit or tax, only measures" }
+  }
 
   var positions = Map<Text, Size>()
   for at, rule in rules {

@@ -189,6 +189,16 @@ test "a `withdraw` or a `cap` before its rule's first `add` is refused at that s
   expect Log.lines == ["cliffs: {message}"] and Stdout.out == ""
 }
 
+test "a steep means test never gives the all-clear, wherever the `add` is or isn't" {
+  kind = each("benefit", "measure")
+  means_test =
+    each("withdraw 200% of earnings above 400", "cap 1400 - 2 * earnings", "only if earnings < 400")
+  steps = each("add 600\n{means_test}", "{means_test}\nadd 600", means_test)
+  Fs.files["rules"] = copy "{kind} aid\n{steps}".bytes
+  is_refused = command("rules homes --to 2000") == 1
+  expect is_refused or Stdout.out.contains("Worse off than on lower earnings: 400 <")
+}
+
 test "an `only if` may come first, and an `add` may have a condition or follow a `withdraw`" {
   Fs.files["rules"] = copy """
     benefit aid

@@ -64,3 +64,45 @@ test "three rules are refused exactly when they have a circle, and are otherwise
     for at, rule in order { expect order[at..].all(later => not needs[rule][later]) }
   }
 }
+
+const headings: List<Text> = ["benefit", "tax", "measure"]
+
+const other_lines: List<Text> = [
+  "add 5", "add 5 if 1 > 2", "withdraw 1", "cap 1 if 1 > 2", "only if 1 > 2", "# Note",
+]
+
+// The numbers of the lines at which a file may be refused, going by each line's first word.
+fn slips(lines: [Text]) -> List<Int> {
+  words = lines.map(line => copy line.cut(' ').0)
+  var found = List<Int>()
+  if not words.has("benefit") and not words.has("tax") { found.push(1) }
+  for start, word in words {
+    if not headings.has(word) { continue }
+    rest = words[start + 1..]
+    body = rest[..rest.find_where(it => headings.has(it)) else rest.size]
+    first_add = body.find("add") else {
+      found.push(start + 1)
+      continue
+    }
+
+    for at in 0..first_add {
+      if body[at] == "withdraw" or body[at] == "cap" { found.push(start + at + 2) }
+    }
+  }
+
+  found
+}
+
+test "any file of five lines is refused at one of its slips, and accepted if it has none" {
+  var lines: List<Text> = ["{each(headings)} r0"]
+  for at in 1..5 {
+    lines.push(each(other_lines + headings.map(kind => "{kind} r{at}")))
+  }
+
+  _ = rulebook(lines.join("\n")) catch mistake {
+    expect slips(lines).has(mistake.line)
+    return
+  }
+
+  expect slips(lines) == []
+}

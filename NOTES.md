@@ -1,19 +1,7 @@
 # Notes
 
 ## Open questions about the spec
-- **Should recovery be looked for beyond the requested range?** It isn't, since the rules may not
-  have been written for those earnings. A drop that hasn't recovered by the end of the range says so.
-- **What counts as recovering?** It's taken to be the first earnings at which total income is back
-  to what it was just before the drop. A later drop may take it below that again, and is listed too.
-- **Do the rules round, as to whole cents?** No. Earnings and amounts are exact fractions throughout.
-- **Should one straight fall in income always be one drop?** It's split wherever any rule changes, even a
-  measure that nothing uses, and each part recovers to its own starting income. So a later part may say
-  "recovers at 800" while the household is worse off until 1,000. Joining them would give one recovery.
-- **Should a guard work wherever it's written?** `only if rent / children > 1` is refused for a household
-  with no children if `only if children > 0` comes after it. So is a measure that divides by `children`,
-  even if only guarded steps use it. Both stop the run with the line's number, and give no wrong answer.
-- **Will rules come as long tables of bands?** They're taken to be short formulas. Tables of 1,000 bands
-  would take minutes for ten households, and would need a faster way of composing the segments.
+None.
 
 ## Rules that must always hold
 1. Any earnings in the range that I asked for are in exactly one segment.
@@ -27,7 +15,7 @@
    the line, and get no report.
 
 ## Other rules
-- Each falling segment is a drop of its own, so a slope that bends, or ends in a cliff, is listed in parts.
+- A slope that ends in a cliff is listed as two drops.
 - Income that stays level isn't a drop, and nor is a loss that another rule makes up at the same point.
 - At an exclusive edge, the income before or after a drop is the amount that it comes ever closer to.
 - If income recovers with a jump and falls at once from there, the two worse-off ranges meet, and aren't joined.
@@ -38,8 +26,7 @@
   or at the cliff or on either side of it. They needn't be its cause, and a name in a skipped step counts.
 - Where no threshold says which segment a shared point is in, as at a cap, both give the same amounts.
 - A circle is refused even if it runs through a step that applies to no household.
-- A step that a household's facts rule out is skipped, so a condition on them can guard a division.
-  Conditions and `only if` lines are tried in order, so a guard has to come before a division in them.
+- A step that a household's facts rule out is skipped, so nothing in its amount is worked out.
 - Amounts and earnings may be negative. Only `withdraw` stops at 0.
 - A name is ASCII letters, digits and `_`, doesn't start with a digit, and isn't `earnings`, `if`, `and`,
   `or`, `of` or `above`. Two rules, two households, or a rule and a column can't share one.

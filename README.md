@@ -2,7 +2,8 @@
 
 `cliffs` combines a household's benefit and tax rules, and finds the exact earnings at which earning
 more leaves it with less. It lists each drop in total income, the rules responsible and the earnings
-needed to recover. Total income is earnings plus benefits, less taxes. Nothing is ever rounded.
+needed to recover. Total income is earnings plus benefits, less taxes. Rules are applied exactly, and
+nothing is ever rounded, even to whole cents.
 
 Building it needs Python 3.11 or later and a C compiler. Ship the whole of out/.
 
@@ -24,12 +25,17 @@ A drop is a *cliff*, where income falls at once, or a *slope*, where it falls st
 from `--from` (0 by default) to `--to`, and includes both. `--segments` also lists the straight-line
 segments of total income, and `--json` writes everything for a program to read.
 
+- A drop's recovery is the first return to the income just before it, though a later drop may lose that
+  again. It's only looked for inside the range, and a drop that hasn't recovered by the end says so.
+- A fall is listed in parts wherever any rule changes, even a measure that nothing uses, and each part has
+  its own recovery. The "worse off" range gives the whole of it.
+
 The exit code is 0 whether or not there are drops, 1 if the rules or households are refused, 2 for a
 wrong option or a file that can't be read, 3 if output was lost, and 4 if Python gave an error or a wrong
 answer. If Python's process is killed, it's 101.
 
-The time for each household grows with the square of the number of thresholds. A few dozen take a
-fraction of a second, and a table of 1,000 bands takes over ten seconds.
+Rules are meant to be short formulas. The time for each household grows with the square of the number of
+thresholds. A few dozen take a fraction of a second, and a table of 1,000 bands takes over ten seconds.
 
 ## Households
 A CSV file. Its first column, `household`, has their names. Every other column is a number that the
@@ -52,7 +58,7 @@ steps change it from top to bottom.
 | `withdraw AMOUNT` | Takes from it, but not below 0, and never raises it. |
 | `cap AMOUNT` | Limits what it has come to so far. |
 | any of those, then `if CONDITION` | Takes that step only where the condition holds. |
-| `only if CONDITION` | Makes the whole rule 0 unless the condition holds, wherever it's written. |
+| `only if CONDITION` | Makes the whole rule 0 unless the condition holds, wherever it's written. Its place only matters for a guard (below). |
 
 A rule with no `add` is refused, and so is a `withdraw` or a `cap` before its rule's first `add`. An `add`
 with an `if` counts, even if nobody meets its condition. To switch a rule off on purpose, give it just
@@ -64,6 +70,11 @@ with an `if` counts, even if nobody meets its condition. To switch a rule off on
   things that depend on earnings, or divide by one.
 - A **condition** compares amounts with `<`, `<=`, `=`, `>=` or `>`. Join several with `and` and `or`,
   of which `and` binds tighter.
+- A division by zero is refused. A **guard** is a condition on the households' columns that avoids one, as
+  in `add rent / children if children > 0`. It must come before the division, in the same rule, in the
+  order that things are tried: the `only if` lines from top to bottom, and then the steps, each with its
+  `if` first. A condition is tried from left to right. So `only if children > 0` guards all of its rule's
+  steps, but not an `only if` above it, or a measure that the rule uses.
 
 ## JSON
 The output is `{"households": [...]}`. Each number is an exact string, such as `"1200.5"` or

@@ -109,6 +109,8 @@ These are **proved** of every run that gives results, for every rational amount 
 - The rules responsible for a drop are just those that lower income across it, and the offsetting ones
   just those that raise it. Each is listed once, with its own amounts and its own cost or gain.
 - Rules that depend on each other in a circle are never accepted.
+- Nor is a rule with no `add`, a `withdraw` or a `cap` before its rule's first `add`, or a file with no
+  benefit and no tax.
 
 Python's `fractions` module locates the crossings, in a sandbox. Nothing is proved about it. Its answers
 are **checked on every run**, and if they don't hold up, nothing is reported.
@@ -118,6 +120,7 @@ These are **only tested**:
 - That good input gives results at all, without a refusal or a crash, and that Python's answers pass.
 - That neighboring segments are joined where no rule changes, so that a slope isn't listed in more parts
   than it needs, and which segment has a threshold if the amounts on both sides meet there.
+- The line and the message that a refusal gives.
 - Refusing an unknown name or a division by zero, to which the proofs give the value 0.
 - That the costliest rule comes first, that a drop's effects add up to its loss, the rules that a blamed
   one "depends on", and a slope's loss for each extra 1.

@@ -1,7 +1,9 @@
 # Notes
 
 ## Open questions about the spec
-None.
+- An offer's rule "depends on" those "that it names, directly or through others, whose amounts differ too".
+  Do the others in between have to differ as well? I've taken it that they do, as for a drop. If `a` names
+  `b`, which names `c`, and `b` is the same at both earnings, then `c` can't have changed `a`, and isn't listed.
 
 ## Rules that must always hold
 1. Any earnings in the range that I asked for are in exactly one segment.
@@ -13,17 +15,29 @@ None.
 7. Rules that depend on each other in a circle are refused.
 8. If a rule has no `add`, or withdraws or caps before its first one, or my file has only measures, I'm told
    the line, and get no report.
+9. Higher earnings in the range are listed as worse than now exactly when applying the rules there leaves me
+   with less than I have now.
+10. An offer's gain or loss is exactly the raise, plus what the listed rules make up, less what they cost.
+11. No earnings from mine to the offer give more than the best that I'm shown, or than the offer if I'm shown
+    none.
 
 ## Other rules
 - A slope that ends in a cliff is listed as two drops.
 - Income that stays level isn't a drop, and nor is a loss that another rule makes up at the same point.
 - At an exclusive edge, the income before or after a drop is the amount that it comes ever closer to.
 - If income recovers with a jump and falls at once from there, the two worse-off ranges meet, and aren't joined.
+  Ranges that are worse than now are joined wherever they touch.
 - A cliff just above `--to` isn't listed, since no raise within the range meets it.
 - The rules responsible are those that lower income across the drop, with the costliest first. A measure
   is never one.
 - A rule is said to depend on those that it names, directly or through others, that change along the slope,
   or at the cliff or on either side of it. They needn't be its cause, and a name in a skipped step counts.
+  For an offer, a rule changes if its amounts at the two earnings differ. Either way, the rules in between
+  have to change too.
+- The best up to an offer is never just below the present earnings, or just above the offer. On a level
+  stretch that starts at an exclusive edge, it's "just above" that edge.
+- `--current` and `--offer` may name the same column, but not `household`. A wrong column is reported ahead
+  of any household's amounts, and those ahead of an unknown name or a division by zero in the rules.
 - Where no threshold says which segment a shared point is in, as at a cap, both give the same amounts.
 - A circle is refused even if it runs through a step that applies to no household.
 - A step that a household's facts rule out is skipped, so nothing in its amount is worked out.

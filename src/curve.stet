@@ -63,6 +63,26 @@ pub spec fn Curve.gives_more_below(self, earnings: Ratio, income: Ratio) -> Bool
   }
 }
 
+// One amount of earnings, and the position of the segment that has it.
+pub data Point { earnings: Fraction, segment: Size }
+
+pub fn Curve.point_at(self, earnings: Fraction) -> Point {
+  require @span.includes(earnings)
+
+  segment = @segments.find_where(it => it.span.includes(earnings))
+    else panic("the segments cover the range")
+  Point { earnings, segment }
+}
+
+pub fn Point.income(self, curve: Curve) -> Fraction {
+  curve.segments[@segment].income.at(@earnings)
+}
+
+// The edge at which a raise leaves the span, or none if the span runs to the end of the range.
+pub fn Curve.way_out(self, span: Span) -> Edge? {
+  if span.end.is_before(@span.end) { span.end } else { none }
+}
+
 // Whether the segments run from `start` to `end`, and each begins where the one before it ends.
 spec fn tiles(segments: [Segment], start: Edge, end: Edge) -> Bool {
   if segments.size == 0 { return start == end }

@@ -56,11 +56,33 @@ pub spec fn Span.has(self, earnings: Ratio) -> Bool {
   @start.is_passed_by(earnings) and not @end.is_passed_by(earnings)
 }
 
+pub fn Span.includes(self, earnings: Fraction) -> Bool {
+  claim result == @has(earnings.value())
+
+  @start.is_before(Edge.above(earnings)) and Edge.below(earnings).is_before(@end)
+}
+
 pub fn Span.includes_start(self) -> Bool { @start.side == :below }
 
 pub fn Span.includes_end(self) -> Bool { @end.side == :above }
 
 pub fn Span.is_point(self) -> Bool { @start.at.compare(@end.at) == 0 }
+
+// The earnings that are in both, or none if there aren't any.
+pub fn Span.overlap(self, other: Span) -> Span? {
+  start = if @start.is_before(other.start) { other.start } else { @start }
+  end = if other.end.is_before(@end) { other.end } else { @end }
+  if start.is_before(end) { Span { start, end } } else { none }
+}
+
+// Adds a span that comes after all the others, and joins it to the last if the two touch.
+pub fn add_joined(edit spans: List<Span>, span: Span) {
+  if edit spans.last() is some(last) and not last.end.is_before(span.start) {
+    last.end = span.end
+  } else {
+    spans.push(span)
+  }
+}
 
 // Joins the spans that overlap. Two that only meet at an edge stay apart.
 pub fn merged(spans: [Span]) -> List<Span> {

@@ -24,3 +24,10 @@ test "spans that overlap are joined, and those that only meet aren't" {
   ]
   expect merged(spans).map(span => "{span}") == ["1 <= earnings < 6", "6 <= earnings <= 7"]
 }
+
+test "two spans overlap where both have earnings, even at one point" {
+  (one, two, three) = (number("1"), number("2"), number("3"))
+  expect Span.through(one, three).overlap(Span.between(two, three)) == Span.between(two, three)
+  expect Span.through(one, two).overlap(Span.through(two, three)) == Span.through(two, two)
+  expect Span.through(one, two).overlap(Span.between(two, three)) is none
+}

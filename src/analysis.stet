@@ -1,11 +1,13 @@
 // All that's reported about one household.
 import ./blame { Effect, effects_of, lists_effects }
 import ./calculation { Calculation }
+import ./current { Current, judge_current }
 import ./curve { Curve, Segment }
 import ./drops { Change, Drop, Shape, are_all_drops, drops_start_in_order, find_drops, touches }
 import ./fraction { Fraction }
 import ./households { Household }
 import ./meaning { Situation, is_translation }
+import ./pay { Pay }
 import ./ratio { Ratio, equals_are_interchangeable }
 import ./recovery {
   find_recovery, has_reached, is_recovery, reached_edge_is_inside, shortfall_is_real,
@@ -21,6 +23,7 @@ pub data Analysis {
   curve: Curve,
   findings: List<Finding>,
   worse_off: List<Span>,  // The earnings that leave it with less than some lower earnings would.
+  current: Current?,
 }
 
 pub data Finding {
@@ -47,6 +50,7 @@ pub fn analyze(
   household: Household,
   first: Fraction,
   last: Fraction,
+  pay: Pay? = none,
 ) -> Analysis {
   require first.compare(last) <= 0
   claim if succeeds { result.is_right_for(rulebook.rules, household, first, last) }
@@ -69,11 +73,15 @@ pub fn analyze(
     findings.push(explain(drop, curve, rulebook))
   }
 
+  var current: Current? = none
+  if pay is some(it) { current = judge_current(curve, curve.point_at(it.current)) }
+
   Analysis {
     household: household.name,
     worse_off: worse_off(findings, proof_only(drops), curve),
     curve,
     findings,
+    current,
   }
 }
 

@@ -6,7 +6,7 @@ import ./rulebook { Mistake }
 
 const name_column = "household"
 
-pub data Household { name: Text, facts: Map<Text, Fraction> }
+pub data Household { line: Int, name: Text, facts: Map<Text, Fraction> }
 
 pub fn parse_households(text: Str) -> List<Household> {
   read_rows(text) catch csv.ParseError(error) {
@@ -64,5 +64,5 @@ fn read_row(fact_names: [Text], cells: [Text], line: Int) -> Household {
       else fail Mistake { line, message: "{fact} has to be a number, such as 2, 950.50 or 34%" }
   }
 
-  Household { name, facts }
+  Household { line, name, facts }
 }

@@ -3,8 +3,8 @@ import ./helpers { number }
 test "each row is a household with its facts" {
   households = parse_households("\u{feff}household, rent\r\n\"Ada, alone\", 950.50\r\n\r\nBo,0\r\n")
   expect households == [
-    Household { name: "Ada, alone", facts: Map.of_pairs([("rent", number("950.5"))]) },
-    Household { name: "Bo", facts: Map.of_pairs([("rent", number("0"))]) },
+    Household { line: 2, name: "Ada, alone", facts: Map.of_pairs([("rent", number("950.5"))]) },
+    Household { line: 4, name: "Bo", facts: Map.of_pairs([("rent", number("0"))]) },
   ]
 }
 

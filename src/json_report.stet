@@ -3,6 +3,7 @@ import json { Json }
 import ./analysis { Analysis, Finding }
 import ./blame { Effect }
 import ./calculation { is_met }
+import ./current { Current }
 import ./curve { Segment }
 import ./drops { Shape }
 import ./fraction { Fraction }
@@ -18,6 +19,7 @@ data HouseholdEntry {
   worse_off: List<Range>,
   drops: List<DropEntry>,
   segments: List<SegmentEntry>,
+  current: CurrentEntry?,
 }
 
 data Bound { earnings: Fraction, inclusive: Bool }
@@ -37,6 +39,15 @@ data DropEntry {
 
 DropEntry is Json { writes_null = true }
 
+data CurrentEntry {
+  earnings: Fraction,
+  income: Fraction,
+  worse_off: List<Range>,
+  safe_from: Bound?,
+}
+
+CurrentEntry is Json { writes_null = true }
+
 data EffectEntry {
   rule: Text,
   before: Fraction,
@@ -54,6 +65,7 @@ pub fn json_report(analyses: [Analysis], rulebook: Rulebook) -> Text {
     worse_off: analysis.worse_off.map(range),
     drops: analysis.findings.map(drop_entry),
     segments: analysis.curve.segments.map(segment => segment_entry(segment, rulebook)),
+    current: analysis.current.map(current_entry),
   })
 
   json.encode(Report { households }) + "\n"
@@ -95,6 +107,15 @@ fn drop_entry(finding: Finding) -> DropEntry {
     responsible: finding.responsible.map(effect_entry),
     offsetting: finding.offsetting.map(effect_entry),
     recovery: finding.recovery.map(lower_bound),
+  }
+}
+
+fn current_entry(current: Current) -> CurrentEntry {
+  CurrentEntry {
+    earnings: current.earnings,
+    income: current.income,
+    worse_off: current.worse_off.map(range),
+    safe_from: current.safe_from.map(lower_bound),
   }
 }
 

@@ -11,7 +11,9 @@ import ./fraction { Fraction }
 import ./households { Household, parse_households }
 import ./json_report { json_report }
 import ./parser { parse_rules }
+import ./pay { NoSuchColumn, Pay, read_pay }
 import ./rulebook { Mistake, Rulebook }
+import ./span { Span }
 import ./text_report { text_report }
 
 // Finds the earnings at which earning more leaves a household with less.
@@ -20,17 +22,23 @@ data Options {
   households: cli.File,                // a CSV file of sample households
   from: Fraction = Fraction.whole(0),  // the lowest earnings to look at
   to: Fraction,                        // the highest earnings to look at
+  current: Text?,                      // the households' column with their present earnings
   segments: Bool,                      // also list the straight-line segments of total income
   json: Bool,                          // write JSON, which always has the segments
 } where from.compare(to) <= 0, "--from is above --to"
 
 Options is cli.Cli {
-  rules as "RULES", households as "HOUSEHOLDS", from as "--from EARNINGS", to as "--to EARNINGS"
+  rules as "RULES",
+  households as "HOUSEHOLDS",
+  from as "--from EARNINGS",
+  to as "--to EARNINGS",
+  current as "--current COLUMN"
 }
 
 table Problem   | exit_code: u8 {
   refused       | 1
   unreadable    | 2
+  wrong_option  | 2
   output_lost   | 3
   python_failed | 4
 }
@@ -45,6 +53,19 @@ fn refusal(file: cli.File, mistake: Mistake) -> Failure {
   Failure { problem: :refused, message: "{file.text()}:{mistake.line}: {mistake.message}" }
 }
 
+fn pay_of(household: Household, options: Options) -> Pay? {
+  current = try options.current
+  read_pay(household, current, Span.through(options.from, options.to)) catch e {
+    fail match e {
+      Mistake(mistake) => refusal(options.households, mistake)
+      NoSuchColumn(column) => Failure {
+        problem: :wrong_option,
+        message: "{column.option}: `{column.name}` isn't one of the households' numeric columns",
+      }
+    }
+  }
+}
+
 fn analyze_all(rulebook: Rulebook, households: [Household], options: Options) -> List<Analysis> {
   claim if succeeds {
     result.size == households.size and every at, household in households {
@@ -52,7 +73,12 @@ fn analyze_all(rulebook: Rulebook, households: [Household], options: Options) ->
     }
   }
 
-  households.map(household => analyze(rulebook, household, options.from, options.to)) catch e {
+  // Everyone's pay is read first, so that a refusal doesn't wait for the slow part.
+  pays = households.map(household => pay_of(household, options))
+  List.filled_by(
+    households.size,
+    at => analyze(rulebook, households[at], options.from, options.to, pays[at]),
+  ) catch e {
     fail match e {
       Mistake(mistake) => refusal(options.rules, mistake)
       WrongCrossing(_) => Failure {

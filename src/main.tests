@@ -279,3 +279,83 @@ test "a report that can't be written exits with 3" {
   Stdout.lost = true
   expect command("rules homes --to 2000") == 3
 }
+
+test "`--current` lists the raises that lose, ahead of the drops" {
+  Fs.files["rules"] = copy """
+    benefit aid
+      add 600
+      only if earnings < 500 or earnings > 500
+    tax fee
+      add 700 if earnings >= 1000 and earnings <= 1200
+    """.bytes
+  Fs.files["homes"] = copy "household,now\nAda,450\nBo,900\n".bytes
+  expect command("rules homes --from 400 --to 2000 --current now") == 0
+  expect Stdout.out == """
+    Ada: 2 drops for 400 <= earnings <= 2,000
+      Worse off than on lower earnings: earnings = 500
+      Worse off than on lower earnings: 1,000 <= earnings <= 1,200
+
+      Now earning 450, with a total income of 1,050
+        Worse off than now: earnings = 500
+        Worse off than now: 1,000 <= earnings < 1,150
+        Every raise up to 2,000 is safe once earnings reach 1,150.
+
+      Cliff when earnings reach 500
+        Total income falls by 600, from 1,100 to 500.
+        aid costs 600: it goes from 600 to 0.
+        Income recovers when earnings go above 500.
+
+      Cliff when earnings reach 1,000
+        Total income falls by 700, from 1,600 to 900.
+        fee costs 700: it goes from 0 to 700.
+        Income recovers when earnings go above 1,200.
+
+    Bo: 2 drops for 400 <= earnings <= 2,000
+      Worse off than on lower earnings: earnings = 500
+      Worse off than on lower earnings: 1,000 <= earnings <= 1,200
+
+      Now earning 900, with a total income of 1,500
+        Worse off than now: 1,000 <= earnings <= 1,200
+        Every raise up to 2,000 is safe once earnings go above 1,200.
+
+      Cliff when earnings reach 500
+        Total income falls by 600, from 1,100 to 500.
+        aid costs 600: it goes from 600 to 0.
+        Income recovers when earnings go above 500.
+
+      Cliff when earnings reach 1,000
+        Total income falls by 700, from 1,600 to 900.
+        fee costs 700: it goes from 0 to 700.
+        Income recovers when earnings go above 1,200.
+
+    """
+}
+
+const aid_cliff = "benefit aid\n  add 600\n  only if earnings < 1000\n"
+
+test "in JSON, `current` follows the segments, and says if no raise is safe" {
+  Fs.files["rules"] = copy aid_cliff.bytes
+  Fs.files["homes"] = copy "household,now\nAda,900\n".bytes
+  expect command("rules homes --to 1200 --current now --json") == 0
+  expect Stdout.out.trim().ends_with(
+    [
+      `}}}],"current":{"earnings":"900","income":"1500","worse_off":[`,
+      `{"from":{"earnings":"1000","inclusive":true},"to":{"earnings":"1200","inclusive":true}}],`,
+      `"safe_from":null}}]}`,
+    ].join("")
+  )
+}
+
+test "`--current` has to name a numeric column" {
+  name = each("wage", "household", "earnings", "aid")
+  expect command("rules homes --to 2000 --current {name}") == 2 and Stdout.out == ""
+  expect Log.lines == ["cliffs: --current: `{name}` isn't one of the households' numeric columns"]
+}
+
+test "present earnings may be at either end of the range, but not outside it" {
+  outside = each("99.99", "2000.01")
+  Fs.files["homes"] = copy "household,children,now\nAda,1,100\nBo,1,2000\n\nCy,1,{outside}\n".bytes
+  expect command("rules homes --from 100 --to 2000 --current now") == 1 and Stdout.out == ""
+  fault = "the present earnings of {outside.with_commas()} are outside the range"
+  expect Log.lines == ["cliffs: homes:5: for Cy, {fault} 100 <= earnings <= 2,000"]
+}

@@ -3,6 +3,7 @@ import printf
 import unicode
 import ./analysis { Analysis, Finding }
 import ./blame { Effect }
+import ./current { Current }
 import ./curve { Curve }
 import ./drops { Change }
 import ./fraction { Fraction }
@@ -14,12 +15,26 @@ pub fn text_report(analysis: Analysis, shows_segments: Bool) -> Text {
   drops = analysis.findings.size.with_noun("drop", "drops")
   var text = "{name}: {drops} for {analysis.curve.span}\n"
   for span in analysis.worse_off { text.add("  Worse off than on lower earnings: {span}\n") }
-  for finding in analysis.findings {
-    text.add("\n{paragraph(finding, analysis.curve.span.end.at)}")
-  }
+
+  last = analysis.curve.span.end.at
+  if analysis.current is some(current) { text.add("\n{current_paragraph(current, last)}") }
+  for finding in analysis.findings { text.add("\n{paragraph(finding, last)}") }
 
   if shows_segments { text.add("\n{segment_table(analysis.curve)}") }
   text
+}
+
+fn current_paragraph(current: Current, last: Fraction) -> Text {
+  (earnings, income) = (current.earnings.for_people(), current.income.for_people())
+  var text = "  Now earning {earnings}, with a total income of {income}\n"
+  for span in current.worse_off { text.add("    Worse off than now: {span}\n") }
+
+  end = last.for_people()
+  text + match current.safe_from {
+    none => "    Income is lower than now at {end}, the end of the range.\n"
+    some(_) if current.worse_off.is_empty() => "    No raise up to {end} loses money.\n"
+    some(edge) => "    Every raise up to {end} is safe once earnings {passing(edge)}.\n"
+  }
 }
 
 fn paragraph(finding: Finding, last: Fraction) -> Text {

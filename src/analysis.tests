@@ -94,6 +94,11 @@ fn probes(analysis: Analysis, step: Str) -> List<Fraction> {
   var marks = analysis.curve.segments.map(segment => segment.span.end.at)
   marks.push(analysis.curve.span.start.at)
   marks.extend(analysis.findings.filter_map(finding => finding.recovery?.at))
+  if analysis.current is some(current) {
+    marks.push(current.earnings)
+    for span in current.worse_off { marks.extend([span.start.at, span.end.at]) }
+  }
+
   for halves in -2..=16 { marks.push(number("{halves}/2")) }
 
   var points = Set<Fraction>()
@@ -225,5 +230,34 @@ test "income is short from a drop until its recovery, and is back there" (sample
     edge = finding.recovery else continue
     earnings = if edge.side == :below { edge.at } else { edge.at.plus(number(tiny)) }
     expect sample.apply(earnings).income.compare(finding.income.before) >= 0
+  }
+}
+
+// Earnings in the sample's range. They're often at the end of a segment, where slips are likeliest.
+fn pick_earnings(curve: Curve, pick: u8) -> Fraction {
+  span = curve.segments[pick / 3 % curve.segments.size].span
+  [span.start.at, span.start.at.plus(span.end.at).times(number("1/2")), span.end.at][pick % 3]
+}
+
+test "a raise is listed as worse than now exactly when the rules leave less" (
+  sample: Sample,
+  pick: u8,
+) {
+  now = sample.apply(pick_earnings(analysis_of(sample).curve, pick))
+  analysis = analysis_of(sample, Pay { current: now.earnings })
+  current = analysis.current else panic("it was asked for")
+  expect current.earnings == now.earnings and current.income == now.income
+  for earnings in probes(analysis, small) {
+    loses =
+      earnings.compare(now.earnings) > 0 and sample.apply(earnings).income.compare(now.income) < 0
+    expect current.worse_off.count(span => is_inside(earnings, span)) == Int(loses)
+  }
+
+  ranges = current.worse_off
+  for at in 1..ranges.size { expect ranges[at - 1].end.is_before(ranges[at].start) }
+  if sample.apply(number(sample.last_text())).income.compare(now.income) < 0 {
+    expect current.safe_from is none
+  } else {
+    expect current.safe_from == (ranges.last()?.end else Edge.below(now.earnings))
   }
 }

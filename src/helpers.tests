@@ -5,6 +5,7 @@ import ./households { parse_households }
 import ./line { Line }
 import ./model { Sample }
 import ./parser { parse_rules }
+import ./pay { Pay }
 import ./rulebook { Rulebook }
 
 pub fn number(text: Str) -> Fraction { Fraction.read(text) else panic("{text} isn't a number") }
@@ -25,7 +26,13 @@ pub fn curve_for(rules: Str, first: Str, last: Str) -> Curve {
 
 pub fn rulebook_of(sample: Sample) -> Rulebook { Rulebook(parse_rules(sample.rules_text())) }
 
-pub fn analysis_of(sample: Sample) -> Analysis {
+pub fn analysis_of(sample: Sample, pay: Pay? = none) -> Analysis {
   household = parse_households(sample.households_text())[0]
-  analyze(rulebook_of(sample), household, number(sample.first_text()), number(sample.last_text()))
+  analyze(
+    rulebook_of(sample),
+    household,
+    number(sample.first_text()),
+    number(sample.last_text()),
+    pay,
+  )
 }

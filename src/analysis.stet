@@ -146,8 +146,8 @@ spec fn Finding.describes(self, drop: Drop, curve: Curve) -> Bool {
 
 spec fn Finding.blames_rightly(self, drop: Drop, curve: Curve, rules: [Rule]) -> Bool {
   opaque
-  lists_effects(@responsible, -1, drop, curve, rules)
-    and lists_effects(@offsetting, 1, drop, curve, rules)
+  lists_effects(@responsible, -1, :drop(drop), curve, rules)
+    and lists_effects(@offsetting, 1, :drop(drop), curve, rules)
 }
 
 fn explain(drop: Drop, curve: Curve, rulebook: Rulebook) -> Finding {
@@ -164,7 +164,7 @@ fn explain(drop: Drop, curve: Curve, rulebook: Rulebook) -> Finding {
     income.before.value(),
     drop.income_before(curve),
   )
-  (responsible, offsetting) = effects_of(drop, curve, rulebook)
+  (responsible, offsetting) = effects_of(:drop(drop), curve, rulebook)
   span = curve.segments[drop.segment].span
   Finding {
     shape: drop.shape,

@@ -1,5 +1,5 @@
-// Which rules cost a household money across a drop, and which make some of it up.
-import ./curve { Curve }
+// Which rules cost a household money across a drop or a raise, and which make some of it up.
+import ./curve { Curve, Point }
 import ./drops { Change, Drop }
 import ./fraction { Fraction }
 import ./ratio { Ratio, equality_chains, equals_are_interchangeable, equals_have_one_sign }
@@ -12,9 +12,54 @@ pub data Effect {
   sources: List<Text>,  // The rules that it depends on, and that change there too.
 }
 
-// What a rule's change across the drop adds to income.
-spec fn gain_from(rule: Rule, at: Size, drop: Drop, curve: Curve) -> Ratio {
-  (before, after) = (drop.amount_before(curve, at), drop.amount_after(curve, at))
+// Where the rules' amounts are compared. For a raise, only its two ends count.
+pub type Passage = drop(Drop) | raise(from: Point, to: Point)
+
+spec fn Passage.is_in(self, curve: Curve) -> Bool {
+  match self {
+    :drop(drop) => drop.is_in(curve)
+    :raise(from, to) => from.is_on(curve) and to.is_on(curve)
+  }
+}
+
+spec fn Passage.amount_before(self, curve: Curve, rule: Size) -> Ratio {
+  match self {
+    :drop(drop) => drop.amount_before(curve, rule)
+    :raise(from, _) => from.exact_amount(curve, rule)
+  }
+}
+
+spec fn Passage.amount_after(self, curve: Curve, rule: Size) -> Ratio {
+  match self {
+    :drop(drop) => drop.amount_after(curve, rule)
+    :raise(_, to) => to.exact_amount(curve, rule)
+  }
+}
+
+fn Passage.amount(self, curve: Curve, rule: Size) -> Change {
+  claim if @is_in(curve) { result.before.value().equals(@amount_before(curve, rule)) }
+  claim if @is_in(curve) { result.after.value().equals(@amount_after(curve, rule)) }
+
+  match self {
+    :drop(drop) => drop.amount(curve, rule)
+    :raise(from, to) => Change { before: from.amount(curve, rule), after: to.amount(curve, rule) }
+  }
+}
+
+fn Passage.disturbs(self, curve: Curve, rule: Size) -> Bool {
+  claim if not result {
+    @amount_before(curve, rule).equals(@amount_after(curve, rule))
+  }
+
+  match self {
+    :drop(drop) => drop.disturbs(curve, rule)
+    :raise(from, to) => from.amount(curve, rule).compare(to.amount(curve, rule)) != 0
+  }
+}
+
+// What a rule's change across the passage adds to income.
+spec fn gain_from(rule: Rule, at: Size, passage: Passage, curve: Curve) -> Ratio {
+  (before, after) = (passage.amount_before(curve, at), passage.amount_after(curve, at))
   match rule.kind {
     :benefit => after.minus(before)
     :tax => before.minus(after)
@@ -22,50 +67,54 @@ spec fn gain_from(rule: Rule, at: Size, drop: Drop, curve: Curve) -> Ratio {
   }
 }
 
-spec fn Effect.describes(self, rule: Rule, at: Size, drop: Drop, curve: Curve) -> Bool {
+spec fn Effect.describes(self, rule: Rule, at: Size, passage: Passage, curve: Curve) -> Bool {
   opaque
   @rule == rule.name
-    and @amount.before.value().equals(drop.amount_before(curve, at))
-    and @amount.after.value().equals(drop.amount_after(curve, at))
-    and @gain.value().equals(gain_from(rule, at, drop, curve))
+    and @amount.before.value().equals(passage.amount_before(curve, at))
+    and @amount.after.value().equals(passage.amount_after(curve, at))
+    and @gain.value().equals(gain_from(rule, at, passage, curve))
 }
 
 // Whether the effects are those of just the rules whose gain has that sign, each of them once.
 pub spec fn lists_effects(
   effects: [Effect],
   sign: Int,
-  drop: Drop,
+  passage: Passage,
   curve: Curve,
   rules: [Rule],
 ) -> Bool {
   effects.all_distinct(effect => effect.rule)
     and (every effect in effects {
       effect.gain.value().top.sign() == sign
-        and any at, rule in rules { effect.describes(rule, at, drop, curve) }
+        and any at, rule in rules { effect.describes(rule, at, passage, curve) }
     })
     and every at, rule in rules {
-      if gain_from(rule, at, drop, curve).top.sign() == sign {
-        any effect in effects { effect.describes(rule, at, drop, curve) }
+      if gain_from(rule, at, passage, curve).top.sign() == sign {
+        any effect in effects { effect.describes(rule, at, passage, curve) }
       }
     }
 }
 
-// Returns the rules that lower income across the drop, and those that raise it.
-pub fn effects_of(drop: Drop, curve: Curve, rulebook: Rulebook) -> (List<Effect>, List<Effect>) {
-  proved require drop.is_in(curve)
-  claim lists_effects(result.0, -1, drop, curve, rulebook.rules)
-  claim lists_effects(result.1, 1, drop, curve, rulebook.rules)
+// Returns the rules that lower income across the passage, and those that raise it.
+pub fn effects_of(
+  passage: Passage,
+  curve: Curve,
+  rulebook: Rulebook,
+) -> (List<Effect>, List<Effect>) {
+  proved require passage.is_in(curve)
+  claim lists_effects(result.0, -1, passage, curve, rulebook.rules)
+  claim lists_effects(result.1, 1, passage, curve, rulebook.rules)
 
   var costs = List<Effect>(), gains = List<Effect>()
   for at in 0..rulebook.rules.size {
-    invariant lists_effects(costs, -1, drop, curve, rulebook.rules[..at])
-    invariant lists_effects(gains, 1, drop, curve, rulebook.rules[..at])
+    invariant lists_effects(costs, -1, passage, curve, rulebook.rules[..at])
+    invariant lists_effects(gains, 1, passage, curve, rulebook.rules[..at])
     invariant every later in at..rulebook.rules.size {
       (every it in costs { it.rule != rulebook.rules[later].name })
         and every it in gains { it.rule != rulebook.rules[later].name }
     }
 
-    effect = effect_of(at, drop, curve, rulebook) else continue
+    effect = effect_of(at, passage, curve, rulebook) else continue
     if effect.gain.sign() < 0 { costs.push(effect) } else { gains.push(effect) }
   }
 
@@ -73,31 +122,31 @@ pub fn effects_of(drop: Drop, curve: Curve, rulebook: Rulebook) -> (List<Effect>
 }
 
 // Returns none if the rule neither costs nor gives anything there.
-fn effect_of(at: Size, drop: Drop, curve: Curve, rulebook: Rulebook) -> Effect? {
-  proved require drop.is_in(curve) and at < rulebook.rules.size
-  claim (result?.gain.sign() else 0) == gain_from(rulebook.rules[at], at, drop, curve).top.sign()
+fn effect_of(at: Size, passage: Passage, curve: Curve, rulebook: Rulebook) -> Effect? {
+  proved require passage.is_in(curve) and at < rulebook.rules.size
+  claim (result?.gain.sign() else 0) == gain_from(rulebook.rules[at], at, passage, curve).top.sign()
   claim if result is some(effect) {
     effect.rule == rulebook.rules[at].name
       and effect.gain.sign() != 0
-      and effect.describes(rulebook.rules[at], at, drop, curve)
+      and effect.describes(rulebook.rules[at], at, passage, curve)
   }
 
-  if not drop.disturbs(curve, at) { return none }
+  if not passage.disturbs(curve, at) { return none }
   rule = rulebook.rules[at]
-  amount = drop.amount(curve, at)
+  amount = passage.amount(curve, at)
   change = amount.gain()
   gain = change.times(Fraction.whole(rule.kind.weight))
-  prove gain.value().equals(gain_from(rule, at, drop, curve)) by {
-    (before, after) = (drop.amount_before(curve, at), drop.amount_after(curve, at))
+  prove gain.value().equals(gain_from(rule, at, passage, curve)) by {
+    (before, after) = (passage.amount_before(curve, at), passage.amount_after(curve, at))
     weight = Ratio.whole(rule.kind.weight)
     equals_are_interchangeable(amount.after.value(), after, amount.before.value(), before)
     equals_are_interchangeable(change.value(), after.minus(before), weight, weight)
     equality_chains(gain.value(), change.value().times(weight), after.minus(before).times(weight))
   }
 
-  proof equals_have_one_sign(gain.value(), gain_from(rule, at, drop, curve))
+  proof equals_have_one_sign(gain.value(), gain_from(rule, at, passage, curve))
   if gain.sign() == 0 { return none }
-  sources = rulebook.sources(at, source => drop.disturbs(curve, source))
+  sources = rulebook.sources(at, source => passage.disturbs(curve, source))
   Effect {
     rule: rule.name,
     amount,

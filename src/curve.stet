@@ -66,8 +66,13 @@ pub spec fn Curve.gives_more_below(self, earnings: Ratio, income: Ratio) -> Bool
 // One amount of earnings, and the position of the segment that has it.
 pub data Point { earnings: Fraction, segment: Size }
 
+pub spec fn Point.is_on(self, curve: Curve) -> Bool {
+  @segment < curve.segments.size and curve.segments[@segment].span.has(@earnings.value())
+}
+
 pub fn Curve.point_at(self, earnings: Fraction) -> Point {
   require @span.includes(earnings)
+  claim result.earnings == earnings and result.is_on(self)
 
   segment = @segments.find_where(it => it.span.includes(earnings))
     else panic("the segments cover the range")
@@ -76,6 +81,17 @@ pub fn Curve.point_at(self, earnings: Fraction) -> Point {
 
 pub fn Point.income(self, curve: Curve) -> Fraction {
   curve.segments[@segment].income.at(@earnings)
+}
+
+pub fn Point.amount(self, curve: Curve, rule: Size) -> Fraction {
+  claim result.value().equals(@exact_amount(curve, rule))
+
+  curve.segments[@segment].amounts[rule].at(@earnings)
+}
+
+pub spec fn Point.exact_amount(self, curve: Curve, rule: Size) -> Ratio {
+  line = curve.segments.get(@segment)?.amounts.get(rule) else return Ratio.whole(0)
+  line.value(@earnings.value())
 }
 
 // The edge at which a raise leaves the span, or none if the span runs to the end of the range.

@@ -7,6 +7,7 @@ import ./drops { Change, Drop, Shape, are_all_drops, drops_start_in_order, find_
 import ./fraction { Fraction }
 import ./households { Household }
 import ./meaning { Situation, is_translation }
+import ./offer { Offer, judge_offer }
 import ./pay { Pay }
 import ./ratio { Ratio, equals_are_interchangeable }
 import ./recovery {
@@ -24,6 +25,7 @@ pub data Analysis {
   findings: List<Finding>,
   worse_off: List<Span>,  // The earnings that leave it with less than some lower earnings would.
   current: Current?,
+  offer: Offer?,
 }
 
 pub data Finding {
@@ -73,16 +75,22 @@ pub fn analyze(
     findings.push(explain(drop, curve, rulebook))
   }
 
-  var current: Current? = none
-  if pay is some(it) { current = judge_current(curve, curve.point_at(it.current)) }
-
+  (current, offer) = judge_pay(pay, curve, rulebook)
   Analysis {
     household: household.name,
     worse_off: worse_off(findings, proof_only(drops), curve),
     curve,
     findings,
     current,
+    offer,
   }
+}
+
+fn judge_pay(pay: Pay?, curve: Curve, rulebook: Rulebook) -> (Current?, Offer?) {
+  given = pay else return (none, none)
+  current = judge_current(curve, given.current)
+  offer = given.offer.map(earnings => judge_offer(curve, rulebook, current, earnings))
+  (current, offer)
 }
 
 // All that's proved of an analysis.

@@ -1,5 +1,6 @@
 import ./helpers { analysis_for, analysis_of, number }
-import ./model { Sample }
+import ./model { Outcome, Sample }
+import ./peak { Approach }
 
 fn findings(rules: Str) -> List<Finding> { analysis_for(rules, "0", "1000").findings }
 
@@ -99,6 +100,7 @@ fn probes(analysis: Analysis, step: Str) -> List<Fraction> {
     for span in current.worse_off { marks.extend([span.start.at, span.end.at]) }
   }
 
+  if analysis.offer is some(offer) { marks.push(offer.earnings) }
   for halves in -2..=16 { marks.push(number("{halves}/2")) }
 
   var points = Set<Fraction>()
@@ -184,21 +186,26 @@ fn earnings_around(finding: Finding, curve: Curve) -> List<Fraction> {
   nearby.filter(point => sides.any(span => is_inside(point, span)))
 }
 
+// The rules that lead to the effect's own, and that aren't the same in all the outcomes.
+fn changing_sources(sample: Sample, effect: Effect, outcomes: [Outcome]) -> List<Text> {
+  rule = effect.rule.trim_prefix("r").to_int() else panic("a sample's rules are numbered")
+
+  // A sample's rules only mention earlier ones.
+  var reached: List<Int> = [rule]
+  for source in reverse 0..rule {
+    changes = outcomes.any(outcome => outcome.amounts[source] != outcomes[0].amounts[source])
+    if changes and reached.any(user => sample.mentions(user, source)) { reached.push(source) }
+  }
+
+  reached[1..].map(source => "r{source}").sorted()
+}
+
 test "an effect depends on just the changing rules that lead to it" (sample: Sample) {
   analysis = analysis_of(sample)
   for finding in analysis.findings {
     outcomes = earnings_around(finding, analysis.curve).map(earnings => sample.apply(earnings))
     for effect in finding.responsible + finding.offsetting {
-      rule = effect.rule.trim_prefix("r").to_int() else panic("a sample's rules are numbered")
-
-      // A sample's rules only mention earlier ones.
-      var reached: List<Int> = [rule]
-      for source in reverse 0..rule {
-        changes = outcomes.any(outcome => outcome.amounts[source] != outcomes[0].amounts[source])
-        if changes and reached.any(user => sample.mentions(user, source)) { reached.push(source) }
-      }
-
-      expect effect.sources.sorted() == reached[1..].map(source => "r{source}").sorted()
+      expect effect.sources.sorted() == changing_sources(sample, effect, outcomes)
     }
   }
 }
@@ -259,5 +266,95 @@ test "a raise is listed as worse than now exactly when the rules leave less" (
     expect current.safe_from is none
   } else {
     expect current.safe_from == (ranges.last()?.end else Edge.below(now.earnings))
+  }
+}
+
+// An analysis with an offer, and what the rules give now and at that offer.
+fn with_offer(sample: Sample, picks: (u8, u8)) -> (Analysis, Offer, Outcome, Outcome) {
+  curve = analysis_of(sample).curve
+  (a, b) = (pick_earnings(curve, picks.0), pick_earnings(curve, picks.1))
+  (low, high) = if a.compare(b) <= 0 { (a, b) } else { (b, a) }
+  analysis = analysis_of(sample, Pay { current: low, offer: high })
+  offer = analysis.offer else panic("it was asked for")
+  (analysis, offer, sample.apply(low), sample.apply(high))
+}
+
+test "an offer lists the rules that differ, and they add up to its gain" (
+  sample: Sample,
+  picks: (u8, u8),
+) {
+  (_, offer, now, offered) = with_offer(sample, picks)
+  expect offer.earnings == offered.earnings
+  expect offer.income == Change { before: now.income, after: offered.income }
+  for rule in 0..sample.rules.size {
+    gain = offered.gains[rule].minus(now.gains[rule])
+    amount = Change { before: now.amounts[rule], after: offered.amounts[rule] }
+    blamed = offer.responsible.filter(effect => effect.rule == "r{rule}")
+    credited = offer.offsetting.filter(effect => effect.rule == "r{rule}")
+    expect blamed.size == Int(gain.sign() < 0) and credited.size == Int(gain.sign() > 0)
+    expect (blamed + credited).all(effect => effect.gain == gain and effect.amount == amount)
+  }
+
+  effects = offer.responsible + offer.offsetting
+  var total = offered.earnings.minus(now.earnings)
+  for at, effect in effects {
+    expect at == 0 or effects[at - 1].gain.compare(effect.gain) <= 0
+    expect effect.sources.sorted() == changing_sources(sample, effect, [now, offered])
+    total = total.plus(effect.gain)
+  }
+
+  expect total == offer.income.gain()
+}
+
+test "a losing offer recovers where income is first back to the present one" (
+  sample: Sample,
+  picks: (u8, u8),
+) {
+  (analysis, offer, now, offered) = with_offer(sample, picks)
+  if offered.income.compare(now.income) >= 0 {
+    expect offer.recovery is none
+    return
+  }
+
+  back = probes(analysis, tiny)
+    .filter(earnings => earnings.compare(offered.earnings) > 0)
+    .filter(earnings => sample.apply(earnings).income.compare(now.income) >= 0)
+  edge = offer.recovery else {
+    expect back.is_empty()
+    return
+  }
+
+  earnings = if edge.side == :below { edge.at } else { edge.at.plus(number(tiny)) }
+  expect back.has(earnings) and back.all(other => other.compare(earnings) >= 0)
+}
+
+test "the best up to an offer is the first of the highest incomes" (
+  sample: Sample,
+  picks: (u8, u8),
+) {
+  (analysis, offer, now, offered) = with_offer(sample, picks)
+  stretch = Span.through(now.earnings, offered.earnings)
+  var marks = analysis.curve.segments.map(segment => segment.span.end.at)
+  marks.extend([now.earnings, offered.earnings])
+  marks.sort_with((a, b) => a.compare(b) < 0)
+
+  // In order of preference. Two points on the way to an edge give the exact amount approached.
+  var places = List<(Fraction, Approach, Fraction)>()
+  for mark in marks {
+    for (side, step) in [(Approach.at, "0"), (Approach.below, "-{tiny}"), (Approach.above, tiny)] {
+      near = mark.plus(number(step))
+      if not is_inside(near, stretch) { continue }
+      (first, second) = (sample.apply(near).income, sample.apply(near.plus(number(step))).income)
+      places.push((mark, side, first.plus(first).minus(second)))
+    }
+  }
+
+  highest = places.first_where(place => places.all(other => other.2.compare(place.2) <= 0))
+  expect offer.best.map(best => (best.earnings, best.side, best.income))
+    == if highest?.2 == offered.income { none } else { highest }
+
+  limit = offer.best?.income else offered.income
+  for earnings in probes(analysis, small).filter(point => is_inside(point, stretch)) {
+    expect sample.apply(earnings).income.compare(limit) <= 0
   }
 }

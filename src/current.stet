@@ -1,6 +1,6 @@
 // Which raises would leave a household with less than it has now.
 import ./crossings { Crossings, WrongCrossing }
-import ./curve { Curve, Point }
+import ./curve { Curve }
 import ./fraction { Fraction }
 import ./line { Line }
 import ./span { Edge, Span, add_joined }
@@ -12,16 +12,22 @@ pub data Current {
   safe_from: Edge?,       // No raise past this loses. It's none if the range ends in a loss.
 }
 
-pub fn judge_current(curve: Curve, now: Point) -> Current {
-  income = now.income(curve)
-  worse_off =
-    ranges_below(curve, Span { start: Edge.above(now.earnings), end: curve.span.end }, income)
+pub fn judge_current(curve: Curve, earnings: Fraction) -> Current {
+  income = curve.point_at(earnings).income(curve)
+  higher = Span { start: Edge.above(earnings), end: curve.span.end }
+  worse_off = ranges_below(curve, higher, income)
   safe_from = match worse_off.last() {
     some(last) => curve.way_out(last)
-    none => Edge.below(now.earnings)
+    none => Edge.below(earnings)
   }
 
-  Current { earnings: now.earnings, income, worse_off, safe_from }
+  Current { earnings, income, worse_off, safe_from }
+}
+
+// The edge past which income is first back to the present one, after a raise to those earnings.
+// It's none if that raise doesn't lose, or if income isn't back by the end of the range.
+pub fn Current.recovery_from(self, earnings: Fraction, curve: Curve) -> Edge? {
+  curve.way_out(try @worse_off.first_where(span => span.includes(earnings)))
 }
 
 // The earnings in `stretch` at which income is below `level`.

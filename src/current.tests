@@ -3,7 +3,7 @@ import ./helpers { curve_for, number }
 // The ranges that are worse than now, and then the edge from which raises are safe.
 fn outline(rules: Str, earnings: Str) -> List<Text> {
   curve = curve_for(rules, "0", "1000")
-  current = judge_current(curve, curve.point_at(number(earnings)))
+  current = judge_current(curve, number(earnings))
   safe = current.safe_from.map(edge => "{edge.side.name} {edge.at}") else "none"
   current.worse_off.map(span => "{span}") + [safe]
 }

@@ -1,10 +1,10 @@
-// What a household earns now, as its own row gives it.
+// What a household earns now and has been offered, as its own row gives it.
 import ./fraction { Fraction }
 import ./households { Household }
 import ./rulebook { Mistake }
 import ./span { Span }
 
-pub data Pay { current: Fraction }
+pub data Pay { current: Fraction, offer: Fraction? = none }
 
 pub data NoSuchColumn { option: Text, name: Text }
 

@@ -23,16 +23,20 @@ data Options {
   from: Fraction = Fraction.whole(0),  // the lowest earnings to look at
   to: Fraction,                        // the highest earnings to look at
   current: Text?,                      // the households' column with their present earnings
+  offer: Text?,                        // their column with the earnings after a raise
   segments: Bool,                      // also list the straight-line segments of total income
   json: Bool,                          // write JSON, which always has the segments
-} where from.compare(to) <= 0, "--from is above --to"
+}
+  where from.compare(to) <= 0, "--from is above --to",
+    offer is none or current is not none, "--offer needs --current"
 
 Options is cli.Cli {
   rules as "RULES",
   households as "HOUSEHOLDS",
   from as "--from EARNINGS",
   to as "--to EARNINGS",
-  current as "--current COLUMN"
+  current as "--current COLUMN",
+  offer as "--offer COLUMN"
 }
 
 table Problem   | exit_code: u8 {
@@ -55,7 +59,7 @@ fn refusal(file: cli.File, mistake: Mistake) -> Failure {
 
 fn pay_of(household: Household, options: Options) -> Pay? {
   current = try options.current
-  read_pay(household, current, Span.through(options.from, options.to)) catch e {
+  read_pay(household, current, options.offer, Span.through(options.from, options.to)) catch e {
     fail match e {
       Mistake(mistake) => refusal(options.households, mistake)
       NoSuchColumn(column) => Failure {

@@ -8,6 +8,8 @@ import ./curve { Curve }
 import ./drops { Change }
 import ./fraction { Fraction }
 import ./line { Line }
+import ./offer { Offer }
+import ./peak { Peak }
 import ./span { Edge }
 
 pub fn text_report(analysis: Analysis, shows_segments: Bool) -> Text {
@@ -18,6 +20,7 @@ pub fn text_report(analysis: Analysis, shows_segments: Bool) -> Text {
 
   last = analysis.curve.span.end.at
   if analysis.current is some(current) { text.add("\n{current_paragraph(current, last)}") }
+  if analysis.offer is some(offer) { text.add("\n{offer_paragraph(offer, last)}") }
   for finding in analysis.findings { text.add("\n{paragraph(finding, last)}") }
 
   if shows_segments { text.add("\n{segment_table(analysis.curve)}") }
@@ -37,6 +40,15 @@ fn current_paragraph(current: Current, last: Fraction) -> Text {
   }
 }
 
+fn offer_paragraph(offer: Offer, last: Fraction) -> Text {
+  var text = "  Offer of {offer.earnings.for_people()}\n"
+  text.add(income_line(offer.income))
+  text.add(effect_lines(offer.responsible, offer.offsetting))
+  if offer.income.gain().sign() < 0 { text.add(recovery_line(offer.recovery, last)) }
+  if offer.best is some(best) { text.add(best_line(best)) }
+  text
+}
+
 fn paragraph(finding: Finding, last: Fraction) -> Text {
   var text = match finding.shape {
     :cliff => "  Cliff when earnings {passing(finding.start)}\n"
@@ -47,21 +59,49 @@ fn paragraph(finding: Finding, last: Fraction) -> Text {
     }
   }
 
-  text.add(
-    "    Total income falls by {finding.loss().for_people()}, {from_and_to(finding.income)}.\n"
-  )
-  for effect in finding.responsible {
+  text.add(income_line(finding.income))
+  text.add(effect_lines(finding.responsible, finding.offsetting))
+  text + recovery_line(finding.recovery, last)
+}
+
+fn income_line(income: Change) -> Text {
+  gain = income.gain()
+  match gain.sign() {
+    0 => "    Total income stays at {income.before.for_people()}.\n"
+    1 => "    Total income rises by {gain.for_people()}, {from_and_to(income)}.\n"
+    else => "    Total income falls by {gain.negated().for_people()}, {from_and_to(income)}.\n"
+  }
+}
+
+fn effect_lines(responsible: [Effect], offsetting: [Effect]) -> Text {
+  var text = ""
+  for effect in responsible {
     text.add("    {effect.rule} costs {effect.gain.negated().for_people()}: {cause(effect)}.\n")
   }
 
-  for effect in finding.offsetting {
+  for effect in offsetting {
     text.add("    {effect.rule} makes up {effect.gain.for_people()}: {cause(effect)}.\n")
   }
 
-  text + match finding.recovery {
+  text
+}
+
+fn recovery_line(recovery: Edge?, last: Fraction) -> Text {
+  match recovery {
     some(edge) => "    Income recovers when earnings {passing(edge)}.\n"
     none => "    Income hasn't recovered by {last.for_people()}, the end of the range.\n"
   }
+}
+
+fn best_line(best: Peak) -> Text {
+  side = match best.side {
+    :at => "at"
+    :below => "just below"
+    :above => "just above"
+  }
+
+  (income, earnings) = (best.income.for_people(), best.earnings.for_people())
+  "    Best up to the offer: {income}, when earnings are {side} {earnings}.\n"
 }
 
 fn passing(edge: Edge) -> Text {

@@ -8,6 +8,8 @@ import ./curve { Segment }
 import ./drops { Shape }
 import ./fraction { Fraction }
 import ./line { Line }
+import ./offer { Offer }
+import ./peak { Peak }
 import ./ratio { Ratio }
 import ./rulebook { Rulebook }
 import ./span { Edge, Span }
@@ -20,6 +22,7 @@ data HouseholdEntry {
   drops: List<DropEntry>,
   segments: List<SegmentEntry>,
   current: CurrentEntry?,
+  offer: OfferEntry?,
 }
 
 data Bound { earnings: Fraction, inclusive: Bool }
@@ -48,6 +51,18 @@ data CurrentEntry {
 
 CurrentEntry is Json { writes_null = true }
 
+data OfferEntry {
+  earnings: Fraction,
+  income: Fraction,
+  gain: Fraction,
+  responsible: List<EffectEntry>,
+  offsetting: List<EffectEntry>,
+  recovery: Bound?,
+  best: Peak?,
+}
+
+OfferEntry is Json { writes_null = true }
+
 data EffectEntry {
   rule: Text,
   before: Fraction,
@@ -66,6 +81,7 @@ pub fn json_report(analyses: [Analysis], rulebook: Rulebook) -> Text {
     drops: analysis.findings.map(drop_entry),
     segments: analysis.curve.segments.map(segment => segment_entry(segment, rulebook)),
     current: analysis.current.map(current_entry),
+    offer: analysis.offer.map(offer_entry),
   })
 
   json.encode(Report { households }) + "\n"
@@ -116,6 +132,18 @@ fn current_entry(current: Current) -> CurrentEntry {
     income: current.income,
     worse_off: current.worse_off.map(range),
     safe_from: current.safe_from.map(lower_bound),
+  }
+}
+
+fn offer_entry(offer: Offer) -> OfferEntry {
+  OfferEntry {
+    earnings: offer.earnings,
+    income: offer.income.after,
+    gain: offer.income.gain(),
+    responsible: offer.responsible.map(effect_entry),
+    offsetting: offer.offsetting.map(effect_entry),
+    recovery: offer.recovery.map(lower_bound),
+    best: offer.best,
   }
 }
 

@@ -611,3 +611,60 @@ test "an offer that leaves income the same still lists the rules that differ" {
         Best up to the offer: 1,600, when earnings are just below 1,000.
     """)
 }
+
+test "in JSON, `offer` comes last, with nulls for what it doesn't have" {
+  Fs.files["rules"] = copy aid_cliff.bytes
+  Fs.files["homes"] = copy "household,now,new\nAda,900,1200\nBo,1000,1100\n".bytes
+  expect command("rules homes --to 2000 --json --current now --offer new") == 0
+  expect Stdout.out.trim()
+    == [
+      `{"households":[{"household":"Ada","worse_off":[{"from":{"earnings":"1000",`,
+      `"inclusive":true},"to":{"earnings":"1600","inclusive":false}}],`,
+      `"drops":[{"shape":"cliff","from":{"earnings":"1000","inclusive":true},`,
+      `"bottom_at":"1000","income_before":"1600","income_after":"1000","loss":"600",`,
+      `"responsible":[{"rule":"aid","before":"600","after":"0","gain":"-600","depends_on":[]}],`,
+      `"offsetting":[],"recovery":{"earnings":"1600","inclusive":true}}],`,
+      `"segments":[{"from":{"earnings":"0","inclusive":true},"to":{"earnings":"1000",`,
+      `"inclusive":false},"income":{"intercept":"600","slope":"1"},`,
+      `"rules":{"aid":{"intercept":"600","slope":"0"}}},{"from":{"earnings":"1000",`,
+      `"inclusive":true},"to":{"earnings":"2000","inclusive":true},"income":{"intercept":"0",`,
+      `"slope":"1"},"rules":{"aid":{"intercept":"0","slope":"0"}}}],`,
+      `"current":{"earnings":"900","income":"1500","worse_off":[{"from":{"earnings":"1000",`,
+      `"inclusive":true},"to":{"earnings":"1500","inclusive":false}}],`,
+      `"safe_from":{"earnings":"1500","inclusive":true}},`,
+      `"offer":{"earnings":"1200","income":"1200","gain":"-300","responsible":[{"rule":"aid",`,
+      `"before":"600","after":"0","gain":"-600","depends_on":[]}],"offsetting":[],`,
+      `"recovery":{"earnings":"1500","inclusive":true},"best":{"earnings":"1000",`,
+      `"side":"below","income":"1600"}}},`,
+      `{"household":"Bo","worse_off":[{"from":{"earnings":"1000","inclusive":true},`,
+      `"to":{"earnings":"1600","inclusive":false}}],"drops":[{"shape":"cliff",`,
+      `"from":{"earnings":"1000","inclusive":true},"bottom_at":"1000","income_before":"1600",`,
+      `"income_after":"1000","loss":"600","responsible":[{"rule":"aid","before":"600",`,
+      `"after":"0","gain":"-600","depends_on":[]}],"offsetting":[],`,
+      `"recovery":{"earnings":"1600","inclusive":true}}],"segments":[{"from":{"earnings":"0",`,
+      `"inclusive":true},"to":{"earnings":"1000","inclusive":false},`,
+      `"income":{"intercept":"600","slope":"1"},"rules":{"aid":{"intercept":"600",`,
+      `"slope":"0"}}},{"from":{"earnings":"1000","inclusive":true},"to":{"earnings":"2000",`,
+      `"inclusive":true},"income":{"intercept":"0","slope":"1"},`,
+      `"rules":{"aid":{"intercept":"0","slope":"0"}}}],`,
+      `"current":{"earnings":"1000","income":"1000","worse_off":[],`,
+      `"safe_from":{"earnings":"1000","inclusive":true}},`,
+      `"offer":{"earnings":"1100","income":"1100","gain":"100","responsible":[],`,
+      `"offsetting":[],"recovery":null,"best":null}}]}`,
+    ].join("")
+}
+
+test "in JSON, an offer keeps the rules that cost apart from those that make up" {
+  Fs.files["homes"] = copy "household,now,new\nAda,0,1500\n".bytes
+  Fs.files["rules"] = copy "{aid_cliff}benefit bonus\n  add 1510 - earnings if earnings > 0".bytes
+  expect command("rules homes --to 2000 --json --current now --offer new") == 0
+  expect Stdout.out.trim().ends_with(
+    [
+      `"safe_from":{"earnings":"0","inclusive":true}},`,
+      `"offer":{"earnings":"1500","income":"1510","gain":"910","responsible":[`,
+      `{"rule":"aid","before":"600","after":"0","gain":"-600","depends_on":[]}],"offsetting":[`,
+      `{"rule":"bonus","before":"0","after":"10","gain":"10","depends_on":[]}],"recovery":null,`,
+      `"best":{"earnings":"0","side":"above","income":"2110"}}}]}`,
+    ].join("")
+  )
+}

@@ -61,8 +61,10 @@ def income(benefits, children, earnings):
 
 def run(rules, household_count):
     Path("rules").write_text(rules)
-    Path("homes").write_text("household,children\n" + "".join(f"h{n},{n}\n" for n in range(household_count)))
+    rows = "".join(f"h{n},{n},{6 + 20_000 * n},{1000 + 40_000 * n}\n" for n in range(household_count))
+    Path("homes").write_text("household,children,now,new\n" + rows)
     command = [os.environ["PROGRAM"], "rules", "homes", "--to", str(LAST), "--json"]
+    command += ["--current", "now", "--offer", "new"]
     households = json.loads(subprocess.run(command, check=True, stdout=subprocess.PIPE).stdout)["households"]
     assert len(households) == household_count
     return households
@@ -93,6 +95,27 @@ def check(household, direct):
         if drop["recovery"]:
             recovery = just_inside(drop["recovery"], 1)
             assert direct(recovery - NUDGE) < level <= direct(recovery)
+
+    check_raise(household, direct)
+
+
+def check_raise(household, direct):
+    current, offer = household["current"], household["offer"]
+    now, offered = Fraction(current["earnings"]), Fraction(offer["earnings"])
+    level = direct(now)
+    assert Fraction(current["income"]) == level and Fraction(offer["income"]) == direct(offered)
+    gains = sum(Fraction(effect["gain"]) for effect in offer["responsible"] + offer["offsetting"])
+    assert Fraction(offer["gain"]) == direct(offered) - level == offered - now + gains
+
+    worse = [(just_inside(span["from"], 1), just_inside(span["to"], -1)) for span in current["worse_off"]]
+    best = Fraction((offer["best"] or offer)["income"])
+    spans = household["segments"] + current["worse_off"]
+    marks = {Fraction(span[end]["earnings"]) for span in spans for end in ("from", "to")}
+    for earnings in (mark + step for mark in marks for step in (-NUDGE, 0, NUDGE)):
+        if now <= earnings <= LAST:
+            total = direct(earnings)
+            assert any(low <= earnings <= high for low, high in worse) == (total < level)
+            assert earnings > offered or total <= best
 
 
 benefits = make_benefits(100)

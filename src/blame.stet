@@ -53,7 +53,16 @@ fn Passage.disturbs(self, curve: Curve, rule: Size) -> Bool {
 
   match self {
     :drop(drop) => drop.disturbs(curve, rule)
-    :raise(from, to) => from.amount(curve, rule).compare(to.amount(curve, rule)) != 0
+    :raise(from, to) => {
+      (before, after) = (from.amount(curve, rule), to.amount(curve, rule))
+      proof equals_are_interchangeable(
+        before.value(),
+        from.exact_amount(curve, rule),
+        after.value(),
+        to.exact_amount(curve, rule),
+      )
+      before.compare(after) != 0
+    }
   }
 }
 

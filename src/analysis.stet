@@ -55,7 +55,10 @@ pub fn analyze(
   pay: Pay? = none,
 ) -> Analysis {
   require first.compare(last) <= 0
-  claim if succeeds { result.is_right_for(rulebook.rules, household, first, last) }
+  proved require if pay is some(it) { it.fits(Span.through(first, last)) }
+  claim if succeeds {
+    result.is_right_for(rulebook.rules, household, first, last, pay)
+  }
 
   calculation = translate(rulebook, household)
   curve = Curve.compose(calculation, first, last)
@@ -87,6 +90,9 @@ pub fn analyze(
 }
 
 fn judge_pay(pay: Pay?, curve: Curve, rulebook: Rulebook) -> (Current?, Offer?) {
+  proved require curve.span.end.side == :above and if pay is some(it) { it.fits(curve.span) }
+  claim if succeeds { judges_pay(result.0, pay, curve) }
+
   given = pay else return (none, none)
   current = judge_current(curve, given.current)
   offer = given.offer.map(earnings => judge_offer(curve, rulebook, current, earnings))
@@ -100,7 +106,9 @@ pub spec fn Analysis.is_right_for(
   household: Household,
   first: Fraction,
   last: Fraction,
+  pay: Pay?,
 ) -> Bool {
+  opaque
   @household == household.name
     and @curve.span.start == Edge { side: :below, at: first }
     and @curve.span.end == Edge { side: :above, at: last }
@@ -110,6 +118,14 @@ pub spec fn Analysis.is_right_for(
         and every at, finding in @findings { finding.blames_rightly(drops[at], @curve, rules) }
     })
     and warns_exactly(@worse_off, @curve)
+    and judges_pay(@current, pay, @curve)
+}
+
+spec fn judges_pay(current: Current?, pay: Pay?, curve: Curve) -> Bool {
+  opaque
+  given = pay else return current is none
+  now = current else return false
+  now.earnings == given.current and now.is_right_on(curve)
 }
 
 spec fn lists_drops(findings: [Finding], drops: [Drop], curve: Curve) -> Bool {

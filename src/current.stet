@@ -3,7 +3,10 @@ import ./crossings { Crossings, WrongCrossing }
 import ./curve { Curve }
 import ./fraction { Fraction }
 import ./line { Line }
-import ./span { Edge, Span, add_joined }
+import ./ratio { Ratio, equals_are_interchangeable }
+import ./span { Edge, Span, add_joined, edge_order_chains, edges_are_passed_in_order, have_gaps }
+
+part lemmas/current
 
 pub data Current {
   earnings: Fraction,
@@ -12,7 +15,39 @@ pub data Current {
   safe_from: Edge?,       // No raise past this loses. It's none if the range ends in a loss.
 }
 
+// Whether a raise to those earnings is in the range, and leaves less than now.
+pub spec fn Current.loses_at(self, earnings: Ratio, curve: Curve) -> Bool {
+  @earnings.value().is_below(earnings) and curve.gives_less(earnings, @income.value())
+}
+
+pub spec fn Current.is_right_on(self, curve: Curve) -> Bool {
+  opaque
+  curve.gives(@earnings.value(), @income.value())
+    and @lists_losses(curve)
+    and @knows_safe_raises(curve)
+}
+
+// Whether the ranges have just the raises that lose, and are joined where they touch.
+spec fn Current.lists_losses(self, curve: Curve) -> Bool {
+  opaque
+  have_gaps(@worse_off)
+    and (every span in @worse_off { not curve.span.end.precedes(span.end) })
+    and every x: Ratio { @worse_off.any(span => span.has(x)) == @loses_at(x, curve) }
+}
+
+spec fn Current.knows_safe_raises(self, curve: Curve) -> Bool {
+  edge = @safe_from else return @loses_at(curve.span.end.at.value(), curve)
+  edge == (@worse_off.last()?.end else Edge { side: :below, at: @earnings })
+    and edge.precedes(curve.span.end)
+    and every x: Ratio {
+      if edge.is_passed_by(x) { not @loses_at(x, curve) }
+    }
+}
+
 pub fn judge_current(curve: Curve, earnings: Fraction) -> Current {
+  proved require curve.span.has(earnings.value()) and curve.span.end.side == :above
+  claim if succeeds { result.earnings == earnings and result.is_right_on(curve) }
+
   income = curve.point_at(earnings).income(curve)
   higher = Span { start: Edge.above(earnings), end: curve.span.end }
   worse_off = ranges_below(curve, higher, income)
@@ -21,7 +56,16 @@ pub fn judge_current(curve: Curve, earnings: Fraction) -> Current {
     none => Edge.below(earnings)
   }
 
-  Current { earnings, income, worse_off, safe_from }
+  current = Current { earnings, income, worse_off, safe_from }
+  prove every x: Ratio {
+    current.loses_at(x, curve) == (higher.has(x) and curve.gives_less(x, current.income.value()))
+  } by {
+    curve.covers_once(x)
+  }
+
+  prove current.lists_losses(curve)
+  proof last_range_ends_losses(current, curve)
+  current
 }
 
 // The edge past which income is first back to the present one, after a raise to those earnings.
@@ -32,23 +76,85 @@ pub fn Current.recovery_from(self, earnings: Fraction, curve: Curve) -> Edge? {
 
 // The earnings in `stretch` at which income is below `level`.
 fn ranges_below(curve: Curve, stretch: Span, level: Fraction) -> List<Span> {
+  claim if succeeds {
+    have_gaps(result) and every span in result { not curve.span.end.precedes(span.end) }
+  }
+
+  claim if succeeds {
+    every x: Ratio {
+      result.any(span => span.has(x)) == (stretch.has(x) and curve.gives_less(x, level.value()))
+    }
+  }
+
   var ranges = List<Span>()
-  for segment in curve.segments {
+  for at, segment in curve.segments {
+    invariant have_gaps(ranges)
+    invariant every it in ranges {
+      at > 0 and not curve.segments[at - 1].span.end.precedes(it.end)
+    }
+
+    invariant every x: Ratio {
+      ranges.any(it => it.has(x))
+        == (stretch.has(x) and any done in 0..at {
+          curve.segments[done].span.has(x)
+            and curve.segments[done].income.value(x).is_below(level.value())
+        })
+    }
+
+    prove every it in ranges { not segment.span.start.precedes(it.end) }
+    prove every it in ranges { not segment.span.end.precedes(it.end) } by {
+      edge_order_chains(it.end, segment.span.start, segment.span.end)
+    }
+
     span = segment.span.overlap(stretch) else continue
-    add_joined(edit ranges, part_below(segment.income, span, level) else continue)
+    short = part_below(segment.income, span, level) else continue
+    proof edge_order_chains(segment.span.start, span.start, short.start)
+    proof edge_order_chains(short.end, span.end, segment.span.end)
+    prove every it in ranges { not short.start.precedes(it.end) } by {
+      edge_order_chains(it.end, segment.span.start, short.start)
+    }
+
+    add_joined(edit ranges, short)
+    prove every it in ranges { not segment.span.end.precedes(it.end) } by {
+      edge_order_chains(it.end, short.end, segment.span.end)
+    }
   }
 
   ranges
 }
 
 fn part_below(income: Line, span: Span, level: Fraction) -> Span? {
+  proved require span.start.precedes(span.end)
+  claim if succeeds and result is some(part) { part.is_part_of(span) }
+  claim if succeeds {
+    every x: Ratio {
+      (result is some(part) and part.has(x))
+        == (span.has(x) and income.value(x).is_below(level.value()))
+    }
+  }
+
   target = Line.level(level)
+  prove every x: Ratio {
+    income.value(x).order(target.value(x)) == income.value(x).order(level.value())
+  } by {
+    equals_are_interchangeable(income.value(x), income.value(x), target.value(x), level.value())
+  }
+
   if income.order_over(target, span) is some(order) {
     return if order < 0 { span } else { none }
   }
 
   point = Crossings.of_level(income.slope(), income.intercept(), level)
   if income.order_at(target, point) != 0 { fail WrongCrossing {} }
+  prove every x: Ratio {
+    income.value(x).is_below(level.value())
+      == if income.falls() { point.value().is_below(x) } else { x.is_below(point.value()) }
+  } by {
+    (start, end) = (span.start.at.value(), span.end.at.value())
+    elsewhere = if income.value(start).equals(level.value()) { end } else { start }
+    income.crosses_once(level.value(), point.value(), elsewhere, x)
+  }
+
   if income.is_falling() {
     span.overlap(Span { start: Edge.above(point), end: span.end })
   } else {

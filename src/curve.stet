@@ -63,6 +63,20 @@ pub spec fn Curve.gives_more_below(self, earnings: Ratio, income: Ratio) -> Bool
   }
 }
 
+// Whether these earnings are in the range, and give that income.
+pub spec fn Curve.gives(self, earnings: Ratio, income: Ratio) -> Bool {
+  any segment in @segments {
+    segment.span.has(earnings) and income.equals(segment.income.value(earnings))
+  }
+}
+
+// Whether these earnings are in the range, and give less than `level`.
+pub spec fn Curve.gives_less(self, earnings: Ratio, level: Ratio) -> Bool {
+  any segment in @segments {
+    segment.span.has(earnings) and segment.income.value(earnings).is_below(level)
+  }
+}
+
 // One amount of earnings, and the position of the segment that has it.
 pub data Point { earnings: Fraction, segment: Size }
 

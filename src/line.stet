@@ -1,7 +1,7 @@
 // An amount that's a straight-line function of earnings.
 import big { Integer }
 import ./fraction { Fraction, without_factor }
-import ./ratio { Ratio, equals_are_interchangeable }
+import ./ratio { Ratio, equality_chains, equals_are_interchangeable }
 import ./span { Span }
 
 part lemmas/line
@@ -96,6 +96,17 @@ pub proof fn Line.falls_everywhere_or_nowhere(self, low: Ratio, high: Ratio) {
     == @rise.value() * distance * @scale.value()
 }
 
+// A line that meets a level, and isn't always on it, is below it on just one side of that point.
+pub proof fn Line.crosses_once(self, level: Ratio, point: Ratio, elsewhere: Ratio, x: Ratio) {
+  require @value(point).equals(level), not @value(elsewhere).equals(level)
+  claim @value(x).is_below(level) == if @falls() { point.is_below(x) } else { x.is_below(point) }
+
+  equals_are_interchangeable(@value(x), @value(x), @value(point), level)
+  equality_chains(@value(elsewhere), @value(point), level)
+  prove @rise.value() != 0
+  order_follows_rise(self, x, point)
+}
+
 // Some earnings between `from` and `toward`, so close to `from` that the line is still above the
 // level there.
 pub spec fn Line.still_above(self, level: Ratio, from: Ratio, toward: Ratio) -> Ratio {
@@ -158,6 +169,11 @@ pub fn Line.order_over(self, other: Line, span: Span) -> Int? {
     every earnings: Ratio {
       if span.has(earnings) { @value(earnings).order(other.value(earnings)) == order }
     }
+  }
+
+  claim if result is none {
+    (start, end) = (span.start.at.value(), span.end.at.value())
+    @value(start).order(other.value(start)) != @value(end).order(other.value(end))
   }
 
   at_start = @order_at(other, span.start.at)

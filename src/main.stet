@@ -11,7 +11,7 @@ import ./fraction { Fraction }
 import ./households { Household, parse_households }
 import ./json_report { json_report }
 import ./parser { parse_rules }
-import ./pay { NoSuchColumn, Pay, read_pay }
+import ./pay { NoSuchColumn, Pay, is_pay_of, read_pay }
 import ./rulebook { Mistake, Rulebook }
 import ./span { Span }
 import ./text_report { text_report }
@@ -58,6 +58,9 @@ fn refusal(file: cli.File, mistake: Mistake) -> Failure {
 }
 
 fn pay_of(household: Household, options: Options) -> Pay? {
+  claim if succeeds { is_pay_of(result, household, options.current, options.offer) }
+  claim if succeeds and result is some(pay) { pay.fits(Span.through(options.from, options.to)) }
+
   current = try options.current
   read_pay(household, current, options.offer, Span.through(options.from, options.to)) catch e {
     fail match e {
@@ -73,7 +76,10 @@ fn pay_of(household: Household, options: Options) -> Pay? {
 fn analyze_all(rulebook: Rulebook, households: [Household], options: Options) -> List<Analysis> {
   claim if succeeds {
     result.size == households.size and every at, household in households {
-      result[at].is_right_for(rulebook.rules, household, options.from, options.to)
+      any pay: Pay? {
+        is_pay_of(pay, household, options.current, options.offer)
+          and result[at].is_right_for(rulebook.rules, household, options.from, options.to, pay)
+      }
     }
   }
 

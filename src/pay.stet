@@ -6,10 +6,33 @@ import ./span { Span }
 
 pub data Pay { current: Fraction, offer: Fraction? = none }
 
+// Whether both amounts are in the range, and the offer is no cut in pay.
+pub spec fn Pay.fits(self, range: Span) -> Bool {
+  opaque
+  range.has(@current.value())
+    and if @offer is some(offer) {
+      range.has(offer.value()) and not offer.value().is_below(@current.value())
+    }
+}
+
+// Whether it's just what the household has in the columns that were named.
+pub spec fn is_pay_of(pay: Pay?, household: Household, current: Text?, offer: Text?) -> Bool {
+  opaque
+  given = pay else return current is none
+  (current is some(column) and household.facts.get(column) == some(given.current)) and match offer {
+    some(name) => given.offer is not none and given.offer == household.facts.get(name)
+    none => given.offer is none
+  }
+}
+
 pub data NoSuchColumn { option: Text, name: Text }
 
 // `current` and `offer` are the names of columns.
 pub fn read_pay(household: Household, current: Text, offer: Text?, range: Span) -> Pay {
+  claim if succeeds {
+    result.fits(range) and is_pay_of(result, household, current, offer)
+  }
+
   pay = Pay {
     current: earnings_in(household, current, "--current"),
     offer: offer.map(column => earnings_in(household, column, "--offer")),
@@ -28,6 +51,8 @@ fn earnings_in(household: Household, column: Text, option: Str) -> Fraction {
 
 // Says why the pay can't be judged over that range, or returns none if it can.
 fn Pay.fault(self, range: Span) -> Text? {
+  claim (result is none) == @fits(range)
+
   if not range.includes(@current) {
     return "the present earnings of {@current.for_people()} are outside the range {range}"
   }

@@ -31,6 +31,8 @@ pub proof fn edges_are_passed_in_order(first: Edge, second: Edge, earnings: Rati
 pub proof fn edge_order_chains(a: Edge, b: Edge, c: Edge) {
   claim if a.precedes(b) and b.precedes(c) { a.precedes(c) }
   claim if a.precedes(b) and not c.precedes(b) { a.precedes(c) }
+  claim if not b.precedes(a) and b.precedes(c) { a.precedes(c) }
+  claim if not b.precedes(a) and not c.precedes(b) { not c.precedes(a) }
 }
 
 pub fn Edge.is_before(self, other: Edge) -> Bool {
@@ -68,20 +70,79 @@ pub fn Span.includes_end(self) -> Bool { @end.side == :above }
 
 pub fn Span.is_point(self) -> Bool { @start.at.compare(@end.at) == 0 }
 
+// Whether it isn't empty, and goes past neither end of the other.
+pub spec fn Span.is_part_of(self, other: Span) -> Bool {
+  @start.precedes(@end) and not @start.precedes(other.start) and not other.end.precedes(@end)
+}
+
 // The earnings that are in both, or none if there aren't any.
 pub fn Span.overlap(self, other: Span) -> Span? {
+  claim every x: Ratio {
+    (result is some(both) and both.has(x)) == (@has(x) and other.has(x))
+  }
+
+  claim if result is some(both) { both.is_part_of(self) }
+
   start = if @start.is_before(other.start) { other.start } else { @start }
   end = if other.end.is_before(@end) { other.end } else { @end }
+  prove every x: Ratio { Span { start, end }.has(x) == (@has(x) and other.has(x)) } by {
+    edges_are_passed_in_order(@start, other.start, x)
+    edges_are_passed_in_order(other.end, @end, x)
+  }
+
+  prove every x: Ratio {
+    if Span { start, end }.has(x) { start.precedes(end) }
+  } by {
+    edges_are_passed_in_order(start, end, x)
+  }
+
   if start.is_before(end) { Span { start, end } } else { none }
 }
 
 // Adds a span that comes after all the others, and joins it to the last if the two touch.
 pub fn add_joined(edit spans: List<Span>, span: Span) {
+  proved require have_gaps(spans) and span.start.precedes(span.end)
+  proved require every it in spans { not span.start.precedes(it.end) }
+  claim have_gaps(spans) and every it in spans { not span.end.precedes(it.end) }
+  claim every x: Ratio {
+    spans.any(it => it.has(x)) == ((old spans).any(it => it.has(x)) or span.has(x))
+  }
+
+  prove every it in spans { not span.end.precedes(it.end) } by {
+    edge_order_chains(it.end, span.start, span.end)
+  }
+
+  prove every it in spans {
+    if spans[spans.size - 1].end.precedes(span.start) { it.end.precedes(span.start) }
+  } by {
+    last = spans[spans.size - 1]
+    edge_order_chains(it.end, last.start, last.end)
+    edge_order_chains(it.end, last.end, span.start)
+  }
+
   if edit spans.last() is some(last) and not last.end.is_before(span.start) {
+    proof touching_spans_join(last, span)
     last.end = span.end
   } else {
     spans.push(span)
   }
+}
+
+proof fn touching_spans_join(a: Span, b: Span) {
+  require a.start.precedes(a.end), b.start.precedes(b.end)
+  require not a.end.precedes(b.start), not b.start.precedes(a.end)
+  claim a.start.precedes(b.end)
+  claim every x: Ratio {
+    Span { start: a.start, end: b.end }.has(x) == (a.has(x) or b.has(x))
+  } by {
+    edges_are_passed_in_order(a.start, a.end, x)
+    edges_are_passed_in_order(a.end, b.start, x)
+    edges_are_passed_in_order(b.start, a.end, x)
+    edges_are_passed_in_order(b.start, b.end, x)
+  }
+
+  edge_order_chains(a.end, b.start, b.end)
+  edge_order_chains(a.start, a.end, b.end)
 }
 
 // Joins the spans that overlap. Two that only meet at an edge stay apart.
@@ -156,6 +217,14 @@ pub spec fn starts_first(a: Span, b: Span) -> Bool {
 pub spec fn are_apart(spans: [Span]) -> Bool {
   (every span in spans { span.start.precedes(span.end) })
     and every at in 1..spans.size { not spans[at].start.precedes(spans[at - 1].end) }
+}
+
+// Whether the spans are in order, none is empty, and no two overlap or touch.
+pub spec fn have_gaps(spans: [Span]) -> Bool {
+  every later, span in spans {
+    span.start.precedes(span.end)
+      and every earlier in 0..later { spans[earlier].end.precedes(span.start) }
+  }
 }
 
 pub Span is Shown {

@@ -62,3 +62,14 @@ proof fn ends_settle_order(a: Line, b: Line, span: Span, x: Ratio) {
   sign_follows_rise(rise_gap(a, b), base_gap(a, b), span.start.at.value(), x)
   sign_follows_rise(rise_gap(a, b), base_gap(a, b), x, span.end.at.value())
 }
+
+proof fn order_follows_rise(line: Line, a: Ratio, b: Ratio) {
+  require line.rise.value() != 0
+  claim line.value(a).is_below(line.value(b))
+    == if line.falls() { b.is_below(a) } else { a.is_below(b) }
+
+  distance = a.top * b.bottom - b.top * a.bottom
+  prove line.value(a).top * line.value(b).bottom - line.value(b).top * line.value(a).bottom
+    == line.rise.value() * distance * line.scale.value()
+  scaling_keeps_sign(line.rise.value() * distance, line.scale.value())
+}

@@ -91,7 +91,7 @@ pub fn analyze(
 
 fn judge_pay(pay: Pay?, curve: Curve, rulebook: Rulebook) -> (Current?, Offer?) {
   proved require curve.span.end.side == :above and if pay is some(it) { it.fits(curve.span) }
-  claim if succeeds { judges_pay(result.0, pay, curve) }
+  claim if succeeds { judges_pay(result.0, result.1, pay, curve, rulebook.rules) }
 
   given = pay else return (none, none)
   current = judge_current(curve, given.current)
@@ -118,14 +118,23 @@ pub spec fn Analysis.is_right_for(
         and every at, finding in @findings { finding.blames_rightly(drops[at], @curve, rules) }
     })
     and warns_exactly(@worse_off, @curve)
-    and judges_pay(@current, pay, @curve)
+    and judges_pay(@current, @offer, pay, @curve, rules)
 }
 
-spec fn judges_pay(current: Current?, pay: Pay?, curve: Curve) -> Bool {
+spec fn judges_pay(
+  current: Current?,
+  offer: Offer?,
+  pay: Pay?,
+  curve: Curve,
+  rules: [Rule],
+) -> Bool {
   opaque
-  given = pay else return current is none
+  given = pay else return current is none and offer is none
   now = current else return false
-  now.earnings == given.current and now.is_right_on(curve)
+  now.earnings == given.current
+    and now.is_right_on(curve)
+    and offer?.earnings == given.offer
+    and if offer is some(it) { it.is_right_for(now, curve, rules) }
 }
 
 spec fn lists_drops(findings: [Finding], drops: [Drop], curve: Curve) -> Bool {

@@ -44,6 +44,28 @@ spec fn Current.knows_safe_raises(self, curve: Curve) -> Bool {
     }
 }
 
+// Whether a raise to those earnings loses all the way to the recovery, and no longer just past it.
+pub spec fn Current.recovers_at(self, recovery: Edge?, earnings: Fraction, curve: Curve) -> Bool {
+  opaque
+  if not @loses_at(earnings.value(), curve) { return recovery is none }
+  short = Span { start: Edge { side: :below, at: earnings }, end: recovery else curve.span.end }
+  short.has(earnings.value())
+    and (every x: Ratio {
+      if short.has(x) { @loses_at(x, curve) }
+    })
+    and if recovery is some(edge) {
+      any until: Edge { @is_safe_in(Span { start: edge, end: until }, curve) }
+    }
+}
+
+// Whether the span has earnings, and ends within the range, and none of them lose.
+spec fn Current.is_safe_in(self, span: Span, curve: Curve) -> Bool {
+  opaque
+  span.start.precedes(span.end) and not curve.span.end.precedes(span.end) and every x: Ratio {
+    if span.has(x) { not @loses_at(x, curve) }
+  }
+}
+
 pub fn judge_current(curve: Curve, earnings: Fraction) -> Current {
   proved require curve.span.has(earnings.value()) and curve.span.end.side == :above
   claim if succeeds { result.earnings == earnings and result.is_right_on(curve) }
@@ -71,6 +93,18 @@ pub fn judge_current(curve: Curve, earnings: Fraction) -> Current {
 // The edge past which income is first back to the present one, after a raise to those earnings.
 // It's none if that raise doesn't lose, or if income isn't back by the end of the range.
 pub fn Current.recovery_from(self, earnings: Fraction, curve: Curve) -> Edge? {
+  proved require @is_right_on(curve)
+  claim @recovers_at(result, earnings, curve)
+
+  prove @lists_losses(curve)
+  prove every at, span in @worse_off {
+    if span.has(earnings.value()) {
+      @recovers_at(if span.end.precedes(curve.span.end) { span.end } else { none }, earnings, curve)
+    }
+  } by {
+    range_ends_in_recovery(self, curve, at, earnings)
+  }
+
   curve.way_out(try @worse_off.first_where(span => span.includes(earnings)))
 }
 

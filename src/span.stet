@@ -81,7 +81,7 @@ pub fn Span.overlap(self, other: Span) -> Span? {
     (result is some(both) and both.has(x)) == (@has(x) and other.has(x))
   }
 
-  claim if result is some(both) { both.is_part_of(self) }
+  claim if result is some(both) { both.is_part_of(self) and both.is_part_of(other) }
 
   start = if @start.is_before(other.start) { other.start } else { @start }
   end = if other.end.is_before(@end) { other.end } else { @end }

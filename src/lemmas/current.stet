@@ -27,3 +27,62 @@ proof fn last_range_ends_losses(current: Current, curve: Curve) {
     prove last.has(curve.span.end.at.value())
   }
 }
+
+proof fn range_ends_in_recovery(current: Current, curve: Curve, at: Size, earnings: Fraction) {
+  require current.lists_losses(curve), at < current.worse_off.size
+  require current.worse_off[at].has(earnings.value())
+  claim {
+    end = current.worse_off[at].end
+    current.recovers_at(if end.precedes(curve.span.end) { end } else { none }, earnings, curve)
+  }
+
+  span = current.worse_off[at]
+  first = Edge { side: :below, at: earnings }
+  end = if span.end.precedes(curve.span.end) { span.end } else { curve.span.end }
+  prove current.loses_at(earnings.value(), curve)
+  prove every x: Ratio { end.is_passed_by(x) == span.end.is_passed_by(x) } by {
+    prove not curve.span.end.precedes(span.end)
+    edges_are_passed_in_order(span.end, curve.span.end, x)
+    edges_are_passed_in_order(curve.span.end, span.end, x)
+  }
+
+  prove every x: Ratio {
+    if Span { start: first, end }.has(x) { current.loses_at(x, curve) }
+  } by {
+    edges_are_passed_in_order(first, span.start, x)
+    prove span.has(x)
+  }
+
+  if span.end.precedes(curve.span.end) { gap_is_safe(current, curve, at) }
+}
+
+// The earnings from the end of one range to the start of the next, or to the end of the curve.
+spec fn gap_after(ranges: [Span], at: Size, curve: Curve) -> Span {
+  Span {
+    start: ranges.get(at)?.end else curve.span.end,
+    end: ranges.get(at + 1)?.start else curve.span.end,
+  }
+}
+
+proof fn gap_is_safe(current: Current, curve: Curve, at: Size) {
+  require current.lists_losses(curve), at < current.worse_off.size
+  require current.worse_off[at].end.precedes(curve.span.end)
+  claim current.is_safe_in(gap_after(current.worse_off, at, curve), curve)
+
+  (ranges, gap) = (current.worse_off, gap_after(current.worse_off, at, curve))
+  if ranges.get(at + 1) is some(next) { edge_order_chains(next.start, next.end, curve.span.end) }
+  prove gap.start.precedes(gap.end) and not curve.span.end.precedes(gap.end)
+  prove every other, span in ranges {
+    every x: Ratio {
+      if gap.has(x) { not span.has(x) }
+    }
+  } by {
+    if other < at {
+      edges_are_passed_in_order(ranges[at].start, ranges[at].end, x)
+      edges_are_passed_in_order(span.end, ranges[at].start, x)
+    } else if other > at + 1 {
+      edges_are_passed_in_order(ranges[at + 1].end, span.start, x)
+      edges_are_passed_in_order(ranges[at + 1].start, ranges[at + 1].end, x)
+    }
+  }
+}

@@ -1,5 +1,7 @@
 // All that's reported about one household.
-import ./blame { Effect, effects_of, lists_effects }
+import ./blame {
+  Effect, Passage, effects_of, gain_from_all, gains_explain_change, lists_effects, total_gain,
+}
 import ./calculation { Calculation }
 import ./current { Current, judge_current }
 import ./curve { Curve, Segment }
@@ -9,7 +11,7 @@ import ./households { Household }
 import ./meaning { Situation, is_translation }
 import ./offer { Offer, judge_offer }
 import ./pay { Pay }
-import ./ratio { Ratio, equals_are_interchangeable }
+import ./ratio { Ratio, equality_chains, equals_are_interchangeable }
 import ./recovery {
   find_recovery, has_reached, is_recovery, reached_edge_is_inside, shortfall_is_real,
 }
@@ -78,7 +80,7 @@ pub fn analyze(
     findings.push(explain(drop, curve, rulebook))
   }
 
-  (current, offer) = judge_pay(pay, curve, rulebook)
+  (current, offer) = judge_pay(pay, curve, rulebook, proof_only(household))
   Analysis {
     household: household.name,
     worse_off: worse_off(findings, proof_only(drops), curve),
@@ -89,13 +91,29 @@ pub fn analyze(
   }
 }
 
-fn judge_pay(pay: Pay?, curve: Curve, rulebook: Rulebook) -> (Current?, Offer?) {
+fn judge_pay(
+  pay: Pay?,
+  curve: Curve,
+  rulebook: Rulebook,
+  household: ProofOnly<Household>,
+) -> (Current?, Offer?) {
+  proved require every segment in curve.segments {
+    applies_rules(segment, rulebook.rules, household)
+  }
+
   proved require curve.span.end.side == :above and if pay is some(it) { it.fits(curve.span) }
   claim if succeeds { judges_pay(result.0, result.1, pay, curve, rulebook.rules) }
 
   given = pay else return (none, none)
   current = judge_current(curve, given.current)
-  offer = given.offer.map(earnings => judge_offer(curve, rulebook, current, earnings))
+  earnings = given.offer else return (current, none)
+  offer = judge_offer(curve, rulebook, current, earnings)
+  prove every raise: Passage {
+    if offer.blames_rightly(current, raise, curve, rulebook.rules) { offer.adds_up(current) }
+  } by {
+    effects_add_up(offer, current, raise, curve, rulebook.rules, household)
+  }
+
   (current, offer)
 }
 
@@ -134,7 +152,7 @@ spec fn judges_pay(
   now.earnings == given.current
     and now.is_right_on(curve)
     and offer?.earnings == given.offer
-    and if offer is some(it) { it.is_right_for(now, curve, rules) }
+    and if offer is some(it) { it.is_right_for(now, curve, rules) and it.adds_up(now) }
 }
 
 spec fn lists_drops(findings: [Finding], drops: [Drop], curve: Curve) -> Bool {

@@ -2,8 +2,14 @@
 import ./curve { Curve, Point }
 import ./drops { Change, Drop }
 import ./fraction { Fraction }
-import ./ratio { Ratio, equality_chains, equals_are_interchangeable, equals_have_one_sign }
+import ./meaning { Situation }
+import ./ratio {
+  Ratio, equality_chains, equals_are_interchangeable, equals_have_one_sign, differences_add,
+  sums_regroup,
+}
 import ./rulebook { Rule, Rulebook }
+
+part lemmas/blame
 
 pub data Effect {
   rule: Text,
@@ -104,6 +110,24 @@ pub spec fn lists_effects(
     }
 }
 
+// What the effects add to income, all together.
+pub spec fn total_gain(effects: [Effect]) -> Ratio {
+  last = effects.last() else return Ratio.whole(0)
+  total_gain(effects[..effects.size - 1]).plus(last.gain.value())
+}
+
+pub spec fn have_total(costs: [Effect], gains: [Effect], total: Ratio) -> Bool {
+  opaque
+  total_gain(costs).plus(total_gain(gains)).equals(total)
+}
+
+// What the first `count` rules add to income across the passage.
+pub spec fn gain_from_all(rules: [Rule], count: Int, passage: Passage, curve: Curve) -> Ratio {
+  if not 0 < count <= rules.size { return Ratio.whole(0) }
+  gain_from_all(rules, count - 1, passage, curve)
+    .plus(gain_from(rules[count - 1], count - 1, passage, curve))
+}
+
 // Returns the rules that lower income across the passage, and those that raise it.
 pub fn effects_of(
   passage: Passage,
@@ -113,6 +137,11 @@ pub fn effects_of(
   proved require passage.is_in(curve)
   claim lists_effects(result.0, -1, passage, curve, rulebook.rules)
   claim lists_effects(result.1, 1, passage, curve, rulebook.rules)
+  claim have_total(
+    result.0,
+    result.1,
+    gain_from_all(rulebook.rules, rulebook.rules.size, passage, curve),
+  )
 
   var costs = List<Effect>(), gains = List<Effect>()
   for at in 0..rulebook.rules.size {
@@ -123,7 +152,13 @@ pub fn effects_of(
         and every it in gains { it.rule != rulebook.rules[later].name }
     }
 
+    invariant have_total(costs, gains, gain_from_all(rulebook.rules, at, passage, curve))
+
+    spec so_far = gain_from_all(rulebook.rules, at, passage, curve)
+    spec gain = gain_from(rulebook.rules[at], at, passage, curve)
+    proof zero_adds_nothing(costs, gains, so_far, gain)
     effect = effect_of(at, passage, curve, rulebook) else continue
+    proof effect_adds_gain(costs, gains, so_far, effect, gain)
     if effect.gain.sign() < 0 { costs.push(effect) } else { gains.push(effect) }
   }
 
@@ -166,6 +201,7 @@ fn effect_of(at: Size, passage: Passage, curve: Curve, rulebook: Rulebook) -> Ef
 
 fn by_gain(take effects: List<Effect>) -> List<Effect> {
   claim is_permutation(result, old effects)
+  claim total_gain(result) == total_gain(old effects) by { order_keeps_total(result, old effects) }
 
   effects.sort_with((a, b) => a.gain.compare(b.gain) < 0)
   effects

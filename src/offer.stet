@@ -1,5 +1,5 @@
 // What taking an offer would gain or lose a household.
-import ./blame { Effect, Passage, effects_of, lists_effects }
+import ./blame { Effect, Passage, effects_of, gain_from_all, have_total, lists_effects, total_gain }
 import ./current { Current }
 import ./curve { Curve }
 import ./drops { Change }
@@ -20,14 +20,14 @@ pub data Offer {
 // All that's proved of an offer.
 pub spec fn Offer.is_right_for(self, current: Current, curve: Curve, rules: [Rule]) -> Bool {
   opaque
-  @income.before == current.income
+  curve.gives(current.earnings.value(), @income.before.value())
     and curve.gives(@earnings.value(), @income.after.value())
     and (any raise: Passage { @blames_rightly(current, raise, curve, rules) })
     and current.recovers_at(@recovery, @earnings, curve)
     and @shows_best(Span.through(current.earnings, @earnings), curve)
 }
 
-spec fn Offer.blames_rightly(
+pub spec fn Offer.blames_rightly(
   self,
   current: Current,
   raise: Passage,
@@ -40,8 +40,22 @@ spec fn Offer.blames_rightly(
     and now.earnings == current.earnings
     and offered.is_on(curve)
     and offered.earnings == @earnings
+    and @income.before.value()
+      .equals(curve.segments[now.segment].income.value(now.earnings.value()))
+    and @income.after.value()
+      .equals(curve.segments[offered.segment].income.value(@earnings.value()))
+    and have_total(@responsible, @offsetting, gain_from_all(rules, rules.size, raise, curve))
     and lists_effects(@responsible, -1, raise, curve, rules)
     and lists_effects(@offsetting, 1, raise, curve, rules)
+}
+
+// Whether its gain is the raise, plus what the listed rules make up, less what they cost.
+pub spec fn Offer.adds_up(self, current: Current) -> Bool {
+  opaque
+  raise = @earnings.value().minus(current.earnings.value())
+  @income.after.value()
+    .minus(@income.before.value())
+    .equals(raise.plus(total_gain(@responsible).plus(total_gain(@offsetting))))
 }
 
 // Whether nothing in the stretch gives more than the best, or than the offer if there's no best.
@@ -63,7 +77,7 @@ pub fn judge_offer(
   claim result.earnings == earnings and result.is_right_for(current, curve, rulebook.rules)
 
   (now, offered) = (curve.point_at(current.earnings), curve.point_at(earnings))
-  income = Change { before: current.income, after: offered.income(curve) }
+  income = Change { before: now.income(curve), after: offered.income(curve) }
   raise = Passage.raise(now, offered)
   (responsible, offsetting) = effects_of(raise, curve, rulebook)
   peak = find_peak(curve, now, earnings)

@@ -57,3 +57,14 @@ pub proof fn equals_have_one_sign(a: Ratio, b: Ratio) {
 pub proof fn order_chains(a: Ratio, b: Ratio, c: Ratio) {
   claim if not b.is_below(a) and not c.is_below(b) { not c.is_below(a) }
 }
+
+// Nothing is ever reduced, so these give the very same tops and bottoms.
+pub proof fn sums_regroup(a: Ratio, b: Ratio, c: Ratio) {
+  claim a.plus(b).plus(c) == a.plus(b.plus(c))
+  claim a.plus(b).plus(c) == a.plus(c).plus(b)
+}
+
+pub proof fn differences_add(a: Ratio, b: Ratio, c: Ratio, d: Ratio) {
+  claim a.plus(c).minus(b.plus(d)) == a.minus(b).plus(c.minus(d))
+  claim a.minus(c).minus(b.minus(d)) == a.minus(b).plus(d.minus(c))
+}

@@ -22,3 +22,53 @@ proof fn translation_carries_over(
     if segment.span.has(earnings) { prove situation.comes_from(calculation) }
   }
 }
+
+proof fn effects_add_up(
+  offer: Offer,
+  current: Current,
+  raise: Passage,
+  curve: Curve,
+  rules: [Rule],
+  household: Household,
+) {
+  require rules.size <= Size.max_items(), offer.blames_rightly(current, raise, curve, rules)
+  require every segment in curve.segments { applies_rules(segment, rules, household) }
+  claim offer.adds_up(current)
+
+  if raise is :raise(now, offered) {
+    (first, last) = (curve.segments[now.segment], curve.segments[offered.segment])
+    (low, high) = (now.earnings.value(), offered.earnings.value())
+    prove applies_rules(first, rules, household) and applies_rules(last, rules, household)
+    before = Situation {
+      rules,
+      facts: household.facts,
+      earnings: low,
+      amounts: first.amounts.map(line => line.value(low)),
+    }
+
+    after = Situation {
+      rules,
+      facts: household.facts,
+      earnings: high,
+      amounts: last.amounts.map(line => line.value(high)),
+    }
+
+    (had, has) = (offer.income.before.value(), offer.income.after.value())
+    prove first.income.value(low).equals(before.income(rules.size))
+    prove last.income.value(high).equals(after.income(rules.size))
+    equality_chains(had, first.income.value(low), before.income(rules.size))
+    equality_chains(has, last.income.value(high), after.income(rules.size))
+    equals_are_interchangeable(has, after.income(rules.size), had, before.income(rules.size))
+
+    gains_explain_change(before, after, rules, rules.size, raise, curve)
+    (extra, gain) = (high.minus(low), gain_from_all(rules, rules.size, raise, curve))
+    listed = total_gain(offer.responsible).plus(total_gain(offer.offsetting))
+    equals_are_interchangeable(extra, extra, gain, listed)
+    equality_chains(
+      has.minus(had),
+      after.income(rules.size).minus(before.income(rules.size)),
+      extra.plus(gain),
+    )
+    equality_chains(has.minus(had), extra.plus(gain), extra.plus(listed))
+  }
+}

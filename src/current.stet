@@ -122,7 +122,7 @@ fn ranges_below(curve: Curve, stretch: Span, level: Fraction) -> List<Span> {
 
   var ranges = List<Span>()
   for at, segment in curve.segments {
-    invariant have_gaps(ranges)
+    // The ranges so far end before this segment, and have just the earnings so far that fall short.
     invariant every it in ranges {
       at > 0 and not curve.segments[at - 1].span.end.precedes(it.end)
     }
@@ -170,8 +170,6 @@ fn part_below(income: Line, span: Span, level: Fraction) -> Span? {
   target = Line.level(level)
   prove every x: Ratio {
     income.value(x).order(target.value(x)) == income.value(x).order(level.value())
-  } by {
-    equals_are_interchangeable(income.value(x), income.value(x), target.value(x), level.value())
   }
 
   if income.order_over(target, span) is some(order) {

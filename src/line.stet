@@ -103,7 +103,6 @@ pub proof fn Line.crosses_once(self, level: Ratio, point: Ratio, elsewhere: Rati
 
   equals_are_interchangeable(@value(x), @value(x), @value(point), level)
   equality_chains(@value(elsewhere), @value(point), level)
-  prove @rise.value() != 0
   order_follows_rise(self, x, point)
 }
 

@@ -52,13 +52,13 @@ pub fn find_peak(curve: Curve, first: Point, last: Fraction) -> Peak {
   stretch = Span.through(first.earnings, last)
   var best = Peak { earnings: first.earnings, side: :at, income: first.income(curve) }
   for done, segment in curve.segments {
+    // The best so far is a real one, and nothing so far beats it.
     invariant best.is_real(curve, stretch)
     invariant gives_at_most(curve.segments[..done], stretch, best.income.value())
 
     span = segment.span.overlap(stretch) else continue
     peak = peak_of(segment.income, span)
     proof peak.is_in_whole(span, segment.span)
-    proof peak.is_in_whole(span, stretch)
     prove peak.is_real(curve, stretch) and stays_under(segment, stretch, peak.income.value())
     if peak.beats(best) {
       proof higher_limit_holds(

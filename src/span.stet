@@ -108,16 +108,13 @@ pub fn add_joined(edit spans: List<Span>, span: Span) {
     spans.any(it => it.has(x)) == ((old spans).any(it => it.has(x)) or span.has(x))
   }
 
-  prove every it in spans { not span.end.precedes(it.end) } by {
-    edge_order_chains(it.end, span.start, span.end)
-  }
+  prove every it in spans { not span.end.precedes(it.end) }
 
   prove every it in spans {
     if spans[spans.size - 1].end.precedes(span.start) { it.end.precedes(span.start) }
   } by {
     last = spans[spans.size - 1]
     edge_order_chains(it.end, last.start, last.end)
-    edge_order_chains(it.end, last.end, span.start)
   }
 
   if edit spans.last() is some(last) and not last.end.is_before(span.start) {
@@ -137,12 +134,8 @@ proof fn touching_spans_join(a: Span, b: Span) {
   } by {
     edges_are_passed_in_order(a.start, a.end, x)
     edges_are_passed_in_order(a.end, b.start, x)
-    edges_are_passed_in_order(b.start, a.end, x)
     edges_are_passed_in_order(b.start, b.end, x)
   }
-
-  edge_order_chains(a.end, b.start, b.end)
-  edge_order_chains(a.start, a.end, b.end)
 }
 
 // Joins the spans that overlap. Two that only meet at an edge stay apart.

@@ -38,7 +38,6 @@ proof fn effects_add_up(
   if raise is :raise(now, offered) {
     (first, last) = (curve.segments[now.segment], curve.segments[offered.segment])
     (low, high) = (now.earnings.value(), offered.earnings.value())
-    prove applies_rules(first, rules, household) and applies_rules(last, rules, household)
     before = Situation {
       rules,
       facts: household.facts,
@@ -54,10 +53,6 @@ proof fn effects_add_up(
     }
 
     (had, has) = (offer.income.before.value(), offer.income.after.value())
-    prove first.income.value(low).equals(before.income(rules.size))
-    prove last.income.value(high).equals(after.income(rules.size))
-    equality_chains(had, first.income.value(low), before.income(rules.size))
-    equality_chains(has, last.income.value(high), after.income(rules.size))
     equals_are_interchangeable(has, after.income(rules.size), had, before.income(rules.size))
 
     gains_explain_change(before, after, rules, rules.size, raise, curve)
@@ -69,6 +64,5 @@ proof fn effects_add_up(
       after.income(rules.size).minus(before.income(rules.size)),
       extra.plus(gain),
     )
-    equality_chains(has.minus(had), extra.plus(gain), extra.plus(listed))
   }
 }

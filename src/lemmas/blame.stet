@@ -3,8 +3,6 @@ part of blame
 proof fn zero_adds_nothing(costs: [Effect], gains: [Effect], total: Ratio, gain: Ratio) {
   require have_total(costs, gains, total)
   claim if gain.top == 0 { have_total(costs, gains, total.plus(gain)) }
-
-  equality_chains(total_gain(costs).plus(total_gain(gains)), total, total.plus(gain))
 }
 
 proof fn effect_adds_gain(
@@ -21,7 +19,6 @@ proof fn effect_adds_gain(
   (lost, made_up, own) = (total_gain(costs), total_gain(gains), effect.gain.value())
   prove total_gain(costs + [effect]) == lost.plus(own)
   prove total_gain(gains + [effect]) == made_up.plus(own)
-  sums_regroup(lost, made_up, own)
   equals_are_interchangeable(lost.plus(made_up), total, own, gain)
 }
 
@@ -33,17 +30,13 @@ proof fn effect_moves_last(effects: [Effect], at: Size) {
   decreases effects.size
 
   front = effects[..effects.size - 1]
-  others = effects[..at] + effects[at + 1..]
   if at < front.size {
     effect_moves_last(front, at)
-    prove others[..others.size - 1] == front[..at] + front[at + 1..]
     sums_regroup(
       total_gain(front[..at] + front[at + 1..]),
       effects[at].gain.value(),
       effects[front.size].gain.value(),
     )
-  } else {
-    prove others == front
   }
 }
 
@@ -53,7 +46,6 @@ proof fn order_keeps_total(a: [Effect], b: [Effect]) {
   decreases a.size
 
   if a.last() is some(last) {
-    prove b.has(last)
     if b.find(last) is some(at) {
       order_keeps_total(a[..a.size - 1], b[..at] + b[at + 1..])
       effect_moves_last(b, at)
@@ -89,7 +81,6 @@ pub proof fn gains_explain_change(
     so_far = gain_from_all(rules, at, passage, curve)
     gain = gain_from(rules[at], at, passage, curve)
     differences_add(after.income(at), before.income(at), after.amounts[at], before.amounts[at])
-    prove after.income(count).minus(before.income(count)) == change.plus(gain)
     equals_are_interchangeable(change, raise.plus(so_far), gain, gain)
     sums_regroup(raise, so_far, gain)
   }

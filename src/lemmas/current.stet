@@ -11,7 +11,6 @@ proof fn last_range_ends_losses(current: Current, curve: Curve) {
       current.worse_off.last() is some(last) and not last.end.is_passed_by(x)
     }
   } by {
-    prove current.worse_off.any(span => span.has(x))
     last = current.worse_off[current.worse_off.size - 1]
     prove every at, span in current.worse_off {
       if last.end.is_passed_by(x) { span.end.is_passed_by(x) }
@@ -22,9 +21,7 @@ proof fn last_range_ends_losses(current: Current, curve: Curve) {
   }
 
   if current.worse_off.last() is some(last) and not last.end.precedes(curve.span.end) {
-    prove not curve.span.end.precedes(last.end)
     edge_order_chains(last.start, last.end, curve.span.end)
-    prove last.has(curve.span.end.at.value())
   }
 }
 
@@ -41,7 +38,6 @@ proof fn range_ends_in_recovery(current: Current, curve: Curve, at: Size, earnin
   end = if span.end.precedes(curve.span.end) { span.end } else { curve.span.end }
   prove current.loses_at(earnings.value(), curve)
   prove every x: Ratio { end.is_passed_by(x) == span.end.is_passed_by(x) } by {
-    prove not curve.span.end.precedes(span.end)
     edges_are_passed_in_order(span.end, curve.span.end, x)
     edges_are_passed_in_order(curve.span.end, span.end, x)
   }
@@ -50,7 +46,6 @@ proof fn range_ends_in_recovery(current: Current, curve: Curve, at: Size, earnin
     if Span { start: first, end }.has(x) { current.loses_at(x, curve) }
   } by {
     edges_are_passed_in_order(first, span.start, x)
-    prove span.has(x)
   }
 
   if span.end.precedes(curve.span.end) { gap_is_safe(current, curve, at) }
@@ -71,7 +66,6 @@ proof fn gap_is_safe(current: Current, curve: Curve, at: Size) {
 
   (ranges, gap) = (current.worse_off, gap_after(current.worse_off, at, curve))
   if ranges.get(at + 1) is some(next) { edge_order_chains(next.start, next.end, curve.span.end) }
-  prove gap.start.precedes(gap.end) and not curve.span.end.precedes(gap.end)
   prove every other, span in ranges {
     every x: Ratio {
       if gap.has(x) { not span.has(x) }

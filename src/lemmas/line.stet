@@ -69,7 +69,5 @@ proof fn order_follows_rise(line: Line, a: Ratio, b: Ratio) {
     == if line.falls() { b.is_below(a) } else { a.is_below(b) }
 
   distance = a.top * b.bottom - b.top * a.bottom
-  prove line.value(a).top * line.value(b).bottom - line.value(b).top * line.value(a).bottom
-    == line.rise.value() * distance * line.scale.value()
   scaling_keeps_sign(line.rise.value() * distance, line.scale.value())
 }

@@ -41,6 +41,31 @@ thresholds. A few dozen take a fraction of a second, and a table of 1,000 bands 
 A CSV file. Its first column, `household`, has their names. Every other column is a number that the
 rules can use by the column's name, such as `children` or `rent`.
 
+## A household's own raise
+`--current COLUMN` names the households' column with their present earnings, and `--offer COLUMN`, which needs
+it, the one with their earnings after a raise. Rules may still use both. Each adds a paragraph ahead of the drops:
+
+      Now earning 900, with a total income of 1,500
+        Worse off than now: 1,000 <= earnings < 1,500
+        Every raise up to 2,000 is safe once earnings reach 1,500.
+
+      Offer of 1,200
+        Total income falls by 300, from 1,500 to 1,200.
+        aid costs 600: it goes from 600 to 0.
+        Income recovers when earnings reach 1,500.
+        Best up to the offer: 1,600, when earnings are just below 1,000.
+
+- "Worse off than now" gives each range of higher earnings, up to `--to`, with less total income than now.
+  Equal income is no loss.
+- An offer lists the benefits and taxes whose amounts differ between the two earnings, whatever happens in
+  between. If it loses, its recovery is the first return to the present income above it.
+- "Best" is the highest total income from the present earnings to the offer, and is only shown if it beats the
+  offer's. At an exclusive edge, it's the amount approached. A tie goes to the lowest earnings, and there to
+  `at`, then `just below`, then `just above`.
+
+A household is refused if either amount is outside the range, or its offer is below its present earnings. A
+name that isn't one of the numeric columns is a wrong option.
+
 ## Rules
     benefit food_aid  # This is a comment.
       only if earnings + cash_aid <= 130% of poverty_line
@@ -87,6 +112,13 @@ in `household`, and these lists:
   changing rules that it `depends_on`.
 - `segments`: each has `from`, `to`, and an `intercept` and a `slope` for `income` and each of the `rules`.
 
+`--current` and `--offer` each add an object after those:
+- `current`: its `earnings`, its `income`, the ranges that are `worse_off` than now, and the bound that raises
+  are `safe_from`. That's the present earnings if no raise loses, and null if a raise to `--to` does.
+- `offer`: its `earnings`, its `income`, its `gain` (negative for a loss), `responsible` and `offsetting` as for
+  a drop, its `recovery` (null unless it loses and recovers), and the `best`. That's null, or has `earnings`, a
+  `side` (`at`, `below` or `above`) and `income`.
+
 ## What's proved, and what's tested
 The proofs begin with the rules and households once they've been parsed, and end with each household's
 results, before they're written out. src/meaning.stet says what the rules mean, and
@@ -108,6 +140,17 @@ These are **proved** of every run that gives results, for every rational amount 
 - The "worse off" ranges have just those earnings at which some lower earnings in the range give more.
 - The rules responsible for a drop are just those that lower income across it, and the offsetting ones
   just those that raise it. Each is listed once, with its own amounts and its own cost or gain.
+- A household's raise is judged at the earnings in its own row and the columns that were named, with the
+  total incomes that the rules give there.
+- The ranges that are worse than now have just the higher earnings that give less than now. They're in order,
+  and no two touch. Raises are called safe from the end of the last one, unless a raise to `--to` loses, and
+  no raise that's called safe loses.
+- An offer lists just the benefits and taxes that differ, each once, with its own amounts and its own cost or
+  gain. Income changes by exactly the raise, plus what they make up, less what they cost.
+- Only a losing offer has a recovery. Income is lower than now from the offer until then, or the end of the
+  range if there's none, and at the recovery it's back.
+- No earnings from now to the offer give more than the best, or than the offer if there's no best. A best beats
+  the offer, and its income is really reached or approached where it says, between the two.
 - Rules that depend on each other in a circle are never accepted.
 - Nor is a rule with no `add`, a `withdraw` or a `cap` before its rule's first `add`, or a file with no
   benefit and no tax.
@@ -124,9 +167,10 @@ These are **only tested**:
 - Refusing an unknown name or a division by zero, to which the proofs give the value 0.
 - That the costliest rule comes first, that a drop's effects add up to its loss, the rules that a blamed
   one "depends on", and a slope's loss for each extra 1.
+- Which earnings are given for the best in a tie.
 - Writing the reports, and the exit codes. Turning one edge into a JSON bound, or one line into an intercept
   and a slope, is proved, but not that each goes in the right field, or how its numbers are written.
 
 The tests generate rules, households and ranges, with every kind of step, amount and condition. They
 compare the results and the JSON with a separate, plain way of applying the rules. test/large.py checks the
-built program's income, drops and recoveries on large inputs.
+built program's income, drops, recoveries and raises on large inputs.

@@ -240,17 +240,26 @@ test "income is short from a drop until its recovery, and is back there" (sample
   }
 }
 
-// Earnings in the sample's range. They're often at the end of a segment, where slips are likeliest.
-fn pick_earnings(curve: Curve, pick: u8) -> Fraction {
-  span = curve.segments[pick / 3 % curve.segments.size].span
-  [span.start.at, span.start.at.plus(span.end.at).times(number("1/2")), span.end.at][pick % 3]
+// The middle and the ends of each segment. Slips are likeliest at the ends.
+fn landmarks(curve: Curve) -> List<Fraction> {
+  var found: List<Fraction> = [curve.span.start.at]
+  for segment in curve.segments {
+    (start, end) = (segment.span.start.at, segment.span.end.at)
+    found.extend([start.plus(end).times(number("1/2")), end])
+  }
+
+  found.dedup()
+  found
 }
 
-test "a raise is listed as worse than now exactly when the rules leave less" (
-  sample: Sample,
-  pick: u8,
-) {
-  now = sample.apply(pick_earnings(analysis_of(sample).curve, pick))
+test "a raise is listed as worse than now exactly when the rules leave less" (sample: Sample) {
+  set_time_limit(120s)
+  for earnings in landmarks(analysis_of(sample).curve) {
+    check_raises_from(sample.apply(earnings), sample)
+  }
+}
+
+fn check_raises_from(now: Outcome, sample: Sample) {
   analysis = analysis_of(sample, Pay { current: now.earnings })
   current = analysis.current else panic("it was asked for")
   expect current.earnings == now.earnings and current.income == now.income
@@ -271,8 +280,8 @@ test "a raise is listed as worse than now exactly when the rules leave less" (
 
 // An analysis with an offer, and what the rules give now and at that offer.
 fn with_offer(sample: Sample, picks: (u8, u8)) -> (Analysis, Offer, Outcome, Outcome) {
-  curve = analysis_of(sample).curve
-  (a, b) = (pick_earnings(curve, picks.0), pick_earnings(curve, picks.1))
+  choices = landmarks(analysis_of(sample).curve)
+  (a, b) = (choices[picks.0 % choices.size], choices[picks.1 % choices.size])
   (low, high) = if a.compare(b) <= 0 { (a, b) } else { (b, a) }
   analysis = analysis_of(sample, Pay { current: low, offer: high })
   offer = analysis.offer else panic("it was asked for")

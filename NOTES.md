@@ -1,9 +1,14 @@
 # Notes
 
 ## Open questions about the spec
-- An offer's rule "depends on" those "that it names, directly or through others, whose amounts differ too".
-  Do the others in between have to differ as well? I've taken it that they do, as for a drop. If `a` names
-  `b`, which names `c`, and `b` is the same at both earnings, then `c` can't have changed `a`, and isn't listed.
+- `--cents` is to show earnings to the nearest cent, but that can be on the wrong side of an edge, against rules
+  3, 4, 5 and 9. If income recovers at 30,606.0606, it hasn't at 30,606.06. I've kept the rules, so that one
+  reads 30,606.07. Is that what the portal wants? The lines on `--cents` below have the details.
+- If income recovers at 999.996 and falls off a cliff at 1,000, no whole cent nearby is a recovery, so rules 5
+  and 12 leave only the exact figure. Would you rather be shown the first whole cent that has recovered, however
+  far off that is?
+- I've read rule 11 in cents too: a best of 100.004 is shown as 100, as any other income is, and no earnings give
+  an income that rounds to more. Should it be rounded up?
 
 ## Rules that must always hold
 1. Any earnings in the range that I asked for are in exactly one segment.
@@ -20,6 +25,11 @@
 10. An offer's gain or loss is exactly the raise, plus what the listed rules make up, less what they cost.
 11. No earnings from mine to the offer give more than the best that I'm shown, or than the offer if I'm shown
     none.
+12. With `--cents`, no figure that I'm shown is a cent or more away from the exact one.
+13. Without `--cents`, and in JSON, nothing is rounded.
+
+With `--cents`, what these say of the earnings that I'm shown holds for whole cents. Rule 10 holds of the exact
+amounts, and the rounded ones may miss by a few cents.
 
 ## Other rules
 - A slope that ends in a cliff is listed as two drops.
@@ -52,3 +62,13 @@
 - Lines end in LF or CR LF. A file with a CR alone is refused, since a comment would hide what follows it.
   So is a comment with any other of Unicode's line breaks, such as U+2028.
 - Parentheses nest at most 999 deep, so that the parser can't run out of stack.
+- With `--cents`, an edge keeps its words or its sign, and goes to the cent that leaves every whole cent on its
+  own side. That's up for "reach", `X <= earnings` and `earnings < X`, and down for "go above", `X < earnings`
+  and `earnings <= X`. `--from` and `--to` are edges too. The two ends of a slope go to the nearest cent.
+- With `--cents`, a range that has no whole cent is still listed, between the two cents around it, as in
+  `33.33 < earnings < 33.34`.
+- With `--cents`, a best that's "at" some earnings goes to the nearest cent, or to the other one beside it if
+  income jumps on the way to the nearest.
+- With `--cents`, a figure stays exact if no cent beside it would be true. That's a recovery whose next whole
+  cent is short again or past `--to`, a best with a jump on both sides, and `--to` in "Income is lower than now
+  at", if it isn't lower at the last whole cent.

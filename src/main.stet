@@ -12,6 +12,7 @@ import ./households { Household, parse_households }
 import ./json_report { json_report }
 import ./parser { parse_rules }
 import ./pay { NoSuchColumn, Pay, is_pay_of, read_pay }
+import ./precision { Precision }
 import ./rulebook { Mistake, Rulebook }
 import ./span { Span }
 import ./text_report { text_report }
@@ -25,6 +26,7 @@ data Options {
   current: Text?,                      // the households' column with their present earnings
   offer: Text?,                        // their column with the earnings after a raise
   segments: Bool,                      // also list the straight-line segments of total income
+  cents: Bool,                         // show the text report's amounts in whole cents
   json: Bool,                          // write JSON, which always has the segments
 }
   where from.compare(to) <= 0, "--from is above --to",
@@ -112,7 +114,8 @@ fn run(options: Options) {
   report = if options.json {
     json_report(analyses, rulebook)
   } else {
-    analyses.map(analysis => text_report(analysis, options.segments)).join("\n")
+    precision: Precision = if options.cents { :cents } else { :exact }
+    analyses.map(analysis => text_report(analysis, options.segments, precision)).join("\n")
   }
 
   io.write_stdout(report) catch e {

@@ -668,3 +668,107 @@ test "in JSON, an offer keeps the rules that cost apart from those that make up"
     ].join("")
   )
 }
+
+test "`--cents` rounds each amount by itself, and half a cent away from zero" {
+  Fs.files["rules"] = copy """
+    benefit aid
+      only if earnings <= 10
+      add 99.996
+    benefit bonus
+      only if earnings <= 10
+      add 1.005
+    tax fee
+      add 110.005
+      add 2 if earnings > 10
+    """.bytes
+  Fs.files["homes"] = copy "household\nA\n".bytes
+  expect command("rules homes --to 50 --cents") == 0
+  expect Stdout.out == """
+    A: 1 drop for 0 <= earnings <= 50
+      Worse off than on lower earnings: 10 < earnings <= 50
+
+      Cliff when earnings go above 10
+        Total income falls by 103, from 1 to -102.01.
+        aid costs 100: it goes from 100 to 0.
+        fee costs 2: it goes from 110.01 to 112.01.
+        bonus costs 1.01: it goes from 1.01 to 0.
+        Income hasn't recovered by 50, the end of the range.
+
+    """
+}
+
+test "in cents, a loss too small to show is less than 0.01, and nothing is -0" {
+  Fs.files["rules"] = copy """
+    benefit aid
+      only if earnings < 100
+      add 0.004
+    tax levy
+      add 60% of earnings
+      add 40.008
+    """.bytes
+  Fs.files["homes"] = copy "household\nA\n".bytes
+  expect command("rules homes --to 200 --cents") == 0
+  expect Stdout.out == """
+    A: 1 drop for 0 <= earnings <= 200
+      Worse off than on lower earnings: 100 <= earnings < 100.01
+
+      Cliff when earnings reach 100
+        Total income falls by less than 0.01, from 0 to -0.01.
+        aid costs less than 0.01: it goes from 0 to 0.
+        Income recovers when earnings reach 100.01.
+
+    """
+}
+
+test "in cents, a gain too small to show is less than 0.01, and only no gain stays level" {
+  Fs.files["rules"] = copy "tax all\nadd earnings\nbenefit tip\nadd 0.001 if earnings > 5".bytes
+  Fs.files["homes"] = copy "household,now,new\nAda,1/3,20/3\nBo,6,7\n".bytes
+  expect command("rules homes --to 10 --current now --offer new --cents") == 0
+  expect Stdout.out == """
+    Ada: 0 drops for 0 <= earnings <= 10
+
+      Now earning 0.33, with a total income of 0
+        No raise up to 10 loses money.
+
+      Offer of 6.67
+        Total income rises by less than 0.01, from 0 to 0.
+        all costs 6.33: it goes from 0.33 to 6.67.
+        tip makes up less than 0.01: it goes from 0 to 0.
+
+    Bo: 0 drops for 0 <= earnings <= 10
+
+      Now earning 6, with a total income of 0
+        No raise up to 10 loses money.
+
+      Offer of 7
+        Total income stays at 0.
+        all costs 1: it goes from 6 to 7.
+
+    """
+}
+
+test "`--cents` changes nothing in JSON" {
+  Fs.files["rules"] = copy "benefit aid\n  only if earnings < 100\n  add 100 / 3\n".bytes
+  Fs.files["homes"] = copy "household\nA\n".bytes
+  expect command("rules homes --to 200 --json {each("", "--cents")}") == 0
+  expect Stdout.out.trim()
+    == [
+      `{"households":[{"household":"A","worse_off":[{"from":{"earnings":"100","inclusive":true},`,
+      `"to":{"earnings":"400/3","inclusive":false}}],"drops":[{"shape":"cliff",`,
+      `"from":{"earnings":"100","inclusive":true},"bottom_at":"100","income_before":"400/3",`,
+      `"income_after":"100","loss":"100/3","responsible":[{"rule":"aid","before":"100/3",`,
+      `"after":"0","gain":"-100/3","depends_on":[]}],"offsetting":[],`,
+      `"recovery":{"earnings":"400/3","inclusive":true}}],"segments":[`,
+      `{"from":{"earnings":"0","inclusive":true},"to":{"earnings":"100","inclusive":false},`,
+      `"income":{"intercept":"100/3","slope":"1"},"rules":{"aid":{"intercept":"100/3","slope":"0"}}},`,
+      `{"from":{"earnings":"100","inclusive":true},"to":{"earnings":"200","inclusive":true},`,
+      `"income":{"intercept":"0","slope":"1"},"rules":{"aid":{"intercept":"0","slope":"0"}}}]}]}`,
+    ].join("")
+}
+
+test "`--cents` leaves a refusal's figures exact" {
+  Fs.files["homes"] = copy "household,children,now\nAda,1,100.004\n".bytes
+  expect command("rules homes --to 100.001 --current now --cents") == 1 and Stdout.out == ""
+  fault = "the present earnings of 100.004 are outside the range 0 <= earnings <= 100.001"
+  expect Log.lines == ["cliffs: homes:2: for Ada, {fault}"]
+}

@@ -10,25 +10,29 @@ import ./fraction { Fraction }
 import ./line { Line }
 import ./offer { Offer }
 import ./peak { Peak }
+import ./precision { Precision }
 import ./span { Edge }
 
-pub fn text_report(analysis: Analysis, shows_segments: Bool) -> Text {
+pub fn text_report(analysis: Analysis, shows_segments: Bool, precision: Precision) -> Text {
   name = printf.replace_control_chars(analysis.household)
   drops = analysis.findings.size.with_noun("drop", "drops")
   var text = "{name}: {drops} for {analysis.curve.span}\n"
   for span in analysis.worse_off { text.add("  Worse off than on lower earnings: {span}\n") }
 
   last = analysis.curve.span.end.at
-  if analysis.current is some(current) { text.add("\n{current_paragraph(current, last)}") }
-  if analysis.offer is some(offer) { text.add("\n{offer_paragraph(offer, last)}") }
-  for finding in analysis.findings { text.add("\n{paragraph(finding, last)}") }
+  if analysis.current is some(current) {
+    text.add("\n{current_paragraph(current, last, precision)}")
+  }
+
+  if analysis.offer is some(offer) { text.add("\n{offer_paragraph(offer, last, precision)}") }
+  for finding in analysis.findings { text.add("\n{paragraph(finding, last, precision)}") }
 
   if shows_segments { text.add("\n{segment_table(analysis.curve)}") }
   text
 }
 
-fn current_paragraph(current: Current, last: Fraction) -> Text {
-  (earnings, income) = (current.earnings.for_people(), current.income.for_people())
+fn current_paragraph(current: Current, last: Fraction, precision: Precision) -> Text {
+  (earnings, income) = (figure(current.earnings, precision), figure(current.income, precision))
   var text = "  Now earning {earnings}, with a total income of {income}\n"
   for span in current.worse_off { text.add("    Worse off than now: {span}\n") }
 
@@ -40,47 +44,53 @@ fn current_paragraph(current: Current, last: Fraction) -> Text {
   }
 }
 
-fn offer_paragraph(offer: Offer, last: Fraction) -> Text {
-  var text = "  Offer of {offer.earnings.for_people()}\n"
-  text.add(income_line(offer.income))
-  text.add(effect_lines(offer.responsible, offer.offsetting))
+fn offer_paragraph(offer: Offer, last: Fraction, precision: Precision) -> Text {
+  var text = "  Offer of {figure(offer.earnings, precision)}\n"
+  text.add(income_line(offer.income, precision))
+  text.add(effect_lines(offer.responsible, offer.offsetting, precision))
   if offer.income.gain().sign() < 0 { text.add(recovery_line(offer.recovery, last)) }
-  if offer.best is some(best) { text.add(best_line(best)) }
+  if offer.best is some(best) { text.add(best_line(best, precision)) }
   text
 }
 
-fn paragraph(finding: Finding, last: Fraction) -> Text {
+fn paragraph(finding: Finding, last: Fraction, precision: Precision) -> Text {
   var text = match finding.shape {
     :cliff => "  Cliff when earnings {passing(finding.start)}\n"
     :slope => {
-      stretch = "from {finding.start.at.for_people()} to {finding.end.for_people()}"
+      stretch = "from {figure(finding.start.at, precision)} to {figure(finding.end, precision)}"
       rate = finding.loss_rate() else panic("a slope has a length")
       "  Slope as earnings go {stretch}, losing {rate.for_people()} for each extra 1\n"
     }
   }
 
-  text.add(income_line(finding.income))
-  text.add(effect_lines(finding.responsible, finding.offsetting))
+  text.add(income_line(finding.income, precision))
+  text.add(effect_lines(finding.responsible, finding.offsetting, precision))
   text + recovery_line(finding.recovery, last)
 }
 
-fn income_line(income: Change) -> Text {
+fn income_line(income: Change, precision: Precision) -> Text {
   gain = income.gain()
   match gain.sign() {
-    0 => "    Total income stays at {income.before.for_people()}.\n"
-    1 => "    Total income rises by {gain.for_people()}, {from_and_to(income)}.\n"
-    else => "    Total income falls by {gain.negated().for_people()}, {from_and_to(income)}.\n"
+    0 => "    Total income stays at {figure(income.before, precision)}.\n"
+    1 =>
+      "    Total income rises by {difference(gain, precision)}, {from_and_to(income, precision)}.\n"
+    else => {
+      loss = difference(gain.negated(), precision)
+      "    Total income falls by {loss}, {from_and_to(income, precision)}.\n"
+    }
   }
 }
 
-fn effect_lines(responsible: [Effect], offsetting: [Effect]) -> Text {
+fn effect_lines(responsible: [Effect], offsetting: [Effect], precision: Precision) -> Text {
   var text = ""
   for effect in responsible {
-    text.add("    {effect.rule} costs {effect.gain.negated().for_people()}: {cause(effect)}.\n")
+    cost = difference(effect.gain.negated(), precision)
+    text.add("    {effect.rule} costs {cost}: {cause(effect, precision)}.\n")
   }
 
   for effect in offsetting {
-    text.add("    {effect.rule} makes up {effect.gain.for_people()}: {cause(effect)}.\n")
+    gain = difference(effect.gain, precision)
+    text.add("    {effect.rule} makes up {gain}: {cause(effect, precision)}.\n")
   }
 
   text
@@ -93,14 +103,14 @@ fn recovery_line(recovery: Edge?, last: Fraction) -> Text {
   }
 }
 
-fn best_line(best: Peak) -> Text {
+fn best_line(best: Peak, precision: Precision) -> Text {
   side = match best.side {
     :at => "at"
     :below => "just below"
     :above => "just above"
   }
 
-  (income, earnings) = (best.income.for_people(), best.earnings.for_people())
+  (income, earnings) = (figure(best.income, precision), best.earnings.for_people())
   "    Best up to the offer: {income}, when earnings are {side} {earnings}.\n"
 }
 
@@ -111,17 +121,25 @@ fn passing(edge: Edge) -> Text {
   }
 }
 
-fn from_and_to(change: Change) -> Text {
-  "from {change.before.for_people()} to {change.after.for_people()}"
+fn from_and_to(change: Change, precision: Precision) -> Text {
+  "from {figure(change.before, precision)} to {figure(change.after, precision)}"
 }
 
-fn cause(effect: Effect) -> Text {
-  text = "it goes {from_and_to(effect.amount)}"
+fn cause(effect: Effect, precision: Precision) -> Text {
+  text = "it goes {from_and_to(effect.amount, precision)}"
   if effect.sources.is_empty() {
     text
   } else {
     "{text}, and depends on {effect.sources.join(", ")}"
   }
+}
+
+fn figure(amount: Fraction, precision: Precision) -> Text { precision.amount(amount).for_people() }
+
+// The size of a loss or a gain, which is more than 0, and mustn't read as none.
+fn difference(size: Fraction, precision: Precision) -> Text {
+  shown = precision.amount(size)
+  if shown.sign() == 0 { "less than 0.01" } else { shown.for_people() }
 }
 
 fn segment_table(curve: Curve) -> Text {

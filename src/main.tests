@@ -772,3 +772,38 @@ test "`--cents` leaves a refusal's figures exact" {
   fault = "the present earnings of 100.004 are outside the range 0 <= earnings <= 100.001"
   expect Log.lines == ["cliffs: homes:2: for Ada, {fault}"]
 }
+
+test "in cents, nobody is put on the wrong side of a cliff" {
+  (condition, passing, range) = each(
+    ("< 100.004", "reach 100.01", "100.01 <= earnings <= 200"),
+    ("< 100.006", "reach 100.01", "100.01 <= earnings <= 200"),
+    ("<= 100.004", "go above 100", "100 < earnings <= 200"),
+    ("<= 100.006", "go above 100", "100 < earnings <= 200"),
+  )
+  Fs.files["rules"] = copy "benefit aid\nadd 500 if earnings {condition}".bytes
+  expect command("rules homes --to 200.006 --current children --cents") == 0
+  expect Stdout.out.starts_with("Ada: 1 drop for 0 <= earnings <= 200\n")
+  expect Stdout.out.contains("Worse off than on lower earnings: {range}\n")
+  expect Stdout.out.contains("Worse off than now: {range}\n")
+  expect Stdout.out.contains("Income is lower than now at 200, the end of the range.\n")
+  expect Stdout.out.contains("Cliff when earnings {passing}\n")
+  expect Stdout.out.contains("Income hasn't recovered by 200, the end of the range.\n")
+}
+
+test "in cents, a raise isn't called safe a cent too soon" {
+  Fs.files["rules"] = copy "benefit aid\nadd 100 / 3 if earnings < 10".bytes
+  expect command("rules homes --to 200 --current children --cents") == 0
+  expect Stdout.out.contains("""
+        Worse off than now: 10 <= earnings < 34.34
+        Every raise up to 200 is safe once earnings reach 34.34.
+    """)
+}
+
+test "in cents, a loss that begins after the last whole cent isn't put at that cent" {
+  Fs.files["rules"] = copy "benefit aid\nadd 500 if earnings < 100.003".bytes
+  expect command("rules homes --to 100.006 --current children --cents") == 0
+  expect Stdout.out.contains("""
+        Worse off than now: 100 < earnings < 100.01
+        Income is lower than now at 100.006, the end of the range.
+    """)
+}

@@ -1,12 +1,39 @@
 // Which figure the text report shows for an exact one.
 import big { Integer }
 import ./fraction { Fraction }
+import ./span { Edge, Span }
 
 pub type Precision = exact | cents
 
 // In cents it's the nearest, and half a cent goes away from zero.
 pub fn Precision.amount(self, amount: Fraction) -> Fraction {
   if self == :exact { amount } else { from_cents(in_cents(amount, :half_up)) }
+}
+
+// In cents, it leaves every whole cent on the side where it was. The nearest cent might not, and
+// would tell someone that they keep a benefit at earnings where they've lost it.
+pub fn Precision.edge(self, edge: Edge) -> Edge {
+  if self == :exact { return edge }
+  rounding: Round = if edge.side == :below { :ceiling } else { :floor }
+  Edge { side: edge.side, at: from_cents(in_cents(edge.at, rounding)) }
+}
+
+// In cents, it has just the same whole cents. If that's none, it lies between the two around it.
+pub fn Precision.span(self, span: Span) -> Span {
+  if self == :exact { return span }
+  first = first_cent_past(span.start)
+  if span.includes(from_cents(first)) {
+    Span { start: @edge(span.start), end: @edge(span.end) }
+  } else {
+    Span.between(from_cents(first.sub_int(1)), from_cents(first))
+  }
+}
+
+fn first_cent_past(edge: Edge) -> Integer {
+  match edge.side {
+    :below => in_cents(edge.at, :ceiling)
+    :above => in_cents(edge.at, :floor).add_int(1)
+  }
 }
 
 fn in_cents(amount: Fraction, rounding: Round) -> Integer {

@@ -17,3 +17,23 @@ test "an amount goes to the nearest cent, and half a cent away from zero" {
   expect Precision.cents.amount(number(exact)).for_people() == shown
   expect Precision.exact.amount(number(exact)) == number(exact)
 }
+
+test "a range in cents keeps just its own whole cents, wherever the nearest is" {
+  (low, high) = each(("0.104", "0.204"), ("0.106", "0.206"))
+  expect "{Precision.cents.span(Span.through(number(low), number(high)))}"
+    == "0.11 <= earnings <= 0.20"
+  expect "{Precision.cents.span(Span.between(number(low), number(high)))}"
+    == "0.10 < earnings < 0.21"
+  expect "{Precision.cents.span(Span.through(number("-{high}"), number("-{low}")))}"
+    == "-0.20 <= earnings <= -0.11"
+}
+
+test "a narrow range in cents is its one whole cent, or lies between two" {
+  (low, high, shown) = each(
+    ("5", "5", "earnings = 5"),
+    ("-0.004", "0.009", "earnings = 0"),
+    ("100/3", "100/3", "33.33 < earnings < 33.34"),
+    ("-0.009", "-0.001", "-0.01 < earnings < 0"),
+  )
+  expect "{Precision.cents.span(Span.through(number(low), number(high)))}" == shown
+}

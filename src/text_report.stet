@@ -14,48 +14,57 @@ import ./precision { Precision }
 import ./span { Edge }
 
 pub fn text_report(analysis: Analysis, shows_segments: Bool, precision: Precision) -> Text {
+  curve = analysis.curve
   name = printf.replace_control_chars(analysis.household)
   drops = analysis.findings.size.with_noun("drop", "drops")
-  var text = "{name}: {drops} for {analysis.curve.span}\n"
-  for span in analysis.worse_off { text.add("  Worse off than on lower earnings: {span}\n") }
-
-  last = analysis.curve.span.end.at
-  if analysis.current is some(current) {
-    text.add("\n{current_paragraph(current, last, precision)}")
+  var text = "{name}: {drops} for {precision.span(curve.span)}\n"
+  for span in analysis.worse_off {
+    text.add("  Worse off than on lower earnings: {precision.span(span)}\n")
   }
 
-  if analysis.offer is some(offer) { text.add("\n{offer_paragraph(offer, last, precision)}") }
-  for finding in analysis.findings { text.add("\n{paragraph(finding, last, precision)}") }
+  if analysis.current is some(current) {
+    text.add("\n{current_paragraph(current, curve, precision)}")
+  }
 
-  if shows_segments { text.add("\n{segment_table(analysis.curve)}") }
+  if analysis.offer is some(offer) { text.add("\n{offer_paragraph(offer, curve, precision)}") }
+  for finding in analysis.findings { text.add("\n{paragraph(finding, curve, precision)}") }
+
+  if shows_segments { text.add("\n{segment_table(curve)}") }
   text
 }
 
-fn current_paragraph(current: Current, last: Fraction, precision: Precision) -> Text {
+fn current_paragraph(current: Current, curve: Curve, precision: Precision) -> Text {
   (earnings, income) = (figure(current.earnings, precision), figure(current.income, precision))
   var text = "  Now earning {earnings}, with a total income of {income}\n"
-  for span in current.worse_off { text.add("    Worse off than now: {span}\n") }
+  for span in current.worse_off { text.add("    Worse off than now: {precision.span(span)}\n") }
 
+  last = precision.edge(curve.span.end).at
   end = last.for_people()
   text + match current.safe_from {
-    none => "    Income is lower than now at {end}, the end of the range.\n"
+    none => {
+      // The loss may only begin after the last whole cent.
+      loses_there = current.worse_off.any(span => span.includes(last))
+      losing = if loses_there { last } else { curve.span.end.at }
+      "    Income is lower than now at {losing.for_people()}, the end of the range.\n"
+    }
     some(_) if current.worse_off.is_empty() => "    No raise up to {end} loses money.\n"
-    some(edge) => "    Every raise up to {end} is safe once earnings {passing(edge)}.\n"
+    some(edge) =>
+      "    Every raise up to {end} is safe once earnings {passing(precision.edge(edge))}.\n"
   }
 }
 
-fn offer_paragraph(offer: Offer, last: Fraction, precision: Precision) -> Text {
+fn offer_paragraph(offer: Offer, curve: Curve, precision: Precision) -> Text {
   var text = "  Offer of {figure(offer.earnings, precision)}\n"
   text.add(income_line(offer.income, precision))
   text.add(effect_lines(offer.responsible, offer.offsetting, precision))
-  if offer.income.gain().sign() < 0 { text.add(recovery_line(offer.recovery, last)) }
+  if offer.income.gain().sign() < 0 { text.add(recovery_line(offer.recovery, curve, precision)) }
   if offer.best is some(best) { text.add(best_line(best, precision)) }
   text
 }
 
-fn paragraph(finding: Finding, last: Fraction, precision: Precision) -> Text {
+fn paragraph(finding: Finding, curve: Curve, precision: Precision) -> Text {
   var text = match finding.shape {
-    :cliff => "  Cliff when earnings {passing(finding.start)}\n"
+    :cliff => "  Cliff when earnings {passing(precision.edge(finding.start))}\n"
     :slope => {
       stretch = "from {figure(finding.start.at, precision)} to {figure(finding.end, precision)}"
       rate = finding.loss_rate() else panic("a slope has a length")
@@ -65,7 +74,7 @@ fn paragraph(finding: Finding, last: Fraction, precision: Precision) -> Text {
 
   text.add(income_line(finding.income, precision))
   text.add(effect_lines(finding.responsible, finding.offsetting, precision))
-  text + recovery_line(finding.recovery, last)
+  text + recovery_line(finding.recovery, curve, precision)
 }
 
 fn income_line(income: Change, precision: Precision) -> Text {
@@ -96,10 +105,13 @@ fn effect_lines(responsible: [Effect], offsetting: [Effect], precision: Precisio
   text
 }
 
-fn recovery_line(recovery: Edge?, last: Fraction) -> Text {
+fn recovery_line(recovery: Edge?, curve: Curve, precision: Precision) -> Text {
   match recovery {
     some(edge) => "    Income recovers when earnings {passing(edge)}.\n"
-    none => "    Income hasn't recovered by {last.for_people()}, the end of the range.\n"
+    none => {
+      last = precision.edge(curve.span.end).at
+      "    Income hasn't recovered by {last.for_people()}, the end of the range.\n"
+    }
   }
 }
 

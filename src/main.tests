@@ -807,3 +807,109 @@ test "in cents, a loss that begins after the last whole cent isn't put at that c
         Income is lower than now at 100.006, the end of the range.
     """)
 }
+
+test "`--cents` shows a cliff, its range and its recovery in cents" {
+  Fs.files["rules"] = copy """
+    benefit meals
+      only if earnings < 32000
+      add 1400
+    benefit aid
+      add 1000 / 3
+    tax income_tax
+      add 10% of earnings
+    """.bytes
+  Fs.files["homes"] = copy "household\nA\n".bytes
+  expect command("rules homes --to 60000 --cents") == 0
+  expect Stdout.out == """
+    A: 1 drop for 0 <= earnings <= 60,000
+      Worse off than on lower earnings: 32,000 <= earnings < 33,555.56
+
+      Cliff when earnings reach 32,000
+        Total income falls by 1,400, from 30,533.33 to 29,133.33.
+        meals costs 1,400: it goes from 1,400 to 0.
+        Income recovers when earnings reach 33,555.56.
+
+    """
+}
+
+test "`--cents` leaves a slope's rate and the table of segments exact" {
+  Fs.files["rules"] = copy """
+    benefit aid
+      add 2000 / 3
+      withdraw (4 / 3) of earnings above 300
+    """.bytes
+  Fs.files["homes"] = copy "household\nA\n".bytes
+  expect command("rules homes --to 2000 --segments --cents") == 0
+  expect Stdout.out == """
+    A: 1 drop for 0 <= earnings <= 2,000
+      Worse off than on lower earnings: 300 < earnings < 966.67
+
+      Slope as earnings go from 300 to 800, losing 1/3 for each extra 1
+        Total income falls by 166.67, from 966.67 to 800.
+        aid costs 666.67: it goes from 666.67 to 0.
+        Income recovers when earnings reach 966.67.
+
+      Segment                   Total income
+      0 <= earnings <= 300      666 2/3 + 1 * earnings
+      300 < earnings < 800      1,066 2/3 - 1/3 * earnings
+      800 <= earnings <= 2,000  0 + 1 * earnings
+
+    """
+}
+
+test "`--cents` covers the present earnings and the offer" {
+  Fs.files["rules"] = copy """
+    benefit aid
+      only if earnings < 1000
+      add 500
+    tax payroll
+      add 7.65% of earnings
+    """.bytes
+  Fs.files["homes"] = copy "household,now,new\nA,900.50,1215\n".bytes
+  expect command("rules homes --to 2000 --current now --offer new --cents") == 0
+  expect Stdout.out == """
+    A: 1 drop for 0 <= earnings <= 2,000
+      Worse off than on lower earnings: 1,000 <= earnings < 1,541.42
+
+      Now earning 900.50, with a total income of 1,331.61
+        Worse off than now: 1,000 <= earnings < 1,441.92
+        Every raise up to 2,000 is safe once earnings reach 1,441.92.
+
+      Offer of 1,215
+        Total income falls by 209.56, from 1,331.61 to 1,122.05.
+        aid costs 500: it goes from 500 to 0.
+        payroll costs 24.06: it goes from 68.89 to 92.95.
+        Income recovers when earnings reach 1,441.92.
+        Best up to the offer: 1,423.50, when earnings are just below 1,000.
+
+      Cliff when earnings reach 1,000
+        Total income falls by 500, from 1,423.50 to 923.50.
+        aid costs 500: it goes from 500 to 0.
+        Income recovers when earnings reach 1,541.42.
+
+    """
+}
+
+test "in cents, a recovery is the first whole cent that's enough, and not the nearest" {
+  (step, recovery) = each(
+    ("add 100 / 3 if earnings < 10", "reach 43.34"),
+    ("add 500 if earnings < 10 or earnings > 50.006", "go above 50"),
+  )
+  Fs.files["rules"] = copy "benefit aid\n{step}".bytes
+  expect command("rules homes --to 200 --cents") == 0
+  expect Stdout.out.ends_with("Income recovers when earnings {recovery}.\n")
+}
+
+test "in cents, a recovery stays exact if the next whole cent is over a cliff or out of range" {
+  Fs.files["rules"] = copy """
+    benefit aid
+      add 99.996 if earnings < 900
+    benefit care
+      add 500 if earnings < 1000
+    """.bytes
+  Fs.files["homes"] = copy "household,now,new\nAda,899.998,950\n".bytes
+  expect command("rules homes --to {each("2000", "999.999")} --current now --offer new --cents")
+    == 0
+  expect Stdout.out.contains("to 0.\n    Income recovers when earnings reach 999.994.\n    Best")
+  expect Stdout.out.contains("to 0.\n    Income recovers when earnings reach 999.996.\n")
+}

@@ -1,5 +1,6 @@
 // Which figure the text report shows for an exact one.
 import big { Integer }
+import ./curve { Curve }
 import ./fraction { Fraction }
 import ./span { Edge, Span }
 
@@ -27,6 +28,15 @@ pub fn Precision.span(self, span: Span) -> Span {
   } else {
     Span.between(from_cents(first.sub_int(1)), from_cents(first))
   }
+}
+
+// The edge past which income is back to `level`. It stays exact if income is short again by the
+// next whole cent, or the range has ended, since no cent nearby is then known to be enough.
+pub fn Precision.recovery(self, edge: Edge, level: Fraction, curve: Curve) -> Edge {
+  if self == :exact { return edge }
+  first = from_cents(first_cent_past(edge))
+  if not curve.span.includes(first) { return edge }
+  if curve.point_at(first).income(curve).compare(level) < 0 { edge } else { @edge(edge) }
 }
 
 fn first_cent_past(edge: Edge) -> Integer {

@@ -57,7 +57,10 @@ fn offer_paragraph(offer: Offer, curve: Curve, precision: Precision) -> Text {
   var text = "  Offer of {figure(offer.earnings, precision)}\n"
   text.add(income_line(offer.income, precision))
   text.add(effect_lines(offer.responsible, offer.offsetting, precision))
-  if offer.income.gain().sign() < 0 { text.add(recovery_line(offer.recovery, curve, precision)) }
+  if offer.income.gain().sign() < 0 {
+    text.add(recovery_line(offer.recovery, offer.income.before, curve, precision))
+  }
+
   if offer.best is some(best) { text.add(best_line(best, precision)) }
   text
 }
@@ -74,7 +77,7 @@ fn paragraph(finding: Finding, curve: Curve, precision: Precision) -> Text {
 
   text.add(income_line(finding.income, precision))
   text.add(effect_lines(finding.responsible, finding.offsetting, precision))
-  text + recovery_line(finding.recovery, curve, precision)
+  text + recovery_line(finding.recovery, finding.income.before, curve, precision)
 }
 
 fn income_line(income: Change, precision: Precision) -> Text {
@@ -105,9 +108,12 @@ fn effect_lines(responsible: [Effect], offsetting: [Effect], precision: Precisio
   text
 }
 
-fn recovery_line(recovery: Edge?, curve: Curve, precision: Precision) -> Text {
+fn recovery_line(recovery: Edge?, level: Fraction, curve: Curve, precision: Precision) -> Text {
   match recovery {
-    some(edge) => "    Income recovers when earnings {passing(edge)}.\n"
+    some(edge) => {
+      shown = precision.recovery(edge, level, curve)
+      "    Income recovers when earnings {passing(shown)}.\n"
+    }
     none => {
       last = precision.edge(curve.span.end).at
       "    Income hasn't recovered by {last.for_people()}, the end of the range.\n"

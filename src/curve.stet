@@ -108,6 +108,19 @@ pub spec fn Point.exact_amount(self, curve: Curve, rule: Size) -> Ratio {
   line.value(@earnings.value())
 }
 
+// Whether income jumps, up or down, on the way from either amount of earnings to the other.
+pub fn Curve.jumps_between(self, a: Fraction, b: Fraction) -> Bool {
+  (past_a, past_b) = (Edge.above(a), Edge.above(b))
+  for at in 1..@segments.size {
+    (before, after) = (@segments[at - 1], @segments[at])
+    edge = after.span.start
+    is_crossed = edge.is_before(past_a) != edge.is_before(past_b)
+    if is_crossed and before.income.order_at(after.income, edge.at) != 0 { return true }
+  }
+
+  false
+}
+
 // The edge at which a raise leaves the span, or none if the span runs to the end of the range.
 pub fn Curve.way_out(self, span: Span) -> Edge? {
   if span.end.is_before(@span.end) { span.end } else { none }

@@ -913,3 +913,21 @@ test "in cents, a recovery stays exact if the next whole cent is over a cliff or
   expect Stdout.out.contains("to 0.\n    Income recovers when earnings reach 999.994.\n    Best")
   expect Stdout.out.contains("to 0.\n    Income recovers when earnings reach 999.996.\n")
 }
+
+test "in cents, the best is at the nearest cent, unless income jumps on the way there" {
+  (steps, best) = each(
+    ("add 500\nwithdraw 2 of earnings above 100.004", "600, when earnings are at 100"),
+    ("add 500\nwithdraw 2 of earnings above 100.006", "600.01, when earnings are at 100.01"),
+    ("add 500 if earnings < 100.004", "600, when earnings are just below 100"),
+    ("add 500 if earnings < 100.006", "600.01, when earnings are just below 100.01"),
+    ("add 500 if earnings <= 100.004", "600, when earnings are at 100"),
+    ("add 500 if earnings <= 100.006", "600.01, when earnings are at 100"),
+    ("add 700 - 2 * earnings if earnings >= 100.004", "600, when earnings are at 100.01"),
+    ("add 700 - 2 * earnings if earnings > 100.004", "600, when earnings are just above 100"),
+    ("add 500 if earnings = 100.004", "600, when earnings are at 100.004"),
+  )
+  Fs.files["rules"] = copy "benefit aid\n{steps}".bytes
+  Fs.files["homes"] = copy "household,now,new\nAda,0,200\n".bytes
+  expect command("rules homes --to 200 --current now --offer new --cents") == 0
+  expect Stdout.out.contains("Best up to the offer: {best}.\n")
+}

@@ -2,6 +2,7 @@
 import big { Integer }
 import ./curve { Curve }
 import ./fraction { Fraction }
+import ./peak { Peak }
 import ./span { Edge, Span }
 
 pub type Precision = exact | cents
@@ -37,6 +38,17 @@ pub fn Precision.recovery(self, edge: Edge, level: Fraction, curve: Curve) -> Ed
   first = from_cents(first_cent_past(edge))
   if not curve.span.includes(first) { return edge }
   if curve.point_at(first).income(curve).compare(level) < 0 { edge } else { @edge(edge) }
+}
+
+// Someone may aim for just these earnings, so they're never moved across a jump in income.
+pub fn Precision.peak_earnings(self, peak: Peak, curve: Curve) -> Fraction {
+  if self == :exact or peak.side != :at { return @amount(peak.earnings) }
+  for rounding in [Round.half_up, Round.floor, Round.ceiling] {
+    cent = from_cents(in_cents(peak.earnings, rounding))
+    if not curve.jumps_between(cent, peak.earnings) { return cent }
+  }
+
+  peak.earnings
 }
 
 fn first_cent_past(edge: Edge) -> Integer {

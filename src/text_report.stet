@@ -61,7 +61,7 @@ fn offer_paragraph(offer: Offer, curve: Curve, precision: Precision) -> Text {
     text.add(recovery_line(offer.recovery, offer.income.before, curve, precision))
   }
 
-  if offer.best is some(best) { text.add(best_line(best, precision)) }
+  if offer.best is some(best) { text.add(best_line(best, curve, precision)) }
   text
 }
 
@@ -121,14 +121,15 @@ fn recovery_line(recovery: Edge?, level: Fraction, curve: Curve, precision: Prec
   }
 }
 
-fn best_line(best: Peak, precision: Precision) -> Text {
+fn best_line(best: Peak, curve: Curve, precision: Precision) -> Text {
   side = match best.side {
     :at => "at"
     :below => "just below"
     :above => "just above"
   }
 
-  (income, earnings) = (figure(best.income, precision), best.earnings.for_people())
+  income = figure(best.income, precision)
+  earnings = precision.peak_earnings(best, curve).for_people()
   "    Best up to the offer: {income}, when earnings are {side} {earnings}.\n"
 }
 

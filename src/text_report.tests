@@ -1,0 +1,130 @@
+// These read the report in cents as a person would, and hold it to the exact one and to the rules.
+import ./helpers { analysis_of, number }
+import ./model { Sample }
+import ./pay { Pay }
+
+type Hundredths = Int where 0 <= it <= 100
+
+// The present earnings and the offer are those parts of the way through the sample's range.
+fn with_pay(sample: Sample, parts: (Hundredths, Hundredths)) -> Analysis {
+  first = number(sample.first_text())
+  length = number(sample.last_text()).minus(first)
+  analysis_of(sample, Pay {
+    current: first.plus(length.times(number("{min(parts.0, parts.1)}%"))),
+    offer: first.plus(length.times(number("{max(parts.0, parts.1)}%"))),
+  })
+}
+
+fn lines_of(analysis: Analysis, precision: Precision) -> List<Text> {
+  text_report(analysis, false, precision).lines().map(line => copy line.trim())
+}
+
+// A line's figures, and its other words. "earnings = 5" counts as a range from 5 to 5.
+fn read_line(line: Str) -> (List<Fraction>, List<Text>) {
+  var figures = List<Fraction>(), words = List<Text>(), follows_figure = false
+  for word in line.replace("less than 0.01", "0").words() {
+    found = Fraction.read(word.replace(",", "").trim_suffix(".").trim_suffix(":"))
+    match found {
+      none => if word is not "<" | "<=" | "=" { words.push(word) }
+      some(part) if follows_figure => {
+        whole = figures.pop() else panic("it follows a figure")
+        figures.push(if whole.sign() < 0 { whole.minus(part) } else { whole.plus(part) })
+      }
+      some(value) => figures.push(value)
+    }
+
+    follows_figure = found is not none
+  }
+
+  if line.contains("earnings = ") { figures.push(figures[figures.size - 1]) }
+  (figures, words)
+}
+
+fn distance(a: Fraction, b: Fraction) -> Fraction {
+  if a.compare(b) < 0 { b.minus(a) } else { a.minus(b) }
+}
+
+fn is_whole_cents(amount: Fraction) -> Bool {
+  amount.times(number("100")).denominator.to_int() == some(1)
+}
+
+test "in cents, the lines are the same, and no figure is a cent away from the exact one" (
+  sample: Sample,
+  parts: (Hundredths, Hundredths),
+) {
+  analysis = with_pay(sample, parts)
+  (exact_lines, lines) = (lines_of(analysis, :exact), lines_of(analysis, :cents))
+  expect lines.size == exact_lines.size
+  for row, line in lines {
+    ((exact, exact_words), (shown, words)) = (read_line(exact_lines[row]), read_line(line))
+    expect words == exact_words and shown.size == exact.size
+    for at, value in shown {
+      error = distance(value, exact[at])
+      expect error.compare(number("0.01")) < 0
+      match (words[0][..], words[1][..], at) {
+        ("Slope", _, 2) => expect error.sign() == 0
+        ("Income", "recovers" | "is", _) | ("Best", _, 1) =>
+          expect is_whole_cents(value) or error.sign() == 0
+        ("Ada:" | "Worse" | "Every" | "No" | "Cliff" | "Income", _, _) =>
+          expect is_whole_cents(value)
+        else => expect is_whole_cents(value) and error.compare(number("0.005")) <= 0
+      }
+    }
+  }
+}
+
+fn range_has(line: Str, earnings: Fraction) -> Bool {
+  [low, high] = read_line(line).0 else panic("a range has two ends")
+  (from_low, to_high) = (earnings.compare(low), high.compare(earnings))
+  (from_low > 0 or (from_low == 0 and not line.contains("< earnings")))
+    and (to_high > 0 or (to_high == 0 and not line.contains("earnings < ")))
+}
+
+// The whole cents in the range that are next to where any segment or warning starts or ends.
+fn cents_near_edges(analysis: Analysis) -> List<Fraction> {
+  var spans = analysis.curve.segments.map(segment => segment.span) + analysis.worse_off
+  if analysis.current is some(current) { spans.extend(current.worse_off) }
+  spans
+    .flat_map(span => [Precision.cents.amount(span.start.at), Precision.cents.amount(span.end.at)])
+    .flat_map(cent => [cent.minus(number("0.01")), cent, cent.plus(number("0.01"))])
+    .filter(cent => analysis.curve.span.includes(cent))
+}
+
+test "in cents, a whole cent is shown as worse off exactly when it is" (
+  sample: Sample,
+  parts: (Hundredths, Hundredths),
+) {
+  analysis = with_pay(sample, parts)
+  now = sample.apply(analysis.current?.earnings else panic("it was asked for"))
+  lines = lines_of(analysis, :cents)
+  than_lower = lines.filter(line => line.starts_with("Worse off than on lower"))
+  than_now = lines.filter(line => line.starts_with("Worse off than now"))
+  for cent in cents_near_edges(analysis) {
+    loses = cent.compare(now.earnings) > 0 and sample.apply(cent).income.compare(now.income) < 0
+    expect than_now.any(line => range_has(line, cent)) == loses
+    expect than_lower.any(line => range_has(line, cent))
+      == analysis.worse_off.any(span => span.includes(cent))
+  }
+}
+
+test "in cents, the rules give the income back at a recovery, and not a cent sooner" (
+  sample: Sample,
+  parts: (Hundredths, Hundredths),
+) {
+  analysis = with_pay(sample, parts)
+  offer = analysis.offer else panic("it was asked for")
+  var falls = analysis.findings.map(it => (it.start, it.income.before, it.recovery))
+  falls.insert(0, (Edge.below(offer.earnings), offer.income.before, offer.recovery))
+  falls.retain(fall => fall.2 is not none)
+  lines = lines_of(analysis, :cents).filter(line => line.starts_with("Income recovers"))
+  expect lines.size == falls.size
+  for at, (start, level, recovery) in falls {
+    shown = read_line(lines[at]).0[0]
+    if shown == recovery?.at { continue }  // The tests of the analysis cover an exact figure.
+
+    first = if lines[at].contains("go above") { shown.plus(number("0.01")) } else { shown }
+    expect sample.apply(first).income.compare(level) >= 0
+    sooner = first.minus(number("0.01"))
+    if start.is_before(Edge.above(sooner)) { expect sample.apply(sooner).income.compare(level) < 0 }
+  }
+}

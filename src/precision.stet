@@ -1,50 +1,135 @@
 // Which figure the text report shows for an exact one.
 import big { Integer }
-import ./curve { Curve }
+import ./curve { Curve, Segment }
 import ./fraction { Fraction }
 import ./peak { Peak }
+import ./ratio { Ratio, equals_are_interchangeable }
 import ./span { Edge, Span }
+
+part lemmas/precision
 
 pub type Precision = exact | cents
 
+// Any whole number of cents, however large.
+spec data Cents { count: Int }
+
+spec fn Cents.value(self) -> Ratio { Ratio { top: @count, bottom: 100 } }
+
+spec fn cents(count: Int) -> Ratio { Cents { count }.value() }
+
+spec fn is_whole_cents(figure: Fraction) -> Bool {
+  any whole: Cents { figure.value().equals(whole.value()) }
+}
+
+// Whether the figure is less than a cent away from the exact one.
+spec fn is_close(figure: Fraction, exact: Fraction) -> Bool {
+  figure.value().is_below(exact.value().plus(cents(1)))
+    and exact.value().is_below(figure.value().plus(cents(1)))
+}
+
+spec fn is_nearest(figure: Fraction, exact: Fraction) -> Bool {
+  is_within_half(figure.value().minus(exact.value()), exact.value().top < 0)
+}
+
+// Whether an amount's error is less than half a cent, or is just that and leads away from zero.
+spec fn is_within_half(error: Ratio, is_negative: Bool) -> Bool {
+  outward = if is_negative { -error.top } else { error.top }
+  -error.bottom < 200 * outward <= error.bottom
+}
+
 // In cents it's the nearest, and half a cent goes away from zero.
 pub fn Precision.amount(self, amount: Fraction) -> Fraction {
-  if self == :exact { amount } else { from_cents(in_cents(amount, :half_up)) }
+  claim if self == :exact { result == amount } else { is_whole_cents(result) }
+  claim is_nearest(result, amount) and is_close(result, amount)
+
+  if self == :exact { amount } else { rounded(amount, :half_up) }
 }
 
 // In cents, it leaves every whole cent on the side where it was. The nearest cent might not, and
 // would tell someone that they keep a benefit at earnings where they've lost it.
 pub fn Precision.edge(self, edge: Edge) -> Edge {
+  claim if self == :exact { result == edge } else { is_whole_cents(result.at) }
+  claim result.side == edge.side and is_close(result.at, edge.at)
+  claim every whole: Cents {
+    result.is_passed_by(whole.value()) == edge.is_passed_by(whole.value())
+  }
+
   if self == :exact { return edge }
   rounding: Round = if edge.side == :below { :ceiling } else { :floor }
-  Edge { side: edge.side, at: from_cents(in_cents(edge.at, rounding)) }
+  Edge { side: edge.side, at: rounded(edge.at, rounding) }
 }
 
 // In cents, it has just the same whole cents. If that's none, it lies between the two around it.
 pub fn Precision.span(self, span: Span) -> Span {
+  claim if self == :exact {
+    result == span
+  } else {
+    is_whole_cents(result.start.at) and is_whole_cents(result.end.at)
+  }
+
+  claim if span.start.precedes(span.end) {
+    is_close(result.start.at, span.start.at) and is_close(result.end.at, span.end.at)
+  }
+
+  claim every whole: Cents { result.has(whole.value()) == span.has(whole.value()) }
+
   if self == :exact { return span }
   first = first_cent_past(span.start)
-  if span.includes(from_cents(first)) {
-    Span { start: @edge(span.start), end: @edge(span.end) }
-  } else {
-    Span.between(from_cents(first.sub_int(1)), from_cents(first))
+  spec reached = Cents { count: first.value() }
+  (low, high) = (from_cents(first.sub_int(1)), from_cents(first))
+  if span.includes(high) {
+    return Span { start: @edge(span.start), end: @edge(span.end) }
   }
+
+  proof lies_between_cents(span, reached, low, high)
+  Span.between(low, high)
 }
 
 // The edge past which income is back to `level`. It stays exact if income is short again by the
 // next whole cent, or the range has ended, since no cent nearby is then known to be enough.
 pub fn Precision.recovery(self, edge: Edge, level: Fraction, curve: Curve) -> Edge {
+  claim if self == :exact { result == edge }
+  claim result.side == edge.side and is_close(result.at, edge.at)
+  claim every whole: Cents {
+    result.is_passed_by(whole.value()) == edge.is_passed_by(whole.value())
+  }
+
+  // Nobody is given a rounded figure, and is then short at the first whole cent that meets it.
+  claim result == edge or every whole: Cents {
+    if result.is_passed_by(whole.value()) and not result.is_passed_by(cents(whole.count - 1)) {
+      any segment in curve.segments {
+        segment.span.has(whole.value())
+          and not segment.income.value(whole.value()).is_below(level.value())
+      }
+    }
+  }
+
   if self == :exact { return edge }
-  first = from_cents(first_cent_past(edge))
+  count = first_cent_past(edge)
+  first = from_cents(count)
   if not curve.span.includes(first) { return edge }
-  if curve.point_at(first).income(curve).compare(level) < 0 { edge } else { @edge(edge) }
+  point = curve.point_at(first)
+  income = point.income(curve)
+  if income.compare(level) < 0 { return edge }
+
+  proof equal_earnings_reach(
+    curve.segments[point.segment],
+    first.value(),
+    cents(count.value()),
+    income.value(),
+    level.value(),
+  )
+  @edge(edge)
 }
 
 // Someone may aim for just these earnings, so they're never moved across a jump in income.
 pub fn Precision.peak_earnings(self, peak: Peak, curve: Curve) -> Fraction {
+  claim if self == :exact { result == peak.earnings }
+  claim is_close(result, peak.earnings)
+
   if self == :exact or peak.side != :at { return @amount(peak.earnings) }
   for rounding in [Round.half_up, Round.floor, Round.ceiling] {
-    cent = from_cents(in_cents(peak.earnings, rounding))
+    cent = rounded(peak.earnings, rounding)
     if not curve.jumps_between(cent, peak.earnings) { return cent }
   }
 
@@ -52,10 +137,35 @@ pub fn Precision.peak_earnings(self, peak: Peak, curve: Curve) -> Fraction {
 }
 
 fn first_cent_past(edge: Edge) -> Integer {
+  claim every whole: Cents {
+    edge.is_passed_by(whole.value()) == (whole.count >= result.value())
+  }
+
   match edge.side {
     :below => in_cents(edge.at, :ceiling)
     :above => in_cents(edge.at, :floor).add_int(1)
   }
+}
+
+fn rounded(amount: Fraction, rounding: Round) -> Fraction {
+  claim is_whole_cents(result) and is_close(result, amount)
+  claim if rounding == :half_up { is_nearest(result, amount) }
+  claim if rounding == :ceiling {
+    every whole: Cents {
+      whole.value().is_below(result.value()) == whole.value().is_below(amount.value())
+    }
+  }
+
+  claim if rounding == :floor {
+    every whole: Cents {
+      result.value().is_below(whole.value()) == amount.value().is_below(whole.value())
+    }
+  }
+
+  count = in_cents(amount, rounding)
+  figure = from_cents(count)
+  proof error_is_kept(figure, count.value(), amount)
+  figure
 }
 
 fn in_cents(amount: Fraction, rounding: Round) -> Integer {
@@ -63,4 +173,13 @@ fn in_cents(amount: Fraction, rounding: Round) -> Integer {
     else panic("a denominator isn't zero")
 }
 
-fn from_cents(count: Integer) -> Fraction { Fraction.reduced(count, Integer.from_int(100)) }
+fn from_cents(count: Integer) -> Fraction {
+  claim result.value().equals(cents(count.value())) and is_whole_cents(result)
+  claim every whole: Cents {
+    result.value().order(whole.value()) == (count.value() - whole.count).sign()
+  } by {
+    equals_are_interchangeable(result.value(), cents(count.value()), whole.value(), whole.value())
+  }
+
+  Fraction.reduced(count, Integer.from_int(100))
+}

@@ -1,0 +1,69 @@
+// Why rounding to whole cents keeps figures close, and ranges the same.
+part of precision
+
+// Putting a number of cents in lowest terms doesn't change how far it is from the exact figure.
+proof fn error_is_kept(figure: Fraction, count: Int, exact: Fraction) {
+  require figure.value().equals(cents(count))
+  claim if cents(count - 1).is_below(exact.value()) and exact.value().is_below(cents(count + 1)) {
+    is_close(figure, exact)
+  }
+
+  claim if is_within_half(cents(count).minus(exact.value()), exact.value().top < 0) {
+    is_nearest(figure, exact)
+  }
+
+  equals_are_interchangeable(figure.value(), cents(count), exact.value(), exact.value())
+  equals_are_interchangeable(figure.value(), cents(count), cents(1), cents(1))
+  equals_are_interchangeable(
+    figure.value(),
+    cents(count),
+    exact.value().plus(cents(1)),
+    exact.value().plus(cents(1)),
+  )
+  equals_are_interchangeable(
+    exact.value(),
+    exact.value(),
+    figure.value().plus(cents(1)),
+    cents(count).plus(cents(1)),
+  )
+}
+
+proof fn edge_is_passed_by_equals(edge: Edge, a: Ratio, b: Ratio) {
+  require a.equals(b)
+  claim edge.is_passed_by(a) == edge.is_passed_by(b)
+
+  equals_are_interchangeable(edge.at.value(), edge.at.value(), a, b)
+}
+
+// A span that ends before its first whole cent has none, and is within the cent before that.
+proof fn lies_between_cents(span: Span, first: Cents, low: Fraction, high: Fraction) {
+  require low.value().equals(cents(first.count - 1)), high.value().equals(first.value())
+  require every whole: Cents {
+    span.start.is_passed_by(whole.value()) == (whole.count >= first.count)
+  }
+
+  require not span.has(high.value())
+  claim every whole: Cents { not span.has(whole.value()) }
+  claim if span.start.precedes(span.end) {
+    is_close(low, span.start.at) and is_close(high, span.end.at)
+  }
+
+  edge_is_passed_by_equals(span.start, high.value(), first.value())
+  edge_is_passed_by_equals(span.end, high.value(), first.value())
+  prove span.end.is_passed_by(first.value())
+  prove not span.start.is_passed_by(cents(first.count - 1))
+  error_is_kept(low, first.count - 1, span.start.at)
+  error_is_kept(high, first.count, span.end.at)
+}
+
+proof fn equal_earnings_reach(segment: Segment, a: Ratio, b: Ratio, income: Ratio, level: Ratio) {
+  require a.equals(b), segment.span.has(a)
+  require income.equals(segment.income.value(a)), not income.is_below(level)
+  claim segment.span.has(b) and not segment.income.value(b).is_below(level)
+
+  edge_is_passed_by_equals(segment.span.start, a, b)
+  edge_is_passed_by_equals(segment.span.end, a, b)
+  prove segment.income.value(a).equals(segment.income.value(b))
+  equals_are_interchangeable(income, segment.income.value(a), level, level)
+  equals_are_interchangeable(segment.income.value(a), segment.income.value(b), level, level)
+}

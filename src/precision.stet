@@ -177,8 +177,6 @@ fn from_cents(count: Integer) -> Fraction {
   claim result.value().equals(cents(count.value())) and is_whole_cents(result)
   claim every whole: Cents {
     result.value().order(whole.value()) == (count.value() - whole.count).sign()
-  } by {
-    equals_are_interchangeable(result.value(), cents(count.value()), whole.value(), whole.value())
   }
 
   Fraction.reduced(count, Integer.from_int(100))

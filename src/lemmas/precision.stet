@@ -31,8 +31,6 @@ proof fn error_is_kept(figure: Fraction, count: Int, exact: Fraction) {
 proof fn edge_is_passed_by_equals(edge: Edge, a: Ratio, b: Ratio) {
   require a.equals(b)
   claim edge.is_passed_by(a) == edge.is_passed_by(b)
-
-  equals_are_interchangeable(edge.at.value(), edge.at.value(), a, b)
 }
 
 // A span that ends before its first whole cent has none, and is within the cent before that.
@@ -48,9 +46,7 @@ proof fn lies_between_cents(span: Span, first: Cents, low: Fraction, high: Fract
     is_close(low, span.start.at) and is_close(high, span.end.at)
   }
 
-  edge_is_passed_by_equals(span.start, high.value(), first.value())
   edge_is_passed_by_equals(span.end, high.value(), first.value())
-  prove span.end.is_passed_by(first.value())
   prove not span.start.is_passed_by(cents(first.count - 1))
   error_is_kept(low, first.count - 1, span.start.at)
   error_is_kept(high, first.count, span.end.at)
@@ -62,8 +58,6 @@ proof fn equal_earnings_reach(segment: Segment, a: Ratio, b: Ratio, income: Rati
   claim segment.span.has(b) and not segment.income.value(b).is_below(level)
 
   edge_is_passed_by_equals(segment.span.start, a, b)
-  edge_is_passed_by_equals(segment.span.end, a, b)
   prove segment.income.value(a).equals(segment.income.value(b))
   equals_are_interchangeable(income, segment.income.value(a), level, level)
-  equals_are_interchangeable(segment.income.value(a), segment.income.value(b), level, level)
 }

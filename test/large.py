@@ -3,12 +3,14 @@
 import json
 import os
 import random
+import re
 import subprocess
 from fractions import Fraction
 from pathlib import Path
 from typing import NamedTuple
 
 LAST = 100_000
+CENT = Fraction(1, 100)
 NUDGE = Fraction(1, 10**200)
 
 
@@ -59,13 +61,17 @@ def income(benefits, children, earnings):
     return earnings + sum(amounts.values())
 
 
+def output(option):
+    command = [os.environ["PROGRAM"], "rules", "homes", "--to", str(LAST), option]
+    command += ["--current", "now", "--offer", "new"]
+    return subprocess.run(command, check=True, stdout=subprocess.PIPE, text=True).stdout
+
+
 def run(rules, household_count):
     Path("rules").write_text(rules)
     rows = "".join(f"h{n},{n},{6 + 20_000 * n},{1000 + 40_000 * n}\n" for n in range(household_count))
     Path("homes").write_text("household,children,now,new\n" + rows)
-    command = [os.environ["PROGRAM"], "rules", "homes", "--to", str(LAST), "--json"]
-    command += ["--current", "now", "--offer", "new"]
-    households = json.loads(subprocess.run(command, check=True, stdout=subprocess.PIPE).stdout)["households"]
+    households = json.loads(output("--json"))["households"]
     assert len(households) == household_count
     return households
 
@@ -118,9 +124,25 @@ def check_raise(household, direct):
             assert earnings > offered or total <= best
 
 
+def check_cents(report, household, direct):
+    offer = household["offer"]
+    falls = [(household["current"]["income"], offer["recovery"])]
+    falls += [(drop["income_before"], drop["recovery"]) for drop in household["drops"]]
+    falls = [(Fraction(level), Fraction(bound["earnings"])) for level, bound in falls if bound]
+    shown = re.findall(r"recovers when earnings (reach|go above) ([\d,]+(?:\.\d\d)?)\.\n", report)
+    assert len(shown) == len(falls) > 0
+    for (words, figure), (level, exact) in zip(shown, falls):
+        earnings = Fraction(figure.replace(",", ""))
+        first = earnings if words == "reach" else earnings + CENT
+        assert abs(earnings - exact) < CENT and direct(first - CENT) < level <= direct(first)
+
+
 benefits = make_benefits(100)
-for children, household in enumerate(run("".join(benefit.text() for benefit in benefits), 3)):
+households = run("".join(benefit.text() for benefit in benefits), 3)
+reports = re.split(r"\n(?=h\d+: )", output("--cents"))
+for children, household in enumerate(households):
     check(household, lambda earnings: income(benefits, children, earnings))
+    check_cents(reports[children], household, lambda earnings: income(benefits, children, earnings))
 
 # A long chain of rules, whose first has the deepest formula that's allowed.
 chain = "measure m0\nadd " + "(1 + " * 999 + "earnings" + ")" * 999 + " if earnings < 7\n"

@@ -3,7 +3,7 @@
 `cliffs` combines a household's benefit and tax rules, and finds the exact earnings at which earning
 more leaves it with less. It lists each drop in total income, the rules responsible and the earnings
 needed to recover. Total income is earnings plus benefits, less taxes. Rules are applied exactly, and
-nothing is ever rounded, even to whole cents.
+nothing is rounded while it's worked out. `--cents` rounds what the text report shows.
 
 Building it needs Python 3.11 or later and a C compiler. Ship the whole of out/.
 
@@ -65,6 +65,26 @@ it, the one with their earnings after a raise. Rules may still use both. Each ad
 
 A household is refused if either amount is outside the range, or its offer is below its present earnings. A
 name that isn't one of the numeric columns is a wrong option.
+
+## Whole cents
+`--cents` shows the text report's earnings, incomes, losses, gains and rules' amounts in whole cents:
+
+      Cliff when earnings reach 32,000
+        Total income falls by 1,400, from 31,400 to 30,000.
+        school_meals costs 1,400: it goes from 1,400 to 0, and depends on food_aid.
+        Income recovers when earnings reach 33,555.56.
+
+- Everything is still worked out exactly, and the same drops and rules are listed, in the same order. Each figure
+  is rounded from its own exact amount, so **those in a paragraph may miss adding up by a few cents.**
+- An amount goes to the nearest cent, and half a cent goes away from zero. A whole amount has no decimals, and any
+  other has two. A loss or a gain that would round to 0 reads `less than 0.01`.
+- A cliff's threshold, a recovery, an end of a range or the earnings that the best is "at" goes to the other cent
+  beside it, if the nearest would mislead someone who is paid in whole cents. Income that recovers at 30,606.0606
+  hasn't recovered at 30,606.06, so that reads 30,606.07.
+- Rarely, neither cent would be true, and the figure stays exact. A recovery at 999.996 does, if there's another
+  cliff at 1,000.
+- A slope's loss "for each extra 1", the table of segments and error messages stay exact. With `--json`, `--cents`
+  changes nothing.
 
 ## Rules
     benefit food_aid  # This is a comment.
@@ -155,6 +175,13 @@ These are **proved** of every run that gives results, for every rational amount 
 - Nor is a rule with no `add`, a `withdraw` or a `cap` before its rule's first `add`, or a file with no
   benefit and no tax.
 
+These are **proved** of the functions that round for `--cents`, in src/precision.stet:
+- No figure that they give is a cent or more away from the exact one, and without `--cents` they change nothing.
+- An amount goes to the nearest cent, and half a cent goes away from zero.
+- A threshold or a range is in whole cents, and every whole cent stays on its side of the threshold, and in or
+  out of the range. It stays on its side of a recovery too.
+- If rounding moves a recovery, income is back at the first whole cent that meets it.
+
 Python's `fractions` module locates the crossings, in a sandbox. Nothing is proved about it. Its answers
 are **checked on every run**, and if they don't hold up, nothing is reported.
 
@@ -168,9 +195,12 @@ These are **only tested**:
 - That the costliest rule comes first, that a drop's effects add up to its loss, the rules that a blamed
   one "depends on", and a slope's loss for each extra 1.
 - Which earnings are given for the best in a tie.
+- With `--cents`, that each figure in the report goes through the right one of those functions, that a recovery
+  or the best's earnings is rounded whenever it can be, and that the best stays on its side of a jump.
 - Writing the reports, and the exit codes. Turning one edge into a JSON bound, or one line into an intercept
   and a slope, is proved, but not that each goes in the right field, or how its numbers are written.
 
 The tests generate rules, households and ranges, with every kind of step, amount and condition. They
-compare the results and the JSON with a separate, plain way of applying the rules. test/large.py checks the
-built program's income, drops, recoveries and raises on large inputs.
+compare the results and the JSON with a separate, plain way of applying the rules, and read the report in cents
+back against the exact one. test/large.py checks the built program's income, drops, recoveries and raises on
+large inputs, and its recoveries in cents.

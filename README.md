@@ -140,12 +140,12 @@ in `household`, and these lists:
   `side` (`at`, `below` or `above`) and `income`.
 
 ## What's proved, and what's tested
-The proofs begin with the rules and households once they've been parsed, and end with each household's
-results, before they're written out. src/meaning.stet says what the rules mean, and
-`Analysis.is_right_for` in src/analysis.stet gathers what's proved of the results. They rely on the claims
+The proofs begin with the rules and households once they've been parsed, and end with each household's exact
+results, before they're rounded or written out. src/meaning.stet says what the rules mean, and
+`Analysis.is_right_for` in src/analysis.stet gathers what's proved of the results. The proofs rely on the claims
 of Stet's `big` and `graph` libraries.
 
-These are **proved** of every run that gives results, for every rational amount of earnings:
+These are **proved** of the exact results of every run that gives any, for every rational amount of earnings:
 - Each household has its own results, over just the range that was asked for. Any earnings in that range
   are in exactly one segment, and no others are in any.
 - A segment's amount for each rule is what that rule, as written, gives from the earnings, the
@@ -175,12 +175,19 @@ These are **proved** of every run that gives results, for every rational amount 
 - Nor is a rule with no `add`, a `withdraw` or a `cap` before its rule's first `add`, or a file with no
   benefit and no tax.
 
-These are **proved** of the functions that round for `--cents`, in src/precision.stet:
-- No figure that they give is a cent or more away from the exact one, and without `--cents` they change nothing.
+Less is proved of the figures that `--cents` shows. These are **proved** of the functions that round them, in
+src/precision.stet:
+- No figure is a cent or more away from the exact one, and without `--cents` nothing is rounded.
 - An amount goes to the nearest cent, and half a cent goes away from zero.
-- A threshold or a range is in whole cents, and every whole cent stays on its side of the threshold, and in or
-  out of the range. It stays on its side of a recovery too.
-- If rounding moves a recovery, income is back at the first whole cent that meets it.
+- Thresholds and the ends of ranges become whole cents.
+- Earnings in whole cents are on the same side of a threshold, an end of a range or a recovery as before rounding.
+
+A recovery is **checked each time** that it's rounded: income must be back at the first whole cent that meets it.
+If it isn't, the exact recovery is shown, though someone who is paid in whole cents hasn't recovered there.
+
+Of the earnings shown for the best with `--cents`, it's only proved that they're less than a cent off. A best
+that's "just below" or "just above" can end up across a cliff, below the present earnings or past the offer.
+REVIEWS.md has examples.
 
 Python's `fractions` module locates the crossings, in a sandbox. Nothing is proved about it. Its answers
 are **checked on every run**, and if they don't hold up, nothing is reported.
@@ -195,8 +202,8 @@ These are **only tested**:
 - That the costliest rule comes first, that a drop's effects add up to its loss, the rules that a blamed
   one "depends on", and a slope's loss for each extra 1.
 - Which earnings are given for the best in a tie.
-- With `--cents`, that each figure in the report goes through the right one of those functions, that a recovery
-  or the best's earnings is rounded whenever it can be, and that the best stays on its side of a jump.
+- With `--cents`, that the report uses the right kind of rounding for each figure, that a recovery or the best's
+  earnings is rounded whenever it can be, and that a best "at" some earnings stays on its side of a jump.
 - Writing the reports, and the exit codes. Turning one edge into a JSON bound, or one line into an intercept
   and a slope, is proved, but not that each goes in the right field, or how its numbers are written.
 

@@ -931,3 +931,56 @@ test "in cents, the best is at the nearest cent, unless income jumps on the way 
   expect command("rules homes --to 200 --current now --offer new --cents") == 0
   expect Stdout.out.contains("Best up to the offer: {best}.\n")
 }
+
+test "a cent between a table's bands is refused, whatever the options" {
+  Fs.files["rules"] = copy """
+    tax income_tax
+      add 10% of earnings if earnings <= 9999.99
+      add 1000 + 0.2 * (earnings - 10000) if earnings >= 10000
+    """.bytes
+  Fs.files["homes"] = copy "household\nA\n".bytes
+  expect command("rules homes --to 20000 {each("--cents", "", "--json", "--segments")}") == 1
+  expect Stdout.out == ""
+    and Log.lines == [
+      "cliffs: homes:2: for A, total income jumps just above 9,999.99, and the opposite way at 10,000. "
+        + "Make the bands meet, as with `earnings < 10000` and `earnings >= 10000`",
+    ]
+}
+
+test "a cent between two rules is refused at the household that meets it" {
+  Fs.files["rules"] = copy """
+    benefit low
+      add 600 if earnings <= 999.99
+    benefit high
+      add 500 if earnings >= 1000 and children > 0
+    """.bytes
+  Fs.files["homes"] = copy "household,children\nA,0\nB,1\n".bytes
+  expect command("rules homes --to 2000 --json") == 1 and Stdout.out == ""
+  expect Log.lines[0].starts_with("cliffs: homes:3: for B, total income jumps just above 999.99,")
+}
+
+test "two cliffs that are a cent apart are both reported" {
+  Fs.files["rules"] = copy """
+    benefit aid
+      add 600 if earnings <= 999.99
+    benefit meals
+      add 100 if earnings < 1000
+    """.bytes
+  Fs.files["homes"] = copy "household\nA\n".bytes
+  expect command("rules homes --to 2000 --cents") == 0
+  expect Stdout.out == """
+    A: 2 drops for 0 <= earnings <= 2,000
+      Worse off than on lower earnings: 999.99 < earnings < 1,699.99
+
+      Cliff when earnings go above 999.99
+        Total income falls by 600, from 1,699.99 to 1,099.99.
+        aid costs 600: it goes from 600 to 0.
+        Income recovers when earnings reach 1,699.99.
+
+      Cliff when earnings reach 1,000
+        Total income falls by 100, from 1,100 to 1,000.
+        meals costs 100: it goes from 100 to 0.
+        Income recovers when earnings reach 1,100.
+
+    """
+}

@@ -1,4 +1,5 @@
 import system { FakeDisk, FakeEnv, FakeLog, FakeStdout }
+import ./bands { Bands, quarters }
 import ./calculation { Node }
 import ./crossings { Crossings }
 
@@ -983,4 +984,21 @@ test "two cliffs that are a cent apart are both reported" {
         Income recovers when earnings reach 1,100.
 
     """
+}
+
+test "a household is refused just where income jumps one way and back between two whole cents" (
+  bands: Bands,
+) {
+  Fs.files["rules"] = copy bands.rules_text().bytes
+  code = command("rules homes --from {quarters(bands.first())} --to {quarters(bands.last())}")
+  gap = [-4, 0, 4]
+    .filter(cent => bands.first() <= cent and cent + 4 <= bands.last())
+    .first_where(cent => bands.jump_leaving(cent) * bands.jump_reaching(cent + 4) < 0)
+  if gap is some(cent) {
+    (low, high) = (quarters(cent).for_people(), quarters(cent + 4).for_people())
+    expect code == 1 and Stdout.out == ""
+    expect Log.lines[0].contains("just above {low}, and the opposite way at {high}.")
+  } else {
+    expect code == 0
+  }
 }

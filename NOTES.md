@@ -27,6 +27,8 @@
     none.
 12. With `--cents`, no figure that I'm shown is a cent or more away from the exact one.
 13. Without `--cents`, and in JSON, nothing is rounded.
+14. If my income jumps just above a whole cent, and the opposite way at the next, both within the range, I'm told
+    where, and get no report.
 
 With `--cents`, what these say of the earnings that I'm shown holds for whole cents. Rule 10 holds of the exact
 amounts, and the rounded ones may miss by a few cents.
@@ -58,6 +60,8 @@ amounts, and the rounded ones may miss by a few cents.
   whole run.
 - A rule with no `add` is refused at the line that begins it, whatever other steps it has. Otherwise it's
   refused at the first `withdraw` or `cap` that comes too early. Both messages name the rule.
+- A cent between bands is refused after every other mistake, at the first household that meets one, and its lowest.
+  The two jumps needn't be the same size or come from the same rule, and there may be others between them.
 - A file with no benefit and no tax is refused at line 1. A measure that nothing uses is accepted.
 - Lines end in LF or CR LF. A file with a CR alone is refused, since a comment would hide what follows it.
   So is a comment with any other of Unicode's line breaks, such as U+2028.

@@ -121,6 +121,15 @@ with an `if` counts, even if nobody meets its condition. To switch a rule off on
   `if` first. A condition is tried from left to right. So `only if children > 0` guards all of its rule's
   steps, but not an `only if` above it, or a measure that the rule uses.
 
+### Bands have to meet
+Tables are often published with a cent between their bands, as in `earnings <= 9999.99` and then `earnings >= 10000`.
+Neither covers 9,999.995, which would give a cliff that nobody who is paid in whole cents can meet. Write
+`earnings < 10000` for the lower band.
+
+Whatever the options, a household is refused if, within the range, its total income jumps just above a whole cent,
+and jumps the opposite way on reaching the next. Bands that overlap by that cent are refused too. **Any other gap is
+taken as written,** such as that between `<= 9999` and `>= 10000`, and its cliff is reported.
+
 ## JSON
 The output is `{"households": [...]}`. Each number is an exact string, such as `"1200.5"` or
 `"130/3"`, and each bound is like `{"earnings": "32000", "inclusive": true}`. A household has its name

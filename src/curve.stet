@@ -108,14 +108,20 @@ pub spec fn Point.exact_amount(self, curve: Curve, rule: Size) -> Ratio {
   line.value(@earnings.value())
 }
 
+// Returns -1, 0 or 1, as income jumps down, not at all or up where that segment starts.
+pub fn Curve.jump_into(self, at: Size) -> Int {
+  require 0 < at < @segments.size
+
+  @segments[at].income.order_at(@segments[at - 1].income, @segments[at].span.start.at)
+}
+
 // Whether income jumps, up or down, on the way from either amount of earnings to the other.
 pub fn Curve.jumps_between(self, a: Fraction, b: Fraction) -> Bool {
   (past_a, past_b) = (Edge.above(a), Edge.above(b))
   for at in 1..@segments.size {
-    (before, after) = (@segments[at - 1], @segments[at])
-    edge = after.span.start
+    edge = @segments[at].span.start
     is_crossed = edge.is_before(past_a) != edge.is_before(past_b)
-    if is_crossed and before.income.order_at(after.income, edge.at) != 0 { return true }
+    if is_crossed and @jump_into(at) != 0 { return true }
   }
 
   false

@@ -8,6 +8,7 @@ import system
 import ./analysis { Analysis, analyze }
 import ./crossings { WrongCrossing }
 import ./fraction { Fraction }
+import ./gaps { refuse_gaps }
 import ./households { Household, parse_households }
 import ./json_report { json_report }
 import ./parser { parse_rules }
@@ -111,6 +112,10 @@ fn run(options: Options) {
   rulebook = Rulebook(parse_rules(rules_text)) catch e { fail refusal(options.rules, e) }
   households = parse_households(households_text) catch e { fail refusal(options.households, e) }
   analyses = analyze_all(rulebook, households, options)
+  for at, analysis in analyses {
+    refuse_gaps(households[at], analysis.curve) catch e { fail refusal(options.households, e) }
+  }
+
   report = if options.json {
     json_report(analyses, rulebook)
   } else {

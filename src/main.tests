@@ -1002,3 +1002,22 @@ test "a household is refused just where income jumps one way and back between tw
     expect code == 0
   }
 }
+
+test "only a gap of just one cent, from a whole cent and within the range, is refused" {
+  (steps, range, code) = each(
+    ("add 5 if earnings <= 9.99 or earnings >= 10", "--from 9.99 --to 10", 1),
+    ("add 5 if earnings <= -0.01 or earnings >= 0", "--from -1 --to 1", 1),
+    ("add 5 if earnings < 10\nadd 4 if earnings > 9.99", "--to 20", 1),
+    ("add 5 if earnings <= 9.99 or earnings >= 10\nadd 1 if earnings < 9.995", "--to 20", 1),
+    ("add 5 if earnings <= 9.99 or earnings >= 10", "--to 9.999", 0),
+    ("add 5 if earnings <= 9.99 or earnings >= 10", "--from 9.991 --to 20", 0),
+    ("add 5 if earnings <= 9 or earnings >= 10", "--to 20", 0),
+    ("add 5 if earnings <= 9.995 or earnings >= 10.005", "--to 20", 0),
+    ("add 5 if earnings < 9.99 or earnings >= 10", "--to 20", 0),
+    ("add 5 if earnings <= 9.99 or earnings > 10", "--to 20", 0),
+    ("add 5 if earnings <= 9.99\nadd earnings - 10 if earnings >= 10", "--to 20", 0),
+    ("add 0\nmeasure unpaid\nadd 5 if earnings <= 9.99 or earnings >= 10", "--to 20", 0),
+  )
+  Fs.files["rules"] = copy "benefit aid\n{steps}".bytes
+  expect command("rules homes {range}") == code
+}

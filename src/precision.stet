@@ -136,6 +136,8 @@ pub fn Precision.peak_earnings(self, peak: Peak, curve: Curve) -> Fraction {
   peak.earnings
 }
 
+pub fn one_cent() -> Fraction { from_cents(Integer.from_int(1)) }
+
 fn first_cent_past(edge: Edge) -> Integer {
   claim every whole: Cents {
     edge.is_passed_by(whole.value()) == (whole.count >= result.value())

@@ -1021,3 +1021,76 @@ test "only a gap of just one cent, from a whole cent and within the range, is re
   Fs.files["rules"] = copy "benefit aid\n{steps}".bytes
   expect command("rules homes {range}") == code
 }
+
+test "in cents, the present earnings and the offer stay on their own side of a cliff" {
+  Fs.files["rules"] = copy """
+    benefit aid
+      add 600 if earnings < 1000
+    benefit meals
+      add 50 if earnings <= 1800
+    """.bytes
+  Fs.files["homes"] = copy "household,now,new\nA,900,999.996\nB,1800.004,1900.004\n".bytes
+  expect command("rules homes --to 2000 --current now --offer new --cents") == 0
+  expect Stdout.out == """
+    A: 2 drops for 0 <= earnings <= 2,000
+      Worse off than on lower earnings: 1,000 <= earnings < 1,600
+      Worse off than on lower earnings: 1,800 < earnings < 1,850
+
+      Now earning 900, with a total income of 1,550
+        Worse off than now: 1,000 <= earnings < 1,500
+        Every raise up to 2,000 is safe once earnings reach 1,500.
+
+      Offer of 999.99
+        Total income rises by 100, from 1,550 to 1,650.
+
+      Cliff when earnings reach 1,000
+        Total income falls by 600, from 1,650 to 1,050.
+        aid costs 600: it goes from 600 to 0.
+        Income recovers when earnings reach 1,600.
+
+      Cliff when earnings go above 1,800
+        Total income falls by 50, from 1,850 to 1,800.
+        meals costs 50: it goes from 50 to 0.
+        Income recovers when earnings reach 1,850.
+
+    B: 2 drops for 0 <= earnings <= 2,000
+      Worse off than on lower earnings: 1,000 <= earnings < 1,600
+      Worse off than on lower earnings: 1,800 < earnings < 1,850
+
+      Now earning 1,800.01, with a total income of 1,800
+        No raise up to 2,000 loses money.
+
+      Offer of 1,900
+        Total income rises by 100, from 1,800 to 1,900.
+
+      Cliff when earnings reach 1,000
+        Total income falls by 600, from 1,650 to 1,050.
+        aid costs 600: it goes from 600 to 0.
+        Income recovers when earnings reach 1,600.
+
+      Cliff when earnings go above 1,800
+        Total income falls by 50, from 1,850 to 1,800.
+        meals costs 50: it goes from 50 to 0.
+        Income recovers when earnings reach 1,850.
+
+    """
+}
+
+test "in cents, pay is at the nearest cent, unless income jumps on the way, even out of range" {
+  (condition, pay, shown) = each(
+    ("< 500", "100.006", "100.01"),
+    ("< 500", "100.004", "100"),
+    ("< 100.01", "100.006", "100"),
+    ("<= 100.01", "100.006", "100.01"),
+    ("<= 100.006", "100.006", "100"),
+    ("> 100", "100.004", "100.01"),
+    (">= 100.004", "100.004", "100.01"),
+    ("= 100.004", "100.004", "100.004"),
+    ("> 100.002 and earnings < 100.008", "100.004", "100.004"),
+  )
+  Fs.files["rules"] = copy "benefit aid\nadd 600 if earnings {condition}".bytes
+  Fs.files["homes"] = copy "household,now\nAda,{pay}\n".bytes
+  range = "--from {each("0", pay)} --to {each("200", pay)}"
+  expect command("rules homes {range} --current now --offer now --cents") == 0
+  expect Stdout.out.contains("Now earning {shown}, ") and Stdout.out.contains("Offer of {shown}\n")
+}

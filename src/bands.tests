@@ -1,7 +1,12 @@
 // Generated rules whose thresholds are quarters of a cent apart, and a plain way to apply them. The
 // samples in model.tests hardly ever have two things happen within a cent.
+import ./analysis { Analysis, analyze }
 import ./fraction { Fraction }
 import ./helpers { number }
+import ./households { parse_households }
+import ./parser { parse_rules }
+import ./pay { Pay }
+import ./rulebook { Rulebook }
 
 // Every generated amount is a number of quarters of a cent.
 type Place = Int where -4 <= it <= 8
@@ -40,6 +45,16 @@ pub fn Bands.rules_text(self) -> Text {
   text
 }
 
+pub fn Bands.analysis(self, now: Int, offer: Int) -> Analysis {
+  analyze(
+    Rulebook(parse_rules(@rules_text())),
+    parse_households("household\nAda")[0],
+    quarters(@first()),
+    quarters(@last()),
+    Pay { current: quarters(now), offer: quarters(offer) },
+  )
+}
+
 // The benefit at those earnings, or what it approaches there from below (-1) or above (1).
 fn Bands.benefit(self, earnings: Fraction, side: Int) -> Fraction {
   var total = number("0")
@@ -70,4 +85,13 @@ pub fn Bands.jump_reaching(self, place: Int) -> Int {
 // The same, on going above it.
 pub fn Bands.jump_leaving(self, place: Int) -> Int {
   @benefit(quarters(place), 1).compare(@benefit(quarters(place), 0))
+}
+
+// Whether income jumps on the way from either place to the other, in the range or not.
+pub fn Bands.jumps_between(self, a: Int, b: Int) -> Bool {
+  for place in min(a, b)..max(a, b) {
+    if @jump_leaving(place) != 0 or @jump_reaching(place + 1) != 0 { return true }
+  }
+
+  false
 }

@@ -1,4 +1,5 @@
 // These read the report in cents as a person would, and hold it to the exact one and to the rules.
+import ./bands { Bands, quarters }
 import ./helpers { analysis_of, number }
 import ./model { Sample }
 import ./pay { Pay }
@@ -126,5 +127,25 @@ test "in cents, the rules give the income back at a recovery, and not a cent soo
     expect sample.apply(first).income.compare(level) >= 0
     sooner = first.minus(number("0.01"))
     if start.is_before(Edge.above(sooner)) { expect sample.apply(sooner).income.compare(level) < 0 }
+  }
+}
+
+fn line_starting(lines: [Text], words: Str) -> Text {
+  lines.first_where(line => line.starts_with(words)) else panic("no line starts with {words}")
+}
+
+// The nearest whole cent that's less than a cent from the place, with no jump in between.
+fn cent_for(bands: Bands, place: Int) -> Int? {
+  [-4, 0, 4, 8]
+    .filter(cent => (cent - place).abs() < 4 and not bands.jumps_between(cent, place))
+    .min_by(cent => ((cent - place).abs(), -cent.abs()))
+}
+
+test "in cents, pay is never across a jump from where it really is" (bands: Bands) {
+  for pay in bands.first()..=bands.last() {
+    lines = lines_of(bands.analysis(pay, pay), :cents)
+    for words in ["Now earning", "Offer of"] {
+      expect read_line(line_starting(lines, words)).0[0] == quarters(cent_for(bands, pay) else pay)
+    }
   }
 }

@@ -78,9 +78,11 @@ name that isn't one of the numeric columns is a wrong option.
   is rounded from its own exact amount, so **those in a paragraph may miss adding up by a few cents.**
 - An amount goes to the nearest cent, and half a cent goes away from zero. A whole amount has no decimals, and any
   other has two. A loss or a gain that would round to 0 reads `less than 0.01`.
-- A cliff's threshold, a recovery, an end of a range or the earnings that the best is "at" goes to the other cent
-  beside it, if the nearest would mislead someone who is paid in whole cents. Income that recovers at 30,606.0606
-  hasn't recovered at 30,606.06, so that reads 30,606.07.
+- A cliff's threshold, a recovery or an end of a range goes to the other cent beside it, if the nearest would mislead
+  someone who is paid in whole cents. Income that recovers at 30,606.0606 hasn't recovered at 30,606.06, so that
+  reads 30,606.07.
+- So do the present earnings, the offer and the earnings that the best is "at", if income jumps on the way to the
+  nearest. With a cliff at 1,000, an offer of 999.996 reads 999.99. With a jump on both sides, they stay exact.
 - Rarely, neither cent would be true, and the figure stays exact. A recovery at 999.996 does, if there's another
   cliff at 1,000.
 - A slope's loss "for each extra 1", the table of segments and error messages stay exact. With `--json`, `--cents`

@@ -11,6 +11,7 @@ import ./households { Household }
 import ./meaning { Situation, is_translation }
 import ./offer { Offer, judge_offer }
 import ./pay { Pay }
+import ./precision { cents_around }
 import ./ratio { Ratio, equality_chains, equals_are_interchangeable }
 import ./recovery {
   find_recovery, has_reached, is_recovery, reached_edge_is_inside, shortfall_is_real,
@@ -28,6 +29,12 @@ pub data Analysis {
   worse_off: List<Span>,  // The earnings that leave it with less than some lower earnings would.
   current: Current?,
   offer: Offer?,
+  overhang: Curve?,  // Over the whole cents around the pay, if one of them is outside the range.
+}
+
+// Income from the whole cent below the pay to the one above it, where `--cents` may show it.
+pub fn Analysis.curve_around_pay(self) -> read Curve {
+  if @overhang is some(curve) { curve } else { @curve }
 }
 
 pub data Finding {
@@ -84,11 +91,19 @@ pub fn analyze(
   Analysis {
     household: household.name,
     worse_off: worse_off(findings, proof_only(drops), curve),
+    overhang: overhang(pay, curve.span, calculation),
     curve,
     findings,
     current,
     offer,
   }
+}
+
+fn overhang(pay: Pay?, range: Span, calculation: Calculation) -> Curve? {
+  given = try pay
+  (low, high) = cents_around(given.current, given.offer else given.current)
+  if range.includes(low) and range.includes(high) { return none }
+  Curve.compose(calculation, low, high)
 }
 
 fn judge_pay(

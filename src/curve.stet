@@ -117,6 +117,9 @@ pub fn Curve.jump_into(self, at: Size) -> Int {
 
 // Whether income jumps, up or down, on the way from either amount of earnings to the other.
 pub fn Curve.jumps_between(self, a: Fraction, b: Fraction) -> Bool {
+  // A jump outside the range would be missed.
+  require @span.includes(a) and @span.includes(b)
+
   (past_a, past_b) = (Edge.above(a), Edge.above(b))
   for at in 1..@segments.size {
     edge = @segments[at].span.start

@@ -122,18 +122,30 @@ pub fn Precision.recovery(self, edge: Edge, level: Fraction, curve: Curve) -> Ed
   @edge(edge)
 }
 
-// Someone may aim for just these earnings, so they're never moved across a jump in income.
+// Someone may take these for their pay, so they're never moved across a jump in income.
+pub fn Precision.earnings(self, earnings: Fraction, curve: Curve) -> Fraction {
+  claim if self == :exact { result == earnings }
+  claim is_close(result, earnings)
+
+  if self == :exact { return earnings }
+  for rounding in [Round.half_up, Round.floor, Round.ceiling] {
+    cent = rounded(earnings, rounding)
+    if not curve.jumps_between(cent, earnings) { return cent }
+  }
+
+  earnings
+}
+
 pub fn Precision.peak_earnings(self, peak: Peak, curve: Curve) -> Fraction {
   claim if self == :exact { result == peak.earnings }
   claim is_close(result, peak.earnings)
 
-  if self == :exact or peak.side != :at { return @amount(peak.earnings) }
-  for rounding in [Round.half_up, Round.floor, Round.ceiling] {
-    cent = rounded(peak.earnings, rounding)
-    if not curve.jumps_between(cent, peak.earnings) { return cent }
-  }
+  if peak.side == :at { @earnings(peak.earnings, curve) } else { @amount(peak.earnings) }
+}
 
-  peak.earnings
+// The closest whole cents that have all the earnings from `first` to `last` between them.
+pub fn cents_around(first: Fraction, last: Fraction) -> (Fraction, Fraction) {
+  (rounded(first, :floor), rounded(last, :ceiling))
 }
 
 pub fn one_cent() -> Fraction { from_cents(Integer.from_int(1)) }

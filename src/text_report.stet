@@ -23,18 +23,20 @@ pub fn text_report(analysis: Analysis, shows_segments: Bool, precision: Precisio
   }
 
   if analysis.current is some(current) {
-    text.add("\n{current_paragraph(current, curve, precision)}")
+    text.add("\n{current_paragraph(current, analysis, precision)}")
   }
 
-  if analysis.offer is some(offer) { text.add("\n{offer_paragraph(offer, curve, precision)}") }
+  if analysis.offer is some(offer) { text.add("\n{offer_paragraph(offer, analysis, precision)}") }
   for finding in analysis.findings { text.add("\n{paragraph(finding, curve, precision)}") }
 
   if shows_segments { text.add("\n{segment_table(curve)}") }
   text
 }
 
-fn current_paragraph(current: Current, curve: Curve, precision: Precision) -> Text {
-  (earnings, income) = (figure(current.earnings, precision), figure(current.income, precision))
+fn current_paragraph(current: Current, analysis: Analysis, precision: Precision) -> Text {
+  curve = analysis.curve
+  earnings = precision.earnings(current.earnings, analysis.curve_around_pay()).for_people()
+  income = figure(current.income, precision)
   var text = "  Now earning {earnings}, with a total income of {income}\n"
   for span in current.worse_off { text.add("    Worse off than now: {precision.span(span)}\n") }
 
@@ -53,15 +55,16 @@ fn current_paragraph(current: Current, curve: Curve, precision: Precision) -> Te
   }
 }
 
-fn offer_paragraph(offer: Offer, curve: Curve, precision: Precision) -> Text {
-  var text = "  Offer of {figure(offer.earnings, precision)}\n"
+fn offer_paragraph(offer: Offer, analysis: Analysis, precision: Precision) -> Text {
+  around = analysis.curve_around_pay()
+  var text = "  Offer of {precision.earnings(offer.earnings, around).for_people()}\n"
   text.add(income_line(offer.income, precision))
   text.add(effect_lines(offer.responsible, offer.offsetting, precision))
   if offer.income.gain().sign() < 0 {
-    text.add(recovery_line(offer.recovery, offer.income.before, curve, precision))
+    text.add(recovery_line(offer.recovery, offer.income.before, analysis.curve, precision))
   }
 
-  if offer.best is some(best) { text.add(best_line(best, curve, precision)) }
+  if offer.best is some(best) { text.add(best_line(best, around, precision)) }
   text
 }
 

@@ -915,17 +915,33 @@ test "in cents, a recovery stays exact if the next whole cent is over a cliff or
   expect Stdout.out.contains("to 0.\n    Income recovers when earnings reach 999.996.\n")
 }
 
-test "in cents, the best is at the nearest cent, unless income jumps on the way there" {
+test "in cents, the best goes to a cent on its own side of any jump, or says that none is" {
   (steps, best) = each(
     ("add 500\nwithdraw 2 of earnings above 100.004", "600, when earnings are at 100"),
     ("add 500\nwithdraw 2 of earnings above 100.006", "600.01, when earnings are at 100.01"),
-    ("add 500 if earnings < 100.004", "600, when earnings are just below 100"),
+    ("add 500 if earnings < 100.004", "600, when earnings are just below 100.01"),
     ("add 500 if earnings < 100.006", "600.01, when earnings are just below 100.01"),
     ("add 500 if earnings <= 100.004", "600, when earnings are at 100"),
     ("add 500 if earnings <= 100.006", "600.01, when earnings are at 100"),
     ("add 700 - 2 * earnings if earnings >= 100.004", "600, when earnings are at 100.01"),
     ("add 700 - 2 * earnings if earnings > 100.004", "600, when earnings are just above 100"),
-    ("add 500 if earnings = 100.004", "600, when earnings are at 100.004"),
+    ("add 700 - 2 * earnings if earnings > 100.006", "599.99, when earnings are just above 100"),
+    (
+      "add 500 if earnings = 100.004",
+      "600, when earnings are at 100.004, but not at the next whole cent",
+    ),
+    (
+      "add 500 if earnings > 99.99 and earnings < 99.996",
+      "600, when earnings are just below 99.996, but not at the next whole cent",
+    ),
+    (
+      "add 500 if earnings > 99.995 and earnings < 100",
+      "600, when earnings are just below 100, but not at the next whole cent",
+    ),
+    (
+      "add 500 if earnings >= 99.99 and earnings < 99.993",
+      "599.99, when earnings are just below 100",
+    ),
   )
   Fs.files["rules"] = copy "benefit aid\n{steps}".bytes
   Fs.files["homes"] = copy "household,now,new\nAda,0,200\n".bytes
@@ -1093,4 +1109,99 @@ test "in cents, pay is at the nearest cent, unless income jumps on the way, even
   range = "--from {each("0", pay)} --to {each("200", pay)}"
   expect command("rules homes {range} --current now --offer now --cents") == 0
   expect Stdout.out.contains("Now earning {shown}, ") and Stdout.out.contains("Offer of {shown}\n")
+}
+
+test "in cents, the best is neither below the present earnings nor past the offer" {
+  Fs.files["rules"] = copy """
+    benefit aid
+      add 600 if earnings < 1000 / 3
+    benefit bonus
+      only if earnings > 2000 / 3
+      add 600
+      withdraw 200% of earnings above 600
+    """.bytes
+  Fs.files["homes"] = copy "household,now,new\nA,333.33,400\nB,600,666.67\n".bytes
+  expect command("rules homes --to 2000 --current now --offer new --cents") == 0
+  expect Stdout.out == """
+    A: 2 drops for 0 <= earnings <= 2,000
+      Worse off than on lower earnings: 333.34 <= earnings <= 666.66
+      Worse off than on lower earnings: 666.66 < earnings < 1,133.34
+
+      Now earning 333.33, with a total income of 933.33
+        Worse off than now: 333.34 <= earnings <= 666.66
+        Worse off than now: 866.67 < earnings < 933.33
+        Every raise up to 2,000 is safe once earnings reach 933.33.
+
+      Offer of 400
+        Total income falls by 533.33, from 933.33 to 400.
+        aid costs 600: it goes from 600 to 0.
+        Income recovers when earnings go above 666.66.
+        Best up to the offer: 933.33, when earnings are just below 333.34.
+
+      Cliff when earnings reach 333.34
+        Total income falls by 600, from 933.33 to 333.33.
+        aid costs 600: it goes from 600 to 0.
+        Income recovers when earnings go above 666.66.
+
+      Slope as earnings go from 666.67 to 900, losing 1 for each extra 1
+        Total income falls by 233.33, from 1,133.33 to 900.
+        bonus costs 466.67: it goes from 466.67 to 0.
+        Income recovers when earnings reach 1,133.34.
+
+    B: 2 drops for 0 <= earnings <= 2,000
+      Worse off than on lower earnings: 333.34 <= earnings <= 666.66
+      Worse off than on lower earnings: 666.66 < earnings < 1,133.34
+
+      Now earning 600, with a total income of 600
+        No raise up to 2,000 loses money.
+
+      Offer of 666.67
+        Total income rises by 533.33, from 600 to 1,133.33.
+        bonus makes up 466.66: it goes from 0 to 466.66.
+        Best up to the offer: 1,133.33, when earnings are just above 666.66.
+
+      Cliff when earnings reach 333.34
+        Total income falls by 600, from 933.33 to 333.33.
+        aid costs 600: it goes from 600 to 0.
+        Income recovers when earnings go above 666.66.
+
+      Slope as earnings go from 666.67 to 900, losing 1 for each extra 1
+        Total income falls by 233.33, from 1,133.33 to 900.
+        bonus costs 466.67: it goes from 466.67 to 0.
+        Income recovers when earnings reach 1,133.34.
+
+    """
+}
+
+test "in cents, a best that no whole cent is next to stays exact, and says so" {
+  Fs.files["rules"] = copy """
+    benefit low
+      add 600 if earnings < 666.67
+    benefit high
+      add 500 if earnings > 2000 / 3
+      withdraw earnings - 600
+    """.bytes
+  Fs.files["homes"] = copy "household,now,new\nA,600,700\n".bytes
+  expect command("rules homes --to 2000 --current now --offer new --cents") == 0
+  expect Stdout.out == """
+    A: 1 drop for 0 <= earnings <= 2,000
+      Worse off than on lower earnings: 666.67 <= earnings < 1,700
+
+      Now earning 600, with a total income of 1,200
+        Worse off than now: 666.67 <= earnings < 1,200
+        Every raise up to 2,000 is safe once earnings reach 1,200.
+
+      Offer of 700
+        Total income falls by 100, from 1,200 to 1,100.
+        low costs 600: it goes from 600 to 0.
+        high makes up 400: it goes from 0 to 400.
+        Income recovers when earnings reach 1,200.
+        Best up to the offer: 1,700, when earnings are just above 666 2/3, but not at the next whole cent.
+
+      Cliff when earnings reach 666.67
+        Total income falls by 600, from 1,700 to 1,100.
+        low costs 600: it goes from 600 to 0.
+        Income recovers when earnings reach 1,700.
+
+    """
 }

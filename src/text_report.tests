@@ -149,3 +149,53 @@ test "in cents, pay is never across a jump from where it really is" (bands: Band
     }
   }
 }
+
+const caveat = ", but not at the next whole cent."
+
+// The figure that sends someone who is paid in whole cents to the best's side of every jump.
+fn figure_for(bands: Bands, best: Peak) -> Int? {
+  place = best.earnings.times(number("400")).numerator.to_int() else panic("it's a small number")
+  match best.side {
+    :at => cent_for(bands, place)
+    :below => {
+      cent = (place - 1).floor_div(4) * 4
+      jumps = bands.jumps_between(cent, place - 1) or bands.jump_leaving(place - 1) != 0
+      if jumps { none } else { cent + 4 }
+    }
+    :above => {
+      cent = (place + 1).ceil_div(4) * 4
+      jumps = bands.jump_reaching(place + 1) != 0 or bands.jumps_between(place + 1, cent)
+      if jumps { none } else { cent - 4 }
+    }
+  }
+}
+
+// Raises from the start of the range to each place in it, and from there to the end.
+fn raises(bands: Bands) -> List<Analysis> {
+  (first, last) = (bands.first(), bands.last())
+  var found = List<Analysis>()
+  for pay in first + 1..last {
+    found.extend([bands.analysis(first, pay), bands.analysis(pay, last)])
+  }
+
+  found
+}
+
+test "in cents, the best is within the raise, and not across a jump unless it says so" (
+  bands: Bands,
+) {
+  for analysis in raises(bands) {
+    best = analysis.offer?.best else continue
+    lines = lines_of(analysis, :cents)
+    line = line_starting(lines, "Best")
+    (shown, place) = (read_line(line).0[1], figure_for(bands, best))
+    expect shown == (place.map(quarters) else best.earnings)
+    expect line.ends_with(caveat) == (place is none)
+    expect not line_starting(lines_of(analysis, :exact), "Best").ends_with(caveat)
+
+    now = read_line(line_starting(lines, "Now")).0[0]
+    offer = read_line(line_starting(lines, "Offer")).0[0]
+    expect shown.compare(now) >= Int(best.side == :below)
+    expect offer.compare(shown) >= Int(best.side == :above)
+  }
+}

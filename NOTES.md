@@ -29,7 +29,8 @@
 13. Without `--cents`, and in JSON, nothing is rounded.
 14. If my income jumps just above a whole cent, and the opposite way at the next, both within the range, I'm told
     where, and get no report.
-15. With `--cents`, my pay and my offer are never shown across a jump from where they really are.
+15. With `--cents`, my pay, my offer and the best are never shown across a jump from where they really are, unless
+    the line says so.
 
 With `--cents`, what these say of the earnings that I'm shown holds for whole cents. Rule 10 holds of the exact
 amounts, and the rounded ones may miss by a few cents.
@@ -75,5 +76,5 @@ amounts, and the rounded ones may miss by a few cents.
 - With `--cents`, a jump on the way from my pay, my offer or the best to a whole cent counts even if it's outside
   the range. With a cliff at 1,000 and `--to 999.996`, an offer of 999.996 still reads 999.99.
 - With `--cents`, a figure stays exact if no cent beside it would be true. That's a recovery whose next whole
-  cent is short again or past `--to`, a best with a jump on both sides, and `--to` in "Income is lower than now
-  at", if it isn't lower at the last whole cent.
+  cent is short again or past `--to`, and `--to` in "Income is lower than now at", if it isn't lower at the last
+  whole cent.

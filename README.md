@@ -83,6 +83,9 @@ name that isn't one of the numeric columns is a wrong option.
   reads 30,606.07.
 - So do the present earnings, the offer and the earnings that the best is "at", if income jumps on the way to the
   nearest. With a cliff at 1,000, an offer of 999.996 reads 999.99. With a jump on both sides, they stay exact.
+- A best that's "just below" some earnings rounds up, and one that's "just above" down. If income jumps between the
+  best and the first whole cent on that side, or on both sides of a best "at" some earnings, they stay exact, and the
+  line ends `, but not at the next whole cent.`
 - Rarely, neither cent would be true, and the figure stays exact. A recovery at 999.996 does, if there's another
   cliff at 1,000.
 - A slope's loss "for each extra 1", the table of segments and error messages stay exact. With `--json`, `--cents`
@@ -196,10 +199,6 @@ src/precision.stet:
 A recovery is **checked each time** that it's rounded: income must be back at the first whole cent that meets it.
 If it isn't, the exact recovery is shown, though someone who is paid in whole cents hasn't recovered there.
 
-Of the earnings shown for the best with `--cents`, it's only proved that they're less than a cent off. A best
-that's "just below" or "just above" can end up across a cliff, below the present earnings or past the offer.
-REVIEWS.md has examples.
-
 Python's `fractions` module locates the crossings, in a sandbox. Nothing is proved about it. Its answers
 are **checked on every run**, and if they don't hold up, nothing is reported.
 
@@ -214,7 +213,7 @@ These are **only tested**:
   one "depends on", and a slope's loss for each extra 1.
 - Which earnings are given for the best in a tie.
 - With `--cents`, that the report uses the right kind of rounding for each figure, that a recovery or the best's
-  earnings is rounded whenever it can be, and that a best "at" some earnings stays on its side of a jump.
+  earnings is rounded whenever it can be, and that pay and the best stay on their side of a jump.
 - Writing the reports, and the exit codes. Turning one edge into a JSON bound, or one line into an intercept
   and a slope, is proved, but not that each goes in the right field, or how its numbers are written.
 

@@ -115,16 +115,16 @@ pub fn Curve.jump_into(self, at: Size) -> Int {
   @segments[at].income.order_at(@segments[at - 1].income, @segments[at].span.start.at)
 }
 
-// Whether income jumps, up or down, on the way from either amount of earnings to the other.
-pub fn Curve.jumps_between(self, a: Fraction, b: Fraction) -> Bool {
+// Whether income jumps, up or down, between any of the span's earnings.
+pub fn Curve.jumps_within(self, span: Span) -> Bool {
   // A jump outside the range would be missed.
-  require @span.includes(a) and @span.includes(b)
+  require not span.start.is_before(@span.start) and not @span.end.is_before(span.end)
 
-  (past_a, past_b) = (Edge.above(a), Edge.above(b))
   for at in 1..@segments.size {
     edge = @segments[at].span.start
-    is_crossed = edge.is_before(past_a) != edge.is_before(past_b)
-    if is_crossed and @jump_into(at) != 0 { return true }
+    if span.start.is_before(edge) and edge.is_before(span.end) and @jump_into(at) != 0 {
+      return true
+    }
   }
 
   false

@@ -10,6 +10,10 @@ part lemmas/precision
 
 pub type Precision = exact | cents
 
+// Earnings that someone may aim for. If the next whole cent wouldn't give what they promise,
+// they're missed, and are shown exactly.
+pub data Aim<T> { shown: T, is_missed: Bool = false }
+
 // Any whole number of cents, however large.
 spec data Cents { count: Int }
 
@@ -127,20 +131,50 @@ pub fn Precision.earnings(self, earnings: Fraction, curve: Curve) -> Fraction {
   claim if self == :exact { result == earnings }
   claim is_close(result, earnings)
 
-  if self == :exact { return earnings }
-  for rounding in [Round.half_up, Round.floor, Round.ceiling] {
-    cent = rounded(earnings, rounding)
-    if not curve.jumps_between(cent, earnings) { return cent }
-  }
-
-  earnings
+  if self == :exact { earnings } else { cent_beside(earnings, curve) else earnings }
 }
 
-pub fn Precision.peak_earnings(self, peak: Peak, curve: Curve) -> Fraction {
-  claim if self == :exact { result == peak.earnings }
-  claim is_close(result, peak.earnings)
+pub fn Precision.peak_earnings(self, peak: Peak, curve: Curve) -> Aim<Fraction> {
+  claim if self == :exact { not result.is_missed and result.shown == peak.earnings }
+  claim is_close(result.shown, peak.earnings)
 
-  if peak.side == :at { @earnings(peak.earnings, curve) } else { @amount(peak.earnings) }
+  if self == :exact { return Aim { shown: peak.earnings } }
+  cent = cent_for_peak(peak, curve) else return Aim { shown: peak.earnings, is_missed: true }
+  Aim { shown: cent }
+}
+
+// The nearer of the cents beside those earnings that income doesn't jump on the way to.
+fn cent_beside(earnings: Fraction, curve: Curve) -> Fraction? {
+  for rounding in [Round.half_up, Round.floor, Round.ceiling] {
+    cent = rounded(earnings, rounding)
+    way = if cent.compare(earnings) < 0 {
+      Span.through(cent, earnings)
+    } else {
+      Span.through(earnings, cent)
+    }
+
+    if not curve.jumps_within(way) { return cent }
+  }
+
+  none
+}
+
+// "Just below" rounds up and "just above" down, so each still points to the same whole cent. It's
+// none if income jumps on the way to that one.
+fn cent_for_peak(peak: Peak, curve: Curve) -> Fraction? {
+  (cent, way) = match peak.side {
+    :at => return cent_beside(peak.earnings, curve)
+    :below => {
+      high = rounded(peak.earnings, :ceiling)
+      (high, Span { start: Edge.below(high.minus(one_cent())), end: Edge.below(peak.earnings) })
+    }
+    :above => {
+      low = rounded(peak.earnings, :floor)
+      (low, Span { start: Edge.above(peak.earnings), end: Edge.above(low.plus(one_cent())) })
+    }
+  }
+
+  if curve.jumps_within(way) { none } else { cent }
 }
 
 // The closest whole cents that have all the earnings from `first` to `last` between them.

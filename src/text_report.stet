@@ -10,7 +10,7 @@ import ./fraction { Fraction }
 import ./line { Line }
 import ./offer { Offer }
 import ./peak { Peak }
-import ./precision { Precision }
+import ./precision { Aim, Precision }
 import ./span { Edge }
 
 pub fn text_report(analysis: Analysis, shows_segments: Bool, precision: Precision) -> Text {
@@ -132,8 +132,13 @@ fn best_line(best: Peak, curve: Curve, precision: Precision) -> Text {
   }
 
   income = figure(best.income, precision)
-  earnings = precision.peak_earnings(best, curve).for_people()
-  "    Best up to the offer: {income}, when earnings are {side} {earnings}.\n"
+  aim = precision.peak_earnings(best, curve)
+  earnings = aim.shown.for_people()
+  "    Best up to the offer: {income}, when earnings are {side} {earnings}{warning(aim)}.\n"
+}
+
+fn warning<T>(aim: Aim<T>) -> Str {
+  if aim.is_missed { ", but not at the next whole cent" } else { "" }
 }
 
 fn passing(edge: Edge) -> Text {

@@ -4,6 +4,8 @@ import ./helpers { analysis_of, number }
 import ./model { Sample }
 import ./pay { Pay }
 
+const caveat = ", but not at the next whole cent."
+
 type Hundredths = Int where 0 <= it <= 100
 
 // The present earnings and the offer are those parts of the way through the sample's range.
@@ -20,10 +22,11 @@ fn lines_of(analysis: Analysis, precision: Precision) -> List<Text> {
   text_report(analysis, false, precision).lines().map(line => copy line.trim())
 }
 
-// A line's figures, and its other words. "earnings = 5" counts as a range from 5 to 5.
+// A line's figures, and its other words but for the caveat. "earnings = 5" counts as a range from 5
+// to 5.
 fn read_line(line: Str) -> (List<Fraction>, List<Text>) {
   var figures = List<Fraction>(), words = List<Text>(), follows_figure = false
-  for word in line.replace("less than 0.01", "0").words() {
+  for word in line.replace("less than 0.01", "0").replace(caveat, ".").words() {
     found = Fraction.read(word.replace(",", "").trim_suffix(".").trim_suffix(":"))
     match found {
       none => if word is not "<" | "<=" | "=" { words.push(word) }
@@ -150,8 +153,6 @@ test "in cents, pay is never across a jump from where it really is" (bands: Band
   }
 }
 
-const caveat = ", but not at the next whole cent."
-
 // The figure that sends someone who is paid in whole cents to the best's side of every jump.
 fn figure_for(bands: Bands, best: Peak) -> Int? {
   place = best.earnings.times(number("400")).numerator.to_int() else panic("it's a small number")
@@ -193,9 +194,14 @@ test "in cents, the best is within the raise, and not across a jump unless it sa
     expect line.ends_with(caveat) == (place is none)
     expect not line_starting(lines_of(analysis, :exact), "Best").ends_with(caveat)
 
-    now = read_line(line_starting(lines, "Now")).0[0]
-    offer = read_line(line_starting(lines, "Offer")).0[0]
-    expect shown.compare(now) >= Int(best.side == :below)
-    expect offer.compare(shown) >= Int(best.side == :above)
+    // What someone would ask to be paid, having read that line.
+    asked = match best.side {
+      :below if place is not none => shown.minus(number("0.01"))
+      :above if place is not none => shown.plus(number("0.01"))
+      else => shown
+    }
+
+    expect read_line(line_starting(lines, "Now")).0[0].compare(asked) <= 0
+    expect read_line(line_starting(lines, "Offer")).0[0].compare(asked) >= 0
   }
 }

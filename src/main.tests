@@ -909,10 +909,11 @@ test "in cents, a recovery stays exact if the next whole cent is over a cliff or
       add 500 if earnings < 1000
     """.bytes
   Fs.files["homes"] = copy "household,now,new\nAda,899.998,950\n".bytes
-  expect command("rules homes --to {each("2000", "999.999")} --current now --offer new --cents")
-    == 0
-  expect Stdout.out.contains("to 0.\n    Income recovers when earnings reach 999.994.\n    Best")
-  expect Stdout.out.contains("to 0.\n    Income recovers when earnings reach 999.996.\n")
+  (to, ending) = each(("2000", ", but not at the next whole cent."), ("999.999", "."))
+  expect command("rules homes --to {to} --current now --offer new --cents") == 0
+  recovers = "to 0.\n    Income recovers when earnings reach"
+  expect Stdout.out.contains("{recovers} 999.994{ending}\n    Best")
+  expect Stdout.out.contains("{recovers} 999.996{ending}\n")
 }
 
 test "in cents, the best goes to a cent on its own side of any jump, or says that none is" {
@@ -1202,6 +1203,44 @@ test "in cents, a best that no whole cent is next to stays exact, and says so" {
         Total income falls by 600, from 1,700 to 1,100.
         low costs 600: it goes from 600 to 0.
         Income recovers when earnings reach 1,700.
+
+    """
+}
+
+test "in cents, a recovery that no whole cent gives says so, for a drop and for an offer" {
+  Fs.files["rules"] = copy """
+    benefit aid
+      add 600 if earnings < 100
+    benefit bonus
+      add 600 if earnings > 200 and earnings < 200.005
+    """.bytes
+  Fs.files["homes"] = copy "household,now,new\nA,50,150\n".bytes
+  expect command("rules homes --to 2000 --current now --offer new --cents") == 0
+  expect Stdout.out == """
+    A: 2 drops for 0 <= earnings <= 2,000
+      Worse off than on lower earnings: 100 <= earnings <= 200
+      Worse off than on lower earnings: 200.01 <= earnings < 800.01
+
+      Now earning 50, with a total income of 650
+        Worse off than now: 100 <= earnings <= 200
+        Worse off than now: 200.01 <= earnings < 650
+        Every raise up to 2,000 is safe once earnings reach 650.
+
+      Offer of 150
+        Total income falls by 500, from 650 to 150.
+        aid costs 600: it goes from 600 to 0.
+        Income recovers when earnings go above 200, but not at the next whole cent.
+        Best up to the offer: 700, when earnings are just below 100.
+
+      Cliff when earnings reach 100
+        Total income falls by 600, from 700 to 100.
+        aid costs 600: it goes from 600 to 0.
+        Income recovers when earnings go above 200, but not at the next whole cent.
+
+      Cliff when earnings reach 200.01
+        Total income falls by 600, from 800.01 to 200.01.
+        bonus costs 600: it goes from 600 to 0.
+        Income recovers when earnings reach 800.01.
 
     """
 }

@@ -77,6 +77,8 @@ fn Bands.benefit(self, earnings: Fraction, side: Int) -> Fraction {
   total
 }
 
+pub fn Bands.income(self, earnings: Fraction) -> Fraction { earnings.plus(@benefit(earnings, 0)) }
+
 // Returns -1, 0 or 1, as income jumps down, not at all or up on reaching that place.
 pub fn Bands.jump_reaching(self, place: Int) -> Int {
   @benefit(quarters(place), 0).compare(@benefit(quarters(place), -1))

@@ -111,15 +111,21 @@ test "in cents, a whole cent is shown as worse off exactly when it is" (
   }
 }
 
+// The start, the income before and the recovery of each fall that has one, in the report's order.
+fn recovering_falls(analysis: Analysis) -> List<(Edge, Fraction, Edge?)> {
+  offer = analysis.offer else panic("it was asked for")
+  var falls = analysis.findings.map(it => (it.start, it.income.before, it.recovery))
+  falls.insert(0, (Edge.below(offer.earnings), offer.income.before, offer.recovery))
+  falls.retain(fall => fall.2 is not none)
+  falls
+}
+
 test "in cents, the rules give the income back at a recovery, and not a cent sooner" (
   sample: Sample,
   parts: (Hundredths, Hundredths),
 ) {
   analysis = with_pay(sample, parts)
-  offer = analysis.offer else panic("it was asked for")
-  var falls = analysis.findings.map(it => (it.start, it.income.before, it.recovery))
-  falls.insert(0, (Edge.below(offer.earnings), offer.income.before, offer.recovery))
-  falls.retain(fall => fall.2 is not none)
+  falls = recovering_falls(analysis)
   lines = lines_of(analysis, :cents).filter(line => line.starts_with("Income recovers"))
   expect lines.size == falls.size
   for at, (start, level, recovery) in falls {
@@ -203,5 +209,32 @@ test "in cents, the best is within the raise, and not across a jump unless it sa
 
     expect read_line(line_starting(lines, "Now")).0[0].compare(asked) <= 0
     expect read_line(line_starting(lines, "Offer")).0[0].compare(asked) >= 0
+  }
+}
+
+// The first whole cent in the range that does what the line says, with its last figure.
+fn first_cent_meeting(line: Str, bands: Bands) -> Fraction? {
+  threshold = read_line(line).0.last() else panic("it has a figure")
+  [-4, 0, 4, 8]
+    .filter(cent => bands.first() <= cent <= bands.last())
+    .map(quarters)
+    .first_where(cent => cent.compare(threshold) >= Int(line.contains("go above")))
+}
+
+test "in cents, the first whole cent that meets a recovery is enough, unless it says not" (
+  bands: Bands,
+) {
+  for analysis in raises(bands) {
+    lines = lines_of(analysis, :cents).filter(line => line.starts_with("Income recovers"))
+    for at, (_, level, recovery) in recovering_falls(analysis) {
+      first = first_cent_meeting(lines[at], bands)
+      is_short = first is some(cent) and bands.income(cent).compare(level) < 0
+      expect lines[at].ends_with(caveat) == is_short
+
+      shown = read_line(lines[at]).0[0]
+      expect if is_short or first is none { shown == recovery?.at } else { is_whole_cents(shown) }
+    }
+
+    expect not lines_of(analysis, :exact).any(line => line.ends_with(caveat))
   }
 }

@@ -31,6 +31,8 @@
     where, and get no report.
 15. With `--cents`, my pay, my offer and the best are never shown across a jump from where they really are, unless
     the line says so.
+16. With `--cents`, if I earn the first whole cent in the range that meets a recovery, I have recovered, or its line
+    says that I haven't.
 
 With `--cents`, what these say of the earnings that I'm shown holds for whole cents. Rule 10 holds of the exact
 amounts, and the rounded ones may miss by a few cents.
@@ -75,6 +77,4 @@ amounts, and the rounded ones may miss by a few cents.
   `33.33 < earnings < 33.34`.
 - With `--cents`, a jump on the way from my pay, my offer or the best to a whole cent counts even if it's outside
   the range. With a cliff at 1,000 and `--to 999.996`, an offer of 999.996 still reads 999.99.
-- With `--cents`, a figure stays exact if no cent beside it would be true. That's a recovery whose next whole
-  cent is short again or past `--to`, and `--to` in "Income is lower than now at", if it isn't lower at the last
-  whole cent.
+- With `--cents`, `--to` stays exact in "Income is lower than now at", if it isn't lower at the last whole cent.

@@ -86,8 +86,9 @@ name that isn't one of the numeric columns is a wrong option.
 - A best that's "just below" some earnings rounds up, and one that's "just above" down. If income jumps between the
   best and the first whole cent on that side, or on both sides of a best "at" some earnings, they stay exact, and the
   line ends `, but not at the next whole cent.`
-- Rarely, neither cent would be true, and the figure stays exact. A recovery at 999.996 does, if there's another
-  cliff at 1,000.
+- If income is short again at the first whole cent that meets a recovery, the figure stays exact, and the line ends
+  that way too. A recovery at 999.996 does, if there's another cliff at 1,000. If that cent is past `--to`, the
+  figure stays exact, with no such ending.
 - A slope's loss "for each extra 1", the table of segments and error messages stay exact. With `--json`, `--cents`
   changes nothing.
 
@@ -197,7 +198,7 @@ src/precision.stet:
 - Earnings in whole cents are on the same side of a threshold, an end of a range or a recovery as before rounding.
 
 A recovery is **checked each time** that it's rounded: income must be back at the first whole cent that meets it.
-If it isn't, the exact recovery is shown, though someone who is paid in whole cents hasn't recovered there.
+If it isn't, the exact recovery is shown, and its line says so.
 
 Python's `fractions` module locates the crossings, in a sandbox. Nothing is proved about it. Its answers
 are **checked on every run**, and if they don't hold up, nothing is reported.

@@ -91,16 +91,17 @@ pub fn Precision.span(self, span: Span) -> Span {
 
 // The edge past which income is back to `level`. It stays exact if income is short again by the
 // next whole cent, or the range has ended, since no cent nearby is then known to be enough.
-pub fn Precision.recovery(self, edge: Edge, level: Fraction, curve: Curve) -> Edge {
-  claim if self == :exact { result == edge }
-  claim result.side == edge.side and is_close(result.at, edge.at)
+pub fn Precision.recovery(self, edge: Edge, level: Fraction, curve: Curve) -> Aim<Edge> {
+  claim if self == :exact { not result.is_missed and result.shown == edge }
+  claim result.shown.side == edge.side and is_close(result.shown.at, edge.at)
   claim every whole: Cents {
-    result.is_passed_by(whole.value()) == edge.is_passed_by(whole.value())
+    result.shown.is_passed_by(whole.value()) == edge.is_passed_by(whole.value())
   }
 
   // Nobody is given a rounded figure, and is then short at the first whole cent that meets it.
-  claim result == edge or every whole: Cents {
-    if result.is_passed_by(whole.value()) and not result.is_passed_by(cents(whole.count - 1)) {
+  claim result.shown == edge or every whole: Cents {
+    if result.shown.is_passed_by(whole.value())
+        and not result.shown.is_passed_by(cents(whole.count - 1)) {
       any segment in curve.segments {
         segment.span.has(whole.value())
           and not segment.income.value(whole.value()).is_below(level.value())
@@ -108,13 +109,13 @@ pub fn Precision.recovery(self, edge: Edge, level: Fraction, curve: Curve) -> Ed
     }
   }
 
-  if self == :exact { return edge }
+  if self == :exact { return Aim { shown: edge } }
   count = first_cent_past(edge)
   first = from_cents(count)
-  if not curve.span.includes(first) { return edge }
+  if not curve.span.includes(first) { return Aim { shown: edge } }
   point = curve.point_at(first)
   income = point.income(curve)
-  if income.compare(level) < 0 { return edge }
+  if income.compare(level) < 0 { return Aim { shown: edge, is_missed: true } }
 
   proof equal_earnings_reach(
     curve.segments[point.segment],
@@ -123,7 +124,7 @@ pub fn Precision.recovery(self, edge: Edge, level: Fraction, curve: Curve) -> Ed
     income.value(),
     level.value(),
   )
-  @edge(edge)
+  Aim { shown: @edge(edge) }
 }
 
 // Someone may take these for their pay, so they're never moved across a jump in income.

@@ -114,8 +114,8 @@ fn effect_lines(responsible: [Effect], offsetting: [Effect], precision: Precisio
 fn recovery_line(recovery: Edge?, level: Fraction, curve: Curve, precision: Precision) -> Text {
   match recovery {
     some(edge) => {
-      shown = precision.recovery(edge, level, curve)
-      "    Income recovers when earnings {passing(shown)}.\n"
+      aim = precision.recovery(edge, level, curve)
+      "    Income recovers when earnings {passing(aim.shown)}{warning(aim)}.\n"
     }
     none => {
       last = precision.edge(curve.span.end).at

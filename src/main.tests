@@ -1244,3 +1244,53 @@ test "in cents, a recovery that no whole cent gives says so, for a drop and for 
 
     """
 }
+
+test "in cents, raises aren't called safe from past the end" {
+  Fs.files["rules"] = copy """
+    benefit aid
+      add 100 / 3 if earnings < 100
+    """.bytes
+  Fs.files["homes"] = copy "household,now\nA,90\n".bytes
+  expect command("rules homes --to 123.335 --current now --cents") == 0
+  expect Stdout.out == """
+    A: 1 drop for 0 <= earnings <= 123.33
+      Worse off than on lower earnings: 100 <= earnings <= 123.33
+
+      Now earning 90, with a total income of 123.33
+        Worse off than now: 100 <= earnings < 123.34
+        Every raise up to 123.335 is safe once earnings reach 123 1/3.
+
+      Cliff when earnings reach 100
+        Total income falls by 33.33, from 133.33 to 100.
+        aid costs 33.33: it goes from 33.33 to 0.
+        Income hasn't recovered by 123.33, the end of the range.
+
+    """
+}
+
+test "in cents, the safe raises stay exact just if they have no whole cent" {
+  (step, to, safe) = each(
+    ("add 100 / 3 if earnings < 100", "123.34", "123.34 is safe once earnings reach 123.34"),
+    ("add 100 / 3 if earnings < 100", "123.349", "123.34 is safe once earnings reach 123.34"),
+    ("add 100 / 3 if earnings < 100", "370/3", "123 1/3 is safe once earnings reach 123 1/3"),
+    (
+      "add 50 if earnings < 95 or earnings > 100",
+      "100.009",
+      "100.009 is safe once earnings go above 100",
+    ),
+    (
+      "add 50 if earnings < 95 or earnings > 100.002",
+      "100.009",
+      "100.009 is safe once earnings go above 100.002",
+    ),
+    (
+      "add 50 if earnings < 95 or earnings > 100.002",
+      "100.011",
+      "100.01 is safe once earnings go above 100",
+    ),
+  )
+  Fs.files["rules"] = copy "benefit aid\n{step}".bytes
+  Fs.files["homes"] = copy "household,now\nAda,90\n".bytes
+  expect command("rules homes --to {to} --current now --cents") == 0
+  expect Stdout.out.contains("Every raise up to {safe}.\n")
+}

@@ -238,3 +238,26 @@ test "in cents, the first whole cent that meets a recovery is enough, unless it 
     expect not lines_of(analysis, :exact).any(line => line.ends_with(caveat))
   }
 }
+
+test "in cents, some raises are as safe as it says, and no whole cent among them loses" (
+  bands: Bands,
+) {
+  for pay in bands.first()..bands.last() {
+    analysis = bands.analysis(pay, pay)
+    line = lines_of(analysis, :cents).first_where(it => it.starts_with("Every")) else continue
+    [end, start] = read_line(line).0 else panic("it has two figures")
+    expect end.compare(start) >= Int(line.contains("go above"))
+
+    first = first_cent_meeting(line, bands) else {
+      expect lines_of(analysis, :exact).has(line)
+      continue
+    }
+
+    expect is_whole_cents(start) and is_whole_cents(end)
+    for cent in [-4, 0, 4, 8].map(quarters) {
+      if first.compare(cent) <= 0 and cent.compare(end) <= 0 {
+        expect bands.income(cent).compare(bands.income(quarters(pay))) >= 0
+      }
+    }
+  }
+}

@@ -1,14 +1,7 @@
 # Notes
 
 ## Open questions about the spec
-- `--cents` is to show earnings to the nearest cent, but that can be on the wrong side of an edge, against rules
-  3, 4, 5 and 9. If income recovers at 30,606.0606, it hasn't at 30,606.06. I've kept the rules, so that one
-  reads 30,606.07. Is that what the portal wants? The lines on `--cents` below have the details.
-- If income recovers at 999.996 and falls off a cliff at 1,000, no whole cent nearby is a recovery, so rules 5
-  and 12 leave only the exact figure. Would you rather be shown the first whole cent that has recovered, however
-  far off that is?
-- I've read rule 11 in cents too: a best of 100.004 is shown as 100, as any other income is, and no earnings give
-  an income that rounds to more. Should it be rounded up?
+None.
 
 ## Rules that must always hold
 1. Any earnings in the range that I asked for are in exactly one segment.
@@ -35,7 +28,8 @@
     says that I haven't.
 
 With `--cents`, what these say of the earnings that I'm shown holds for whole cents. Rule 10 holds of the exact
-amounts, and the rounded ones may miss by a few cents.
+amounts, and the rounded ones may miss by a few cents. Rule 11 holds of incomes that are rounded alike, so a best
+of 100.004 is shown as 100. Rule 16 is the one exception to rule 5.
 
 ## Other rules
 - A slope that ends in a cliff is listed as two drops.

@@ -89,6 +89,7 @@ name that isn't one of the numeric columns is a wrong option.
 - If income is short again at the first whole cent that meets a recovery, the figure stays exact, and the line ends
   that way too. A recovery at 999.996 does, if there's another cliff at 1,000. If that cent is past `--to`, the
   figure stays exact, with no such ending.
+- If the first safe whole cent is past `--to`, both figures in "Every raise up to" stay exact.
 - A slope's loss "for each extra 1", the table of segments and error messages stay exact. With `--json`, `--cents`
   changes nothing.
 

@@ -89,6 +89,11 @@ pub fn Precision.span(self, span: Span) -> Span {
   Span.between(low, high)
 }
 
+// For words that speak of some earnings in the span. If it has no whole cent, it stays exact.
+pub fn Precision.span_or_exact(self, span: Span) -> Span {
+  if span.includes(from_cents(first_cent_past(span.start))) { @span(span) } else { span }
+}
+
 // The edge past which income is back to `level`. It stays exact if income is short again by the
 // next whole cent, or the range has ended, since no cent nearby is then known to be enough.
 pub fn Precision.recovery(self, edge: Edge, level: Fraction, curve: Curve) -> Aim<Edge> {

@@ -11,7 +11,7 @@ import ./line { Line }
 import ./offer { Offer }
 import ./peak { Peak }
 import ./precision { Aim, Precision }
-import ./span { Edge }
+import ./span { Edge, Span }
 
 pub fn text_report(analysis: Analysis, shows_segments: Bool, precision: Precision) -> Text {
   curve = analysis.curve
@@ -41,7 +41,6 @@ fn current_paragraph(current: Current, analysis: Analysis, precision: Precision)
   for span in current.worse_off { text.add("    Worse off than now: {precision.span(span)}\n") }
 
   last = precision.edge(curve.span.end).at
-  end = last.for_people()
   text + match current.safe_from {
     none => {
       // The loss may only begin after the last whole cent.
@@ -49,9 +48,12 @@ fn current_paragraph(current: Current, analysis: Analysis, precision: Precision)
       losing = if loses_there { last } else { curve.span.end.at }
       "    Income is lower than now at {losing.for_people()}, the end of the range.\n"
     }
-    some(_) if current.worse_off.is_empty() => "    No raise up to {end} loses money.\n"
-    some(edge) =>
-      "    Every raise up to {end} is safe once earnings {passing(precision.edge(edge))}.\n"
+    some(_) if current.worse_off.is_empty() =>
+      "    No raise up to {last.for_people()} loses money.\n"
+    some(start) => {
+      safe = precision.span_or_exact(Span { start, end: curve.span.end })
+      "    Every raise up to {safe.end.at.for_people()} is safe once earnings {passing(safe.start)}.\n"
+    }
   }
 }
 

@@ -67,10 +67,11 @@ test "in cents, the lines are the same, and no figure is a cent away from the ex
       expect error.compare(number("0.01")) < 0
       match (words[0][..], words[1][..], at) {
         ("Slope", _, 2) => expect error.sign() == 0
-        ("Income", "recovers" | "is", _) | ("Best", _, 1) | ("Now" | "Offer", _, 0) =>
-          expect is_whole_cents(value) or error.sign() == 0
-        ("Ada:" | "Worse" | "Every" | "No" | "Cliff" | "Income", _, _) =>
-          expect is_whole_cents(value)
+        ("Income", "recovers" | "is", _)
+          | ("Every", _, _)
+          | ("Best", _, 1)
+          | ("Now" | "Offer", _, 0) => expect is_whole_cents(value) or error.sign() == 0
+        ("Ada:" | "Worse" | "No" | "Cliff" | "Income", _, _) => expect is_whole_cents(value)
         else => expect is_whole_cents(value) and error.compare(number("0.005")) <= 0
       }
     }

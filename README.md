@@ -190,6 +190,8 @@ These are **proved** of the exact results of every run that gives any, for every
 - Rules that depend on each other in a circle are never accepted.
 - Nor is a rule with no `add`, a `withdraw` or a `cap` before its rule's first `add`, or a file with no
   benefit and no tax.
+- The check for a cent between bands refuses a household just when its income has such a pair of jumps. That every
+  household is checked is only tested.
 
 Less is proved of the figures that `--cents` shows. These are **proved** of the functions that round them, in
 src/precision.stet:

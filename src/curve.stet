@@ -5,7 +5,7 @@ import ./crossings { Crossings, WrongCrossing }
 import ./fraction { Fraction }
 import ./line { Line }
 import ./ratio { Ratio, equality_chains }
-import ./span { Edge, Span, edges_are_passed_in_order }
+import ./span { Edge, Span, edge_order_chains, edges_are_passed_in_order }
 
 part lemmas/curve
 
@@ -34,6 +34,19 @@ pub proof fn Curve.is_in_order(self, earlier: Size, later: Size, earnings: Ratio
   decreases later
 
   if earlier < later - 1 { @is_in_order(earlier, later - 1, earnings) }
+}
+
+pub proof fn Curve.starts_in_order(self, earlier: Size, later: Size) {
+  require earlier < later < @segments.size
+  claim @segments[earlier].span.start.precedes(@segments[later].span.start)
+  decreases later
+
+  if earlier < later - 1 { @starts_in_order(earlier, later - 1) }
+  edge_order_chains(
+    @segments[earlier].span.start,
+    @segments[later - 1].span.start,
+    @segments[later].span.start,
+  )
 }
 
 pub proof fn Curve.holds_segment(self, at: Size, earnings: Ratio) {
@@ -108,9 +121,17 @@ pub spec fn Point.exact_amount(self, curve: Curve, rule: Size) -> Ratio {
   line.value(@earnings.value())
 }
 
+// How income compares, where that segment starts, with what the one before it leads up to.
+pub spec fn Curve.jump(self, at: Int) -> Int {
+  if not 0 < at < @segments.size { return 0 }
+  start = @segments[at].span.start.at.value()
+  @segments[at].income.value(start).order(@segments[at - 1].income.value(start))
+}
+
 // Returns -1, 0 or 1, as income jumps down, not at all or up where that segment starts.
 pub fn Curve.jump_into(self, at: Size) -> Int {
   require 0 < at < @segments.size
+  claim result == @jump(at)
 
   @segments[at].income.order_at(@segments[at - 1].income, @segments[at].span.start.at)
 }

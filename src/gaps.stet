@@ -3,14 +3,33 @@
 import ./curve { Curve }
 import ./fraction { Fraction }
 import ./households { Household }
-import ./precision { Precision, one_cent }
+import ./precision { cents, is_in_cents, is_whole_cents, one_cent }
+import ./ratio { Ratio, equals_are_interchangeable }
 import ./rulebook { Mistake }
-import ./span { Edge }
+import ./span { Edge, edge_order_chains }
 
 // Income jumps just above the whole cent `low`, and the opposite way on reaching the next, `high`.
 data Gap { low: Fraction, high: Fraction }
 
+// Whether those two segments start with the two jumps of a gap.
+spec fn is_gap(curve: Curve, first: Int, second: Int) -> Bool {
+  if not 0 < first < second < curve.segments.size { return false }
+  (start, end) = (curve.segments[first].span.start, curve.segments[second].span.start)
+  start.side == :above
+    and is_whole_cents(start.at)
+    and end.side == :below
+    and end.at.value().equals(start.at.value().plus(cents(1)))
+    and curve.jump(first) != 0
+    and curve.jump(second) == -curve.jump(first)
+}
+
+spec fn opens_gap(curve: Curve, first: Int) -> Bool {
+  any second in 0..curve.segments.size { is_gap(curve, first, second) }
+}
+
 pub fn refuse_gaps(household: Household, curve: Curve) {
+  claim fails == any first in 0..curve.segments.size { opens_gap(curve, first) }
+
   for at in 1..curve.segments.size {
     gap = gap_from(curve, at) else continue
     (low, high) = (gap.low.for_people(), gap.high.for_people())
@@ -22,15 +41,44 @@ pub fn refuse_gaps(household: Household, curve: Curve) {
 
 // The gap that opens where that segment starts. Other rules may change within it.
 fn gap_from(curve: Curve, first: Size) -> Gap? {
+  require 0 < first < curve.segments.size
+  claim (result is not none) == opens_gap(curve, first)
+
   (start, jump) = (curve.segments[first].span.start, curve.jump_into(first))
   if jump == 0 or start.side != :above { return none }
-  if Precision.cents.amount(start.at).compare(start.at) != 0 { return none }
+  if not is_in_cents(start.at) { return none }
 
-  end = Edge.below(start.at.plus(one_cent()))
+  cent = one_cent()
+  end = Edge.below(start.at.plus(cent))
+  proof equals_are_interchangeable(start.at.value(), start.at.value(), cent.value(), cents(1))
+  spec next = start.at.value().plus(cents(1))
+  prove end.at.value().equals(next)
+  prove every x: Ratio { x.equals(next) == x.equals(end.at.value()) } by {
+    equals_are_interchangeable(x, x, end.at.value(), next)
+  }
+
   for at in first + 1..curve.segments.size {
+    invariant every done in 0..at { not is_gap(curve, first, done) }
+
     edge = curve.segments[at].span.start
-    if end.is_before(edge) { break }
+    if end.is_before(edge) {
+      prove every later in at + 1..curve.segments.size {
+        end.precedes(curve.segments[later].span.start)
+      } by {
+        curve.starts_in_order(at, later)
+        edge_order_chains(end, edge, curve.segments[later].span.start)
+      }
+
+      prove every later in at..curve.segments.size { not is_gap(curve, first, later) } by {
+        prove not curve.segments[later].span.start.at.value().equals(next)
+          or curve.segments[later].span.start.side == :above
+      }
+
+      return none
+    }
+
     if not edge.is_before(end) and curve.jump_into(at) == -jump {
+      prove is_gap(curve, first, at)
       return Gap { low: start.at, high: end.at }
     }
   }

@@ -15,13 +15,13 @@ pub type Precision = exact | cents
 pub data Aim<T> { shown: T, is_missed: Bool = false }
 
 // Any whole number of cents, however large.
-spec data Cents { count: Int }
+pub spec data Cents { count: Int }
 
-spec fn Cents.value(self) -> Ratio { Ratio { top: @count, bottom: 100 } }
+pub spec fn Cents.value(self) -> Ratio { Ratio { top: @count, bottom: 100 } }
 
-spec fn cents(count: Int) -> Ratio { Cents { count }.value() }
+pub spec fn cents(count: Int) -> Ratio { Cents { count }.value() }
 
-spec fn is_whole_cents(figure: Fraction) -> Bool {
+pub spec fn is_whole_cents(figure: Fraction) -> Bool {
   any whole: Cents { figure.value().equals(whole.value()) }
 }
 
@@ -188,7 +188,25 @@ pub fn cents_around(first: Fraction, last: Fraction) -> (Fraction, Fraction) {
   (rounded(first, :floor), rounded(last, :ceiling))
 }
 
-pub fn one_cent() -> Fraction { from_cents(Integer.from_int(1)) }
+pub fn is_in_cents(figure: Fraction) -> Bool {
+  claim result == is_whole_cents(figure)
+
+  low = rounded(figure, :floor)
+  prove every whole: Cents {
+    if figure.value().equals(whole.value()) { low.value().equals(figure.value()) }
+  } by {
+    prove not low.value().is_below(cents(whole.count))
+    prove low.value().is_below(cents(whole.count + 1))
+  }
+
+  low.compare(figure) == 0
+}
+
+pub fn one_cent() -> Fraction {
+  claim result.value().equals(cents(1))
+
+  from_cents(Integer.from_int(1))
+}
 
 fn first_cent_past(edge: Edge) -> Integer {
   claim every whole: Cents {

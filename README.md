@@ -199,6 +199,8 @@ src/precision.stet:
 - An amount goes to the nearest cent, and half a cent goes away from zero.
 - Thresholds and the ends of ranges become whole cents.
 - Earnings in whole cents are on the same side of a threshold, an end of a range or a recovery as before rounding.
+- The present earnings and the offer are either exact, or whole cents on the same side of every jump in income.
+- The best is either exact and marked as missed, or points to a whole cent on its own side of every jump.
 
 A recovery is **checked each time** that it's rounded: income must be back at the first whole cent that meets it.
 If it isn't, the exact recovery is shown, and its line says so.

@@ -88,10 +88,17 @@ pub fn analyze(
   }
 
   (current, offer) = judge_pay(pay, curve, rulebook, proof_only(household))
+  overhang = find_overhang(pay, curve.span, calculation)
+  if overhang is some(wider) {
+    prove every segment in wider.segments { applies_rules(segment, rulebook.rules, household) } by {
+      translation_carries_over(segment, calculation, rulebook.rules, household)
+    }
+  }
+
   Analysis {
     household: household.name,
     worse_off: worse_off(findings, proof_only(drops), curve),
-    overhang: overhang(pay, curve.span, calculation),
+    overhang,
     curve,
     findings,
     current,
@@ -99,7 +106,11 @@ pub fn analyze(
   }
 }
 
-fn overhang(pay: Pay?, range: Span, calculation: Calculation) -> Curve? {
+fn find_overhang(pay: Pay?, range: Span, calculation: Calculation) -> Curve? {
+  claim if succeeds and result is some(curve) {
+    every segment in curve.segments { segment.agrees_with(calculation) }
+  }
+
   given = try pay
   (low, high) = cents_around(given.current, given.offer else given.current)
   if range.includes(low) and range.includes(high) { return none }
@@ -146,6 +157,7 @@ pub spec fn Analysis.is_right_for(
     and @curve.span.start == Edge { side: :below, at: first }
     and @curve.span.end == Edge { side: :above, at: last }
     and (every segment in @curve.segments { applies_rules(segment, rules, household) })
+    and (every segment in @curve_around_pay().segments { applies_rules(segment, rules, household) })
     and (any drops: List<Drop> {
       lists_drops(@findings, drops, @curve)
         and every at, finding in @findings { finding.blames_rightly(drops[at], @curve, rules) }

@@ -136,10 +136,22 @@ pub fn Curve.jump_into(self, at: Size) -> Int {
   @segments[at].income.order_at(@segments[at - 1].income, @segments[at].span.start.at)
 }
 
+// Whether the span is within the range, and income doesn't jump between any of its earnings.
+pub spec fn Curve.is_unbroken(self, span: Span) -> Bool {
+  not span.start.precedes(@span.start)
+    and not @span.end.precedes(span.end)
+    and every at, segment in @segments {
+      if span.start.precedes(segment.span.start) and segment.span.start.precedes(span.end) {
+        @jump(at) == 0
+      }
+    }
+}
+
 // Whether income jumps, up or down, between any of the span's earnings.
 pub fn Curve.jumps_within(self, span: Span) -> Bool {
   // A jump outside the range would be missed.
   require not span.start.is_before(@span.start) and not @span.end.is_before(span.end)
+  claim result == not @is_unbroken(span)
 
   for at in 1..@segments.size {
     edge = @segments[at].span.start

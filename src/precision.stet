@@ -4,7 +4,7 @@ import ./curve { Curve, Segment }
 import ./fraction { Fraction }
 import ./peak { Peak }
 import ./ratio { Ratio, equals_are_interchangeable }
-import ./span { Edge, Span }
+import ./span { Edge, Span, edges_are_passed_in_order }
 
 part lemmas/precision
 
@@ -39,6 +39,31 @@ spec fn is_nearest(figure: Fraction, exact: Fraction) -> Bool {
 spec fn is_within_half(error: Ratio, is_negative: Bool) -> Bool {
   outward = if is_negative { -error.top } else { error.top }
   -error.bottom < 200 * outward <= error.bottom
+}
+
+// Whether no jump in income parts the two amounts of earnings, and the curve would show one.
+spec fn are_together(a: Ratio, b: Ratio, curve: Curve) -> Bool {
+  curve.span.has(a) and curve.span.has(b) and every at, segment in curve.segments {
+    edge = segment.span.start
+    if curve.jump(at) != 0 { edge.is_passed_by(a) == edge.is_passed_by(b) }
+  }
+}
+
+// The same, of the peak and the whole cent that's at, just below or just above `figure`.
+spec fn leads_to(figure: Fraction, peak: Peak, curve: Curve) -> Bool {
+  place = peak.earnings.value()
+  cent = match peak.side {
+    :at => return are_together(figure.value(), place, curve)
+    :below => figure.value().minus(cents(1))
+    :above => figure.value().plus(cents(1))
+  }
+
+  curve.span.has(cent) and every at, segment in curve.segments {
+    edge = segment.span.start
+    is_peak_past =
+      edge.at.value().is_below(place) or (edge.at.value().equals(place) and peak.side == :above)
+    if curve.jump(at) != 0 { edge.is_passed_by(cent) == is_peak_past }
+  }
 }
 
 // In cents it's the nearest, and half a cent goes away from zero.
@@ -136,6 +161,8 @@ pub fn Precision.recovery(self, edge: Edge, level: Fraction, curve: Curve) -> Ai
 pub fn Precision.earnings(self, earnings: Fraction, curve: Curve) -> Fraction {
   claim if self == :exact { result == earnings }
   claim is_close(result, earnings)
+  claim result == earnings
+    or (is_whole_cents(result) and are_together(result.value(), earnings.value(), curve))
 
   if self == :exact { earnings } else { cent_beside(earnings, curve) else earnings }
 }
@@ -143,6 +170,10 @@ pub fn Precision.earnings(self, earnings: Fraction, curve: Curve) -> Fraction {
 pub fn Precision.peak_earnings(self, peak: Peak, curve: Curve) -> Aim<Fraction> {
   claim if self == :exact { not result.is_missed and result.shown == peak.earnings }
   claim is_close(result.shown, peak.earnings)
+  claim if result.is_missed { result.shown == peak.earnings }
+  claim if self == :cents and not result.is_missed {
+    is_whole_cents(result.shown) and leads_to(result.shown, peak, curve)
+  }
 
   if self == :exact { return Aim { shown: peak.earnings } }
   cent = cent_for_peak(peak, curve) else return Aim { shown: peak.earnings, is_missed: true }
@@ -151,6 +182,12 @@ pub fn Precision.peak_earnings(self, peak: Peak, curve: Curve) -> Aim<Fraction> 
 
 // The nearer of the cents beside those earnings that income doesn't jump on the way to.
 fn cent_beside(earnings: Fraction, curve: Curve) -> Fraction? {
+  claim if result is some(cent) {
+    is_whole_cents(cent)
+      and is_close(cent, earnings)
+      and are_together(cent.value(), earnings.value(), curve)
+  }
+
   for rounding in [Round.half_up, Round.floor, Round.ceiling] {
     cent = rounded(earnings, rounding)
     way = if cent.compare(earnings) < 0 {
@@ -159,7 +196,10 @@ fn cent_beside(earnings: Fraction, curve: Curve) -> Fraction? {
       Span.through(earnings, cent)
     }
 
-    if not curve.jumps_within(way) { return cent }
+    if not curve.jumps_within(way) {
+      proof unbroken_span_holds_together(curve, way, cent.value(), earnings.value())
+      return cent
+    }
   }
 
   none
@@ -168,6 +208,10 @@ fn cent_beside(earnings: Fraction, curve: Curve) -> Fraction? {
 // "Just below" rounds up and "just above" down, so each still points to the same whole cent. It's
 // none if income jumps on the way to that one.
 fn cent_for_peak(peak: Peak, curve: Curve) -> Fraction? {
+  claim if result is some(cent) {
+    is_whole_cents(cent) and is_close(cent, peak.earnings) and leads_to(cent, peak, curve)
+  }
+
   (cent, way) = match peak.side {
     :at => return cent_beside(peak.earnings, curve)
     :below => {
@@ -180,7 +224,9 @@ fn cent_for_peak(peak: Peak, curve: Curve) -> Fraction? {
     }
   }
 
-  if curve.jumps_within(way) { none } else { cent }
+  if curve.jumps_within(way) { return none }
+  proof unbroken_way_leads_to(peak, curve, cent, way)
+  cent
 }
 
 // The closest whole cents that have all the earnings from `first` to `last` between them.

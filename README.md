@@ -197,13 +197,16 @@ Less is proved of the figures that `--cents` shows. These are **proved** of the 
 src/precision.stet:
 - No figure is a cent or more away from the exact one, and without `--cents` nothing is rounded.
 - An amount goes to the nearest cent, and half a cent goes away from zero.
-- Thresholds and the ends of ranges become whole cents.
+- Cliffs' thresholds and the ends of the listed ranges become whole cents.
 - Earnings in whole cents are on the same side of a threshold, an end of a range or a recovery as before rounding.
+- A recovery is marked as missed just when the first whole cent that meets it is in the range, and is short. It's
+  only rounded if that cent is in the range, and is enough.
+- The safe raises either stay exact, or have the same whole cents as before, and at least one.
 - The present earnings and the offer are either exact, or whole cents on the same side of every jump in income.
 - The best is either exact and marked as missed, or points to a whole cent on its own side of every jump.
 
-A recovery is **checked each time** that it's rounded: income must be back at the first whole cent that meets it.
-If it isn't, the exact recovery is shown, and its line says so.
+Those last four hold because each figure is **checked each time** that it's rounded, and stays exact if it fails. A
+figure that's marked as missed is one whose line ends `, but not at the next whole cent.`
 
 Python's `fractions` module locates the crossings, in a sandbox. Nothing is proved about it. Its answers
 are **checked on every run**, and if they don't hold up, nothing is reported.
@@ -218,12 +221,14 @@ These are **only tested**:
 - That the costliest rule comes first, that a drop's effects add up to its loss, the rules that a blamed
   one "depends on", and a slope's loss for each extra 1.
 - Which earnings are given for the best in a tie.
-- With `--cents`, that the report uses the right kind of rounding for each figure, that a recovery or the best's
-  earnings is rounded whenever it can be, and that pay and the best stay on their side of a jump.
+- With `--cents`, that the report uses the right kind of rounding for each figure, and gives a missed one its ending.
+  Also that pay, the best, a recovery and the safe raises are rounded whenever they can be, that pay and a best "at"
+  some earnings go to the nearer cent if both would do, and that the best lies within the raise that's shown.
 - Writing the reports, and the exit codes. Turning one edge into a JSON bound, or one line into an intercept
   and a slope, is proved, but not that each goes in the right field, or how its numbers are written.
 
 The tests generate rules, households and ranges, with every kind of step, amount and condition. They
 compare the results and the JSON with a separate, plain way of applying the rules, and read the report in cents
-back against the exact one. test/large.py checks the built program's income, drops, recoveries and raises on
-large inputs, and its recoveries in cents.
+back against the exact one. Other generated rules have thresholds a quarter of a cent apart, for the refusal of a cent
+between bands, and for pay, the best, recoveries and safe raises in cents. test/large.py checks the built program's
+income, drops, recoveries and raises on large inputs, and its recoveries in cents.

@@ -41,6 +41,10 @@ spec fn is_within_half(error: Ratio, is_negative: Bool) -> Bool {
   -error.bottom < 200 * outward <= error.bottom
 }
 
+spec fn is_first_past(whole: Cents, edge: Edge) -> Bool {
+  edge.is_passed_by(whole.value()) and not edge.is_passed_by(cents(whole.count - 1))
+}
+
 // Whether no jump in income parts the two amounts of earnings, and the curve would show one.
 spec fn are_together(a: Ratio, b: Ratio, curve: Curve) -> Bool {
   curve.span.has(a) and curve.span.has(b) and every at, segment in curve.segments {
@@ -116,7 +120,21 @@ pub fn Precision.span(self, span: Span) -> Span {
 
 // For words that speak of some earnings in the span. If it has no whole cent, it stays exact.
 pub fn Precision.span_or_exact(self, span: Span) -> Span {
-  if span.includes(from_cents(first_cent_past(span.start))) { @span(span) } else { span }
+  claim if self == :exact { result == span }
+  claim if span.start.precedes(span.end) {
+    is_close(result.start.at, span.start.at) and is_close(result.end.at, span.end.at)
+  }
+
+  claim every whole: Cents { result.has(whole.value()) == span.has(whole.value()) }
+  claim result == span or any whole: Cents { result.has(whole.value()) }
+
+  count = first_cent_past(span.start)
+  first = from_cents(count)
+  spec reached = Cents { count: count.value() }
+  proof span_has_equals(span, first.value(), reached.value())
+  if span.includes(first) { return @span(span) }
+  prove is_close(span.start.at, span.start.at) and is_close(span.end.at, span.end.at)
+  span
 }
 
 // The edge past which income is back to `level`. It stays exact if income is short again by the
@@ -128,32 +146,39 @@ pub fn Precision.recovery(self, edge: Edge, level: Fraction, curve: Curve) -> Ai
     result.shown.is_passed_by(whole.value()) == edge.is_passed_by(whole.value())
   }
 
-  // Nobody is given a rounded figure, and is then short at the first whole cent that meets it.
-  claim result.shown == edge or every whole: Cents {
-    if result.shown.is_passed_by(whole.value())
-        and not result.shown.is_passed_by(cents(whole.count - 1)) {
+  // The first whole cent that meets it, if that's in the range, is short just when it's missed.
+  claim every whole: Cents {
+    if self == :cents and is_first_past(whole, edge) and curve.span.has(whole.value()) {
       any segment in curve.segments {
         segment.span.has(whole.value())
-          and not segment.income.value(whole.value()).is_below(level.value())
+          and segment.income.value(whole.value()).is_below(level.value()) == result.is_missed
       }
+    }
+  }
+
+  // It's only rounded if that cent is in the range, and is enough.
+  claim if result.is_missed { result.shown == edge }
+  claim every whole: Cents {
+    if is_first_past(whole, edge) and not curve.span.has(whole.value()) {
+      result.shown == edge and not result.is_missed
     }
   }
 
   if self == :exact { return Aim { shown: edge } }
   count = first_cent_past(edge)
   first = from_cents(count)
+  proof span_has_equals(curve.span, first.value(), cents(count.value()))
   if not curve.span.includes(first) { return Aim { shown: edge } }
   point = curve.point_at(first)
   income = point.income(curve)
-  if income.compare(level) < 0 { return Aim { shown: edge, is_missed: true } }
-
-  proof equal_earnings_reach(
+  proof equal_earnings_give(
     curve.segments[point.segment],
     first.value(),
     cents(count.value()),
     income.value(),
     level.value(),
   )
+  if income.compare(level) < 0 { return Aim { shown: edge, is_missed: true } }
   Aim { shown: @edge(edge) }
 }
 

@@ -52,12 +52,20 @@ proof fn lies_between_cents(span: Span, first: Cents, low: Fraction, high: Fract
   error_is_kept(high, first.count, span.end.at)
 }
 
-proof fn equal_earnings_reach(segment: Segment, a: Ratio, b: Ratio, income: Ratio, level: Ratio) {
-  require a.equals(b), segment.span.has(a)
-  require income.equals(segment.income.value(a)), not income.is_below(level)
-  claim segment.span.has(b) and not segment.income.value(b).is_below(level)
+proof fn span_has_equals(span: Span, a: Ratio, b: Ratio) {
+  require a.equals(b)
+  claim span.has(a) == span.has(b)
 
-  edge_is_passed_by_equals(segment.span.start, a, b)
+  edge_is_passed_by_equals(span.start, a, b)
+  edge_is_passed_by_equals(span.end, a, b)
+}
+
+proof fn equal_earnings_give(segment: Segment, a: Ratio, b: Ratio, income: Ratio, level: Ratio) {
+  require a.equals(b), segment.span.has(a)
+  require income.equals(segment.income.value(a))
+  claim segment.span.has(b) and segment.income.value(b).is_below(level) == income.is_below(level)
+
+  span_has_equals(segment.span, a, b)
   prove segment.income.value(a).equals(segment.income.value(b))
   equals_are_interchangeable(income, segment.income.value(a), level, level)
 }

@@ -78,7 +78,6 @@ fn gap_from(curve: Curve, first: Size) -> Gap? {
     }
 
     if not edge.is_before(end) and curve.jump_into(at) == -jump {
-      prove is_gap(curve, first, at)
       return Gap { low: start.at, high: end.at }
     }
   }

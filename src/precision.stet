@@ -262,15 +262,7 @@ pub fn cents_around(first: Fraction, last: Fraction) -> (Fraction, Fraction) {
 pub fn is_in_cents(figure: Fraction) -> Bool {
   claim result == is_whole_cents(figure)
 
-  low = rounded(figure, :floor)
-  prove every whole: Cents {
-    if figure.value().equals(whole.value()) { low.value().equals(figure.value()) }
-  } by {
-    prove not low.value().is_below(cents(whole.count))
-    prove low.value().is_below(cents(whole.count + 1))
-  }
-
-  low.compare(figure) == 0
+  rounded(figure, :floor).compare(figure) == 0
 }
 
 pub fn one_cent() -> Fraction {

@@ -55,9 +55,6 @@ proof fn lies_between_cents(span: Span, first: Cents, low: Fraction, high: Fract
 proof fn span_has_equals(span: Span, a: Ratio, b: Ratio) {
   require a.equals(b)
   claim span.has(a) == span.has(b)
-
-  edge_is_passed_by_equals(span.start, a, b)
-  edge_is_passed_by_equals(span.end, a, b)
 }
 
 proof fn equal_earnings_give(segment: Segment, a: Ratio, b: Ratio, income: Ratio, level: Ratio) {
@@ -65,9 +62,7 @@ proof fn equal_earnings_give(segment: Segment, a: Ratio, b: Ratio, income: Ratio
   require income.equals(segment.income.value(a))
   claim segment.span.has(b) and segment.income.value(b).is_below(level) == income.is_below(level)
 
-  span_has_equals(segment.span, a, b)
   prove segment.income.value(a).equals(segment.income.value(b))
-  equals_are_interchangeable(income, segment.income.value(a), level, level)
 }
 
 proof fn unbroken_span_holds_together(curve: Curve, span: Span, a: Ratio, b: Ratio) {
@@ -90,9 +85,6 @@ proof fn unbroken_span_has(curve: Curve, span: Span, x: Ratio) {
     edges_are_passed_in_order(span.start, segment.span.start, x)
     edges_are_passed_in_order(segment.span.start, span.end, x)
   }
-
-  edges_are_passed_in_order(span.start, curve.span.start, x)
-  edges_are_passed_in_order(curve.span.end, span.end, x)
 }
 
 proof fn unbroken_way_leads_to(peak: Peak, curve: Curve, figure: Fraction, way: Span) {
@@ -115,6 +107,5 @@ proof fn unbroken_way_leads_to(peak: Peak, curve: Curve, figure: Fraction, way: 
     figure.value().plus(cents(1))
   }
 
-  prove way.has(cent)
   unbroken_span_has(curve, way, cent)
 }

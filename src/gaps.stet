@@ -8,6 +8,8 @@ import ./ratio { Ratio, equals_are_interchangeable }
 import ./rulebook { Mistake }
 import ./span { Edge, edge_order_chains }
 
+part lemmas/gaps
+
 // Income jumps just above the whole cent `low`, and the opposite way on reaching the next, `high`.
 data Gap { low: Fraction, high: Fraction }
 
@@ -45,35 +47,17 @@ fn gap_from(curve: Curve, first: Size) -> Gap? {
   claim (result is not none) == opens_gap(curve, first)
 
   (start, jump) = (curve.segments[first].span.start, curve.jump_into(first))
-  if jump == 0 or start.side != :above { return none }
-  if not is_in_cents(start.at) { return none }
+  if jump == 0 or start.side != :above or not is_in_cents(start.at) { return none }
 
   cent = one_cent()
   end = Edge.below(start.at.plus(cent))
-  proof equals_are_interchangeable(start.at.value(), start.at.value(), cent.value(), cents(1))
-  spec next = start.at.value().plus(cents(1))
-  prove end.at.value().equals(next)
-  prove every x: Ratio { x.equals(next) == x.equals(end.at.value()) } by {
-    equals_are_interchangeable(x, x, end.at.value(), next)
-  }
-
+  proof is_one_cent_on(start.at.value(), cent.value(), end.at.value())
   for at in first + 1..curve.segments.size {
     invariant every done in 0..at { not is_gap(curve, first, done) }
 
     edge = curve.segments[at].span.start
     if end.is_before(edge) {
-      prove every later in at + 1..curve.segments.size {
-        end.precedes(curve.segments[later].span.start)
-      } by {
-        curve.starts_in_order(at, later)
-        edge_order_chains(end, edge, curve.segments[later].span.start)
-      }
-
-      prove every later in at..curve.segments.size { not is_gap(curve, first, later) } by {
-        prove not curve.segments[later].span.start.at.value().equals(next)
-          or curve.segments[later].span.start.side == :above
-      }
-
+      proof no_gap_closes_later(curve, first, at, end)
       return none
     }
 

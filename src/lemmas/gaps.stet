@@ -10,10 +10,6 @@ proof fn is_one_cent_on(low: Ratio, cent: Ratio, high: Ratio) {
   claim is_cent_above(high, low)
 
   equals_are_interchangeable(low, low, cent, cents(1))
-  prove high.equals(low.plus(cents(1)))
-  prove every x: Ratio { x.equals(low.plus(cents(1))) == x.equals(high) } by {
-    equals_are_interchangeable(x, x, high, low.plus(cents(1)))
-  }
 }
 
 // Once a segment starts past that cent, so do all the later ones.
@@ -24,6 +20,5 @@ proof fn no_gap_closes_later(curve: Curve, first: Size, at: Size, end: Edge) {
   claim every later in at..curve.segments.size { not is_gap(curve, first, later) } by {
     if at < later { curve.starts_in_order(at, later) }
     edge_order_chains(end, curve.segments[at].span.start, curve.segments[later].span.start)
-    prove end.precedes(curve.segments[later].span.start)
   }
 }

@@ -192,6 +192,7 @@ fn raises(bands: Bands) -> List<Analysis> {
 test "in cents, the best is within the raise, and not across a jump unless it says so" (
   bands: Bands,
 ) {
+  set_time_limit(120s)
   for analysis in raises(bands) {
     best = analysis.offer?.best else continue
     lines = lines_of(analysis, :cents)
@@ -225,6 +226,7 @@ fn first_cent_meeting(line: Str, bands: Bands) -> Fraction? {
 test "in cents, the first whole cent that meets a recovery is enough, unless it says not" (
   bands: Bands,
 ) {
+  set_time_limit(120s)
   for analysis in raises(bands) {
     lines = lines_of(analysis, :cents).filter(line => line.starts_with("Income recovers"))
     for at, (_, level, recovery) in recovering_falls(analysis) {

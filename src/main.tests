@@ -1,119 +1,17 @@
-import system { FakeDisk, FakeEnv, FakeLog, FakeStdout }
+import system { FakeEnv, FakeLog, FakeStdout }
 import ./bands { Bands, quarters }
 import ./calculation { Node }
+import ./command/run { ada, aid_cliff, disk_with, three_drops }
 import ./crossings { Crossings }
 
-const rules = """
-  benefit aid
-    add 100 * children
-    withdraw 90% of earnings above 1000
-  benefit meals
-    only if aid > 0
-    add 50
-  tax levy
-    add 20% of (earnings + meals)
-    add 900 if earnings > 1900
-  """
-
-fn files() -> FakeDisk {
-  var disk = FakeDisk.new()
-  disk.files["rules"] = copy rules.bytes
-  disk.files["homes"] = copy "household,children\nAda,1\n".bytes
-  disk
-}
-
 with Env = FakeEnv.new(),
-  Fs, Disk = files(),
+  Fs, Disk = disk_with(three_drops, ada),
   Log = FakeLog.new(),
   Stdout, Console = FakeStdout.new()
 
-fn command(arguments: Str) -> u8 {
+pub fn command(arguments: Str) -> u8 {
   Env.arguments = arguments.words().map(word => copy word)
   main()
-}
-
-test "each drop is listed with its rules and its recovery" {
-  expect command("rules homes --to 2000 --segments") == 0
-  expect Stdout.out == """
-    Ada: 3 drops for 0 <= earnings <= 2,000
-      Worse off than on lower earnings: 1,000 < earnings < 1,175
-      Worse off than on lower earnings: 1,900 < earnings <= 2,000
-
-      Slope as earnings go from 1,000 to 1,111 1/9, losing 0.10 for each extra 1
-        Total income falls by 11 1/9, from 940 to 928 8/9.
-        aid costs 100: it goes from 100 to 0.
-        levy costs 22 2/9: it goes from 210 to 232 2/9.
-        Income recovers when earnings reach 1,175.
-
-      Cliff when earnings reach 1,111 1/9
-        Total income falls by 40, from 928 8/9 to 888 8/9.
-        meals costs 50: it goes from 50 to 0, and depends on aid.
-        levy makes up 10: it goes from 232 2/9 to 222 2/9, and depends on aid, meals.
-        Income recovers when earnings reach 1,161 1/9.
-
-      Cliff when earnings go above 1,900
-        Total income falls by 900, from 1,520 to 620.
-        levy costs 900: it goes from 380 to 1,280.
-        Income hasn't recovered by 2,000, the end of the range.
-
-      Segment                         Total income
-      0 <= earnings <= 1,000          140 + 0.80 * earnings
-      1,000 < earnings < 1,111 1/9    1,040 - 0.10 * earnings
-      1,111 1/9 <= earnings <= 1,900  0 + 0.80 * earnings
-      1,900 < earnings <= 2,000       -900 + 0.80 * earnings
-
-    """
-}
-
-test "the text keeps exclusive edges, single points and level stretches apart" {
-  Fs.files["rules"] = copy "tax a\nadd 5 if earnings = -1\nadd earnings if earnings > 0".bytes
-  expect command("rules homes --from -2 --to 3 --segments") == 0
-  expect Stdout.out == """
-    Ada: 1 drop for -2 <= earnings <= 3
-      Worse off than on lower earnings: earnings = -1
-
-      Cliff when earnings reach -1
-        Total income falls by 5, from -1 to -6.
-        a costs 5: it goes from 0 to 5.
-        Income recovers when earnings go above -1.
-
-      Segment              Total income
-      -2 <= earnings < -1  0 + 1 * earnings
-      earnings = -1        -5 + 1 * earnings
-      -1 < earnings <= 0   0 + 1 * earnings
-      0 < earnings <= 3    0
-
-    """
-}
-
-test "the JSON report has exact numbers, and says which edges are inclusive" {
-  Fs.files["rules"] = copy "benefit aid\nadd 100 / 3 if earnings <= 10".bytes
-  expect command("rules homes --to 50 --json") == 0
-  expect Stdout.out.trim()
-    == [
-      `{"households":[{"household":"Ada","worse_off":[`,
-      `{"from":{"earnings":"10","inclusive":false},"to":{"earnings":"130/3","inclusive":false}}],`,
-      `"drops":[{"shape":"cliff","from":{"earnings":"10","inclusive":false},"bottom_at":"10",`,
-      `"income_before":"130/3","income_after":"10","loss":"100/3","responsible":[`,
-      `{"rule":"aid","before":"100/3","after":"0","gain":"-100/3","depends_on":[]}],`,
-      `"offsetting":[],"recovery":{"earnings":"130/3","inclusive":true}}],"segments":[`,
-      `{"from":{"earnings":"0","inclusive":true},"to":{"earnings":"10","inclusive":true},`,
-      `"income":{"intercept":"100/3","slope":"1"},"rules":{"aid":{"intercept":"100/3","slope":"0"}}},`,
-      `{"from":{"earnings":"10","inclusive":false},"to":{"earnings":"50","inclusive":true},`,
-      `"income":{"intercept":"0","slope":"1"},"rules":{"aid":{"intercept":"0","slope":"0"}}}]}]}`,
-    ].join("")
-}
-
-test "in JSON, a drop that doesn't recover says so" {
-  expect command("rules homes --to 2000 --json") == 0
-  expect Stdout.out.contains(`"offsetting":[],"recovery":null}],"segments"`)
-}
-
-test "each household has its own report" {
-  Fs.files["homes"] = copy "household,children\nAda,1\nBo\u{1b},0\n".bytes
-  expect command("rules homes --from 0.5 --to 900") == 0
-  expect Stdout.out
-    == "Ada: 0 drops for 0.50 <= earnings <= 900\n\nBo\u{fffd}: 0 drops for 0.50 <= earnings <= 900\n"
 }
 
 test "a refusal names the file and the line, and nothing is reported" {
@@ -330,21 +228,6 @@ test "`--current` lists the raises that lose, ahead of the drops" {
         Income recovers when earnings go above 1,200.
 
     """
-}
-
-const aid_cliff = "benefit aid\n  add 600\n  only if earnings < 1000\n"
-
-test "in JSON, `current` follows the segments, and says if no raise is safe" {
-  Fs.files["rules"] = copy aid_cliff.bytes
-  Fs.files["homes"] = copy "household,now\nAda,900\n".bytes
-  expect command("rules homes --to 1200 --current now --json") == 0
-  expect Stdout.out.trim().ends_with(
-    [
-      `}}}],"current":{"earnings":"900","income":"1500","worse_off":[`,
-      `{"from":{"earnings":"1000","inclusive":true},"to":{"earnings":"1200","inclusive":true}}],`,
-      `"safe_from":null}}]}`,
-    ].join("")
-  )
 }
 
 test "`--current` has to name a numeric column" {
@@ -611,63 +494,6 @@ test "an offer that leaves income the same still lists the rules that differ" {
         aid costs 600: it goes from 600 to 0.
         Best up to the offer: 1,600, when earnings are just below 1,000.
     """)
-}
-
-test "in JSON, `offer` comes last, with nulls for what it doesn't have" {
-  Fs.files["rules"] = copy aid_cliff.bytes
-  Fs.files["homes"] = copy "household,now,new\nAda,900,1200\nBo,1000,1100\n".bytes
-  expect command("rules homes --to 2000 --json --current now --offer new") == 0
-  expect Stdout.out.trim()
-    == [
-      `{"households":[{"household":"Ada","worse_off":[{"from":{"earnings":"1000",`,
-      `"inclusive":true},"to":{"earnings":"1600","inclusive":false}}],`,
-      `"drops":[{"shape":"cliff","from":{"earnings":"1000","inclusive":true},`,
-      `"bottom_at":"1000","income_before":"1600","income_after":"1000","loss":"600",`,
-      `"responsible":[{"rule":"aid","before":"600","after":"0","gain":"-600","depends_on":[]}],`,
-      `"offsetting":[],"recovery":{"earnings":"1600","inclusive":true}}],`,
-      `"segments":[{"from":{"earnings":"0","inclusive":true},"to":{"earnings":"1000",`,
-      `"inclusive":false},"income":{"intercept":"600","slope":"1"},`,
-      `"rules":{"aid":{"intercept":"600","slope":"0"}}},{"from":{"earnings":"1000",`,
-      `"inclusive":true},"to":{"earnings":"2000","inclusive":true},"income":{"intercept":"0",`,
-      `"slope":"1"},"rules":{"aid":{"intercept":"0","slope":"0"}}}],`,
-      `"current":{"earnings":"900","income":"1500","worse_off":[{"from":{"earnings":"1000",`,
-      `"inclusive":true},"to":{"earnings":"1500","inclusive":false}}],`,
-      `"safe_from":{"earnings":"1500","inclusive":true}},`,
-      `"offer":{"earnings":"1200","income":"1200","gain":"-300","responsible":[{"rule":"aid",`,
-      `"before":"600","after":"0","gain":"-600","depends_on":[]}],"offsetting":[],`,
-      `"recovery":{"earnings":"1500","inclusive":true},"best":{"earnings":"1000",`,
-      `"side":"below","income":"1600"}}},`,
-      `{"household":"Bo","worse_off":[{"from":{"earnings":"1000","inclusive":true},`,
-      `"to":{"earnings":"1600","inclusive":false}}],"drops":[{"shape":"cliff",`,
-      `"from":{"earnings":"1000","inclusive":true},"bottom_at":"1000","income_before":"1600",`,
-      `"income_after":"1000","loss":"600","responsible":[{"rule":"aid","before":"600",`,
-      `"after":"0","gain":"-600","depends_on":[]}],"offsetting":[],`,
-      `"recovery":{"earnings":"1600","inclusive":true}}],"segments":[{"from":{"earnings":"0",`,
-      `"inclusive":true},"to":{"earnings":"1000","inclusive":false},`,
-      `"income":{"intercept":"600","slope":"1"},"rules":{"aid":{"intercept":"600",`,
-      `"slope":"0"}}},{"from":{"earnings":"1000","inclusive":true},"to":{"earnings":"2000",`,
-      `"inclusive":true},"income":{"intercept":"0","slope":"1"},`,
-      `"rules":{"aid":{"intercept":"0","slope":"0"}}}],`,
-      `"current":{"earnings":"1000","income":"1000","worse_off":[],`,
-      `"safe_from":{"earnings":"1000","inclusive":true}},`,
-      `"offer":{"earnings":"1100","income":"1100","gain":"100","responsible":[],`,
-      `"offsetting":[],"recovery":null,"best":null}}]}`,
-    ].join("")
-}
-
-test "in JSON, an offer keeps the rules that cost apart from those that make up" {
-  Fs.files["homes"] = copy "household,now,new\nAda,0,1500\n".bytes
-  Fs.files["rules"] = copy "{aid_cliff}benefit bonus\n  add 1510 - earnings if earnings > 0".bytes
-  expect command("rules homes --to 2000 --json --current now --offer new") == 0
-  expect Stdout.out.trim().ends_with(
-    [
-      `"safe_from":{"earnings":"0","inclusive":true}},`,
-      `"offer":{"earnings":"1500","income":"1510","gain":"910","responsible":[`,
-      `{"rule":"aid","before":"600","after":"0","gain":"-600","depends_on":[]}],"offsetting":[`,
-      `{"rule":"bonus","before":"0","after":"10","gain":"10","depends_on":[]}],"recovery":null,`,
-      `"best":{"earnings":"0","side":"above","income":"2110"}}}]}`,
-    ].join("")
-  )
 }
 
 test "`--cents` rounds each amount by itself, and half a cent away from zero" {

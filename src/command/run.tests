@@ -1,0 +1,49 @@
+// The tests in this folder run the whole command, and each file has one subject. This one has the
+// ways to run it, and the inputs that several of them use.
+import system { FakeDisk, FakeEnv, FakeLog, FakeStdout }
+import /src/main { command }
+
+pub const ada = "household,children\nAda,1\n"
+pub const no_facts = "household\nA\n"
+
+pub const aid_cliff = "benefit aid\n  add 600\n  only if earnings < 1000\n"
+
+// Up to 2,000, Ada has a slope, a cliff where it ends, and a cliff that doesn't recover.
+pub const three_drops = """
+  benefit aid
+    add 100 * children
+    withdraw 90% of earnings above 1000
+  benefit meals
+    only if aid > 0
+    add 50
+  tax levy
+    add 20% of (earnings + meals)
+    add 900 if earnings > 1900
+  """
+
+pub fn disk_with(rules: Str, homes: Str) -> FakeDisk {
+  var disk = FakeDisk.new()
+  disk.files["rules"] = copy rules.bytes
+  disk.files["homes"] = copy homes.bytes
+  disk
+}
+
+pub data Outcome { code: u8, output: Text, errors: List<Text> }
+
+// Runs `cliffs rules homes OPTIONS`, with files of those names.
+pub fn run(rules: Str, homes: Str, options: Str) -> Outcome {
+  with Env = FakeEnv.new(),
+      Fs, Disk = disk_with(rules, homes),
+      Log = FakeLog.new(),
+      Stdout, Console = FakeStdout.new() {
+    code = command("rules homes {options}")
+    Outcome { code, output: Stdout.out.utf8() else panic("a report is text"), errors: Log.lines }
+  }
+}
+
+// The output of a run that has to succeed.
+pub fn report(rules: Str, homes: Str, options: Str) -> Text {
+  outcome = run(rules, homes, options)
+  expect outcome.code == 0
+  outcome.output
+}

@@ -47,3 +47,11 @@ pub fn report(rules: Str, homes: Str, options: Str) -> Text {
   expect outcome.code == 0
   outcome.output
 }
+
+// The message of a run that has to be refused, in one line and with no report.
+pub fn refusal(rules: Str, homes: Str, options: Str) -> Text {
+  outcome = run(rules, homes, options)
+  expect outcome.code == 1 and outcome.output == ""
+  expect outcome.errors.size == 1 and outcome.errors[0].starts_with("cliffs: ")
+  outcome.errors[0].trim_prefix("cliffs: ")
+}

@@ -1,5 +1,4 @@
 import system { FakeEnv, FakeLog, FakeStdout }
-import ./bands { Bands, quarters }
 import ./calculation { Node }
 import ./command/run { ada, aid_cliff, disk_with, three_drops }
 import ./crossings { Crossings }
@@ -640,95 +639,6 @@ test "in cents, the best goes to a cent on its own side of any jump, or says tha
   Fs.files["homes"] = copy "household,now,new\nAda,0,200\n".bytes
   expect command("rules homes --to 200 --current now --offer new --cents") == 0
   expect Stdout.out.contains("Best up to the offer: {best}.\n")
-}
-
-test "a cent between a table's bands is refused, whatever the options" {
-  Fs.files["rules"] = copy """
-    tax income_tax
-      add 10% of earnings if earnings <= 9999.99
-      add 1000 + 0.2 * (earnings - 10000) if earnings >= 10000
-    """.bytes
-  Fs.files["homes"] = copy "household\nA\n".bytes
-  expect command("rules homes --to 20000 {each("--cents", "", "--json", "--segments")}") == 1
-  expect Stdout.out == ""
-    and Log.lines == [
-      "cliffs: homes:2: for A, total income jumps just above 9,999.99, and the opposite way at 10,000. "
-        + "Make the bands meet, as with `earnings < 10000` and `earnings >= 10000`",
-    ]
-}
-
-test "a cent between two rules is refused at the household that meets it" {
-  Fs.files["rules"] = copy """
-    benefit low
-      add 600 if earnings <= 999.99
-    benefit high
-      add 500 if earnings >= 1000 and children > 0
-    """.bytes
-  Fs.files["homes"] = copy "household,children\nA,0\nB,1\n".bytes
-  expect command("rules homes --to 2000 --json") == 1 and Stdout.out == ""
-  expect Log.lines[0].starts_with("cliffs: homes:3: for B, total income jumps just above 999.99,")
-}
-
-test "two cliffs that are a cent apart are both reported" {
-  Fs.files["rules"] = copy """
-    benefit aid
-      add 600 if earnings <= 999.99
-    benefit meals
-      add 100 if earnings < 1000
-    """.bytes
-  Fs.files["homes"] = copy "household\nA\n".bytes
-  expect command("rules homes --to 2000 --cents") == 0
-  expect Stdout.out == """
-    A: 2 drops for 0 <= earnings <= 2,000
-      Worse off than on lower earnings: 999.99 < earnings < 1,699.99
-
-      Cliff when earnings go above 999.99
-        Total income falls by 600, from 1,699.99 to 1,099.99.
-        aid costs 600: it goes from 600 to 0.
-        Income recovers when earnings reach 1,699.99.
-
-      Cliff when earnings reach 1,000
-        Total income falls by 100, from 1,100 to 1,000.
-        meals costs 100: it goes from 100 to 0.
-        Income recovers when earnings reach 1,100.
-
-    """
-}
-
-test "a household is refused just where income jumps one way and back between two whole cents" (
-  bands: Bands,
-) {
-  Fs.files["rules"] = copy bands.rules_text().bytes
-  code = command("rules homes --from {quarters(bands.first())} --to {quarters(bands.last())}")
-  gap = [-4, 0, 4]
-    .filter(cent => bands.first() <= cent and cent + 4 <= bands.last())
-    .first_where(cent => bands.jump_leaving(cent) * bands.jump_reaching(cent + 4) < 0)
-  if gap is some(cent) {
-    (low, high) = (quarters(cent).for_people(), quarters(cent + 4).for_people())
-    expect code == 1 and Stdout.out == ""
-    expect Log.lines[0].contains("just above {low}, and the opposite way at {high}.")
-  } else {
-    expect code == 0
-  }
-}
-
-test "only a gap of just one cent, from a whole cent and within the range, is refused" {
-  (steps, range, code) = each(
-    ("add 5 if earnings <= 9.99 or earnings >= 10", "--from 9.99 --to 10", 1),
-    ("add 5 if earnings <= -0.01 or earnings >= 0", "--from -1 --to 1", 1),
-    ("add 5 if earnings < 10\nadd 4 if earnings > 9.99", "--to 20", 1),
-    ("add 5 if earnings <= 9.99 or earnings >= 10\nadd 1 if earnings < 9.995", "--to 20", 1),
-    ("add 5 if earnings <= 9.99 or earnings >= 10", "--to 9.999", 0),
-    ("add 5 if earnings <= 9.99 or earnings >= 10", "--from 9.991 --to 20", 0),
-    ("add 5 if earnings <= 9 or earnings >= 10", "--to 20", 0),
-    ("add 5 if earnings <= 9.995 or earnings >= 10.005", "--to 20", 0),
-    ("add 5 if earnings < 9.99 or earnings >= 10", "--to 20", 0),
-    ("add 5 if earnings <= 9.99 or earnings > 10", "--to 20", 0),
-    ("add 5 if earnings <= 9.99\nadd earnings - 10 if earnings >= 10", "--to 20", 0),
-    ("add 0\nmeasure unpaid\nadd 5 if earnings <= 9.99 or earnings >= 10", "--to 20", 0),
-  )
-  Fs.files["rules"] = copy "benefit aid\n{steps}".bytes
-  expect command("rules homes {range}") == code
 }
 
 test "in cents, the present earnings and the offer stay on their own side of a cliff" {

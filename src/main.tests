@@ -1,6 +1,6 @@
 import system { FakeEnv, FakeLog, FakeStdout }
 import ./calculation { Node }
-import ./command/run { ada, aid_cliff, disk_with, three_drops }
+import ./command/run { ada, disk_with, three_drops }
 import ./crossings { Crossings }
 
 with Env = FakeEnv.new(),
@@ -42,323 +42,6 @@ test "nothing is reported if Python fails" {
 test "a report that can't be written exits with 3" {
   Stdout.lost = true
   expect command("rules homes --to 2000") == 3
-}
-
-test "`--current` lists the raises that lose, ahead of the drops" {
-  Fs.files["rules"] = copy """
-    benefit aid
-      add 600
-      only if earnings < 500 or earnings > 500
-    tax fee
-      add 700 if earnings >= 1000 and earnings <= 1200
-    """.bytes
-  Fs.files["homes"] = copy "household,now\nAda,450\nBo,900\n".bytes
-  expect command("rules homes --from 400 --to 2000 --current now") == 0
-  expect Stdout.out == """
-    Ada: 2 drops for 400 <= earnings <= 2,000
-      Worse off than on lower earnings: earnings = 500
-      Worse off than on lower earnings: 1,000 <= earnings <= 1,200
-
-      Now earning 450, with a total income of 1,050
-        Worse off than now: earnings = 500
-        Worse off than now: 1,000 <= earnings < 1,150
-        Every raise up to 2,000 is safe once earnings reach 1,150.
-
-      Cliff when earnings reach 500
-        Total income falls by 600, from 1,100 to 500.
-        aid costs 600: it goes from 600 to 0.
-        Income recovers when earnings go above 500.
-
-      Cliff when earnings reach 1,000
-        Total income falls by 700, from 1,600 to 900.
-        fee costs 700: it goes from 0 to 700.
-        Income recovers when earnings go above 1,200.
-
-    Bo: 2 drops for 400 <= earnings <= 2,000
-      Worse off than on lower earnings: earnings = 500
-      Worse off than on lower earnings: 1,000 <= earnings <= 1,200
-
-      Now earning 900, with a total income of 1,500
-        Worse off than now: 1,000 <= earnings <= 1,200
-        Every raise up to 2,000 is safe once earnings go above 1,200.
-
-      Cliff when earnings reach 500
-        Total income falls by 600, from 1,100 to 500.
-        aid costs 600: it goes from 600 to 0.
-        Income recovers when earnings go above 500.
-
-      Cliff when earnings reach 1,000
-        Total income falls by 700, from 1,600 to 900.
-        fee costs 700: it goes from 0 to 700.
-        Income recovers when earnings go above 1,200.
-
-    """
-}
-
-test "`--current` has to name a numeric column" {
-  name = each("wage", "household", "earnings", "aid")
-  expect command("rules homes --to 2000 --current {name}") == 2 and Stdout.out == ""
-  expect Log.lines == ["cliffs: --current: `{name}` isn't one of the households' numeric columns"]
-}
-
-test "present earnings may be at either end of the range, but not outside it" {
-  outside = each("99.99", "2000.01")
-  Fs.files["homes"] = copy "household,children,now\nAda,1,100\nBo,1,2000\n\nCy,1,{outside}\n".bytes
-  expect command("rules homes --from 100 --to 2000 --current now") == 1 and Stdout.out == ""
-  fault = "the present earnings of {outside.with_commas()} are outside the range"
-  expect Log.lines == ["cliffs: homes:5: for Cy, {fault} 100 <= earnings <= 2,000"]
-}
-
-test "an offer may lose, gain, or equal the present earnings" {
-  Fs.files["rules"] = copy """
-    benefit aid
-      add 600
-      only if earnings < 1000
-    """.bytes
-  Fs.files["homes"] = copy "household,now,new\nAda,900,1200\nBo,100,1200\nCy,1000,1000\n".bytes
-  expect command("rules homes --to 2000 --current now --offer new") == 0
-  expect Stdout.out == """
-    Ada: 1 drop for 0 <= earnings <= 2,000
-      Worse off than on lower earnings: 1,000 <= earnings < 1,600
-
-      Now earning 900, with a total income of 1,500
-        Worse off than now: 1,000 <= earnings < 1,500
-        Every raise up to 2,000 is safe once earnings reach 1,500.
-
-      Offer of 1,200
-        Total income falls by 300, from 1,500 to 1,200.
-        aid costs 600: it goes from 600 to 0.
-        Income recovers when earnings reach 1,500.
-        Best up to the offer: 1,600, when earnings are just below 1,000.
-
-      Cliff when earnings reach 1,000
-        Total income falls by 600, from 1,600 to 1,000.
-        aid costs 600: it goes from 600 to 0.
-        Income recovers when earnings reach 1,600.
-
-    Bo: 1 drop for 0 <= earnings <= 2,000
-      Worse off than on lower earnings: 1,000 <= earnings < 1,600
-
-      Now earning 100, with a total income of 700
-        No raise up to 2,000 loses money.
-
-      Offer of 1,200
-        Total income rises by 500, from 700 to 1,200.
-        aid costs 600: it goes from 600 to 0.
-        Best up to the offer: 1,600, when earnings are just below 1,000.
-
-      Cliff when earnings reach 1,000
-        Total income falls by 600, from 1,600 to 1,000.
-        aid costs 600: it goes from 600 to 0.
-        Income recovers when earnings reach 1,600.
-
-    Cy: 1 drop for 0 <= earnings <= 2,000
-      Worse off than on lower earnings: 1,000 <= earnings < 1,600
-
-      Now earning 1,000, with a total income of 1,000
-        No raise up to 2,000 loses money.
-
-      Offer of 1,000
-        Total income stays at 1,000.
-
-      Cliff when earnings reach 1,000
-        Total income falls by 600, from 1,600 to 1,000.
-        aid costs 600: it goes from 600 to 0.
-        Income recovers when earnings reach 1,600.
-
-    """
-}
-
-test "an offer names the rules that differ, and says if it never recovers" {
-  Fs.files["rules"] = copy """
-    benefit aid
-      add 600
-      withdraw 200% of earnings above 400
-    benefit meals
-      add 100
-      only if aid > 0
-    benefit care
-      add 900
-      only if earnings <= 1200
-    benefit credit
-      add 10% of earnings
-      cap 50
-    """.bytes
-  Fs.files["homes"] = copy "household,now,new\nAda,300,800\nBo,1200,1500\n".bytes
-  expect command("rules homes --to 2000 --current now --offer new") == 0
-  expect Stdout.out == """
-    Ada: 4 drops for 0 <= earnings <= 2,000
-      Worse off than on lower earnings: 400 < earnings < 1,090
-      Worse off than on lower earnings: 1,200 < earnings <= 2,000
-
-      Now earning 300, with a total income of 1,930
-        Worse off than now: 520 < earnings < 980
-        Worse off than now: 1,200 < earnings < 1,880
-        Every raise up to 2,000 is safe once earnings reach 1,880.
-
-      Offer of 800
-        Total income falls by 180, from 1,930 to 1,750.
-        aid costs 600: it goes from 600 to 0.
-        meals costs 100: it goes from 100 to 0, and depends on aid.
-        credit makes up 20: it goes from 30 to 50.
-        Income recovers when earnings reach 980.
-        Best up to the offer: 2,040, when earnings are at 400.
-
-      Slope as earnings go from 400 to 500, losing 0.90 for each extra 1
-        Total income falls by 90, from 2,040 to 1,950.
-        aid costs 200: it goes from 600 to 400.
-        credit makes up 10: it goes from 40 to 50.
-        Income recovers when earnings reach 1,090.
-
-      Slope as earnings go from 500 to 700, losing 1 for each extra 1
-        Total income falls by 200, from 1,950 to 1,750.
-        aid costs 400: it goes from 400 to 0.
-        Income recovers when earnings reach 1,000.
-
-      Cliff when earnings reach 700
-        Total income falls by 100, from 1,750 to 1,650.
-        meals costs 100: it goes from 100 to 0, and depends on aid.
-        Income recovers when earnings reach 800.
-
-      Cliff when earnings go above 1,200
-        Total income falls by 900, from 2,150 to 1,250.
-        care costs 900: it goes from 900 to 0.
-        Income hasn't recovered by 2,000, the end of the range.
-
-    Bo: 4 drops for 0 <= earnings <= 2,000
-      Worse off than on lower earnings: 400 < earnings < 1,090
-      Worse off than on lower earnings: 1,200 < earnings <= 2,000
-
-      Now earning 1,200, with a total income of 2,150
-        Worse off than now: 1,200 < earnings <= 2,000
-        Income is lower than now at 2,000, the end of the range.
-
-      Offer of 1,500
-        Total income falls by 600, from 2,150 to 1,550.
-        care costs 900: it goes from 900 to 0.
-        Income hasn't recovered by 2,000, the end of the range.
-        Best up to the offer: 2,150, when earnings are at 1,200.
-
-      Slope as earnings go from 400 to 500, losing 0.90 for each extra 1
-        Total income falls by 90, from 2,040 to 1,950.
-        aid costs 200: it goes from 600 to 400.
-        credit makes up 10: it goes from 40 to 50.
-        Income recovers when earnings reach 1,090.
-
-      Slope as earnings go from 500 to 700, losing 1 for each extra 1
-        Total income falls by 200, from 1,950 to 1,750.
-        aid costs 400: it goes from 400 to 0.
-        Income recovers when earnings reach 1,000.
-
-      Cliff when earnings reach 700
-        Total income falls by 100, from 1,750 to 1,650.
-        meals costs 100: it goes from 100 to 0, and depends on aid.
-        Income recovers when earnings reach 800.
-
-      Cliff when earnings go above 1,200
-        Total income falls by 900, from 2,150 to 1,250.
-        care costs 900: it goes from 900 to 0.
-        Income hasn't recovered by 2,000, the end of the range.
-
-    """
-}
-
-test "the best may be just above an edge, and rules may use the present earnings" {
-  Fs.files["rules"] = copy """
-    benefit bonus
-      only if earnings > 500
-      add 400
-      withdraw 2 * (earnings - 500)
-    benefit aid
-      add 100
-      withdraw earnings - now
-    """.bytes
-  Fs.files["homes"] = copy "household,now,new\nAda,100,800\nBo,600,800\n".bytes
-  expect command("rules homes --to 2000 --current now --offer new") == 0
-  expect Stdout.out == """
-    Ada: 1 drop for 0 <= earnings <= 2,000
-      Worse off than on lower earnings: 500 < earnings < 900
-
-      Now earning 100, with a total income of 200
-        No raise up to 2,000 loses money.
-
-      Offer of 800
-        Total income rises by 600, from 200 to 800.
-        aid costs 100: it goes from 100 to 0.
-        Best up to the offer: 900, when earnings are just above 500.
-
-      Slope as earnings go from 500 to 700, losing 1 for each extra 1
-        Total income falls by 200, from 900 to 700.
-        bonus costs 400: it goes from 400 to 0.
-        Income recovers when earnings reach 900.
-
-    Bo: 2 drops for 0 <= earnings <= 2,000
-      Worse off than on lower earnings: 500 < earnings < 1,000
-
-      Now earning 600, with a total income of 900
-        Worse off than now: 600 < earnings < 900
-        Every raise up to 2,000 is safe once earnings reach 900.
-
-      Offer of 800
-        Total income falls by 100, from 900 to 800.
-        bonus costs 200: it goes from 200 to 0.
-        aid costs 100: it goes from 100 to 0.
-        Income recovers when earnings reach 900.
-        Best up to the offer: 900, when earnings are at 600.
-
-      Slope as earnings go from 500 to 600, losing 1 for each extra 1
-        Total income falls by 100, from 1,000 to 900.
-        bonus costs 200: it goes from 400 to 200.
-        Income recovers when earnings reach 1,000.
-
-      Slope as earnings go from 600 to 700, losing 2 for each extra 1
-        Total income falls by 200, from 900 to 700.
-        bonus costs 200: it goes from 200 to 0.
-        aid costs 100: it goes from 100 to 0.
-        Income recovers when earnings reach 900.
-
-    """
-}
-
-test "an offer outside the range, or below the present earnings, is refused" {
-  (rows, message) = each(
-    (
-      "Ada,900,1200\nBo,900,2001",
-      "homes:3: for Bo, the offer of 2,001 is outside the range 0 <= earnings <= 2,000",
-    ),
-    ("Ada,0,-1", "homes:2: for Ada, the offer of -1 is outside the range 0 <= earnings <= 2,000"),
-    ("Ada,900,899", "homes:2: for Ada, the offer of 899 is below the present earnings of 900"),
-  )
-  Fs.files["rules"] = copy aid_cliff.bytes
-  Fs.files["homes"] = copy "household,now,new\n{rows}\n".bytes
-  expect command("rules homes --to 2000 --current now --offer new {each("", "--json")}") == 1
-  expect Log.lines == ["cliffs: {message}"] and Stdout.out == ""
-}
-
-test "`--offer` needs `--current`, and a numeric column, whatever the households earn" {
-  (options, message) = each(
-    ("--offer children", "--offer needs --current"),
-    (
-      "--current children --offer new",
-      "--offer: `new` isn't one of the households' numeric columns",
-    ),
-  )
-  expect command("rules homes --from 5 --to 2000 {options}") == 2 and Stdout.out == ""
-  expect Log.lines[0].contains(message)
-}
-
-test "an offer that leaves income the same still lists the rules that differ" {
-  Fs.files["rules"] = copy aid_cliff.bytes
-  Fs.files["homes"] = copy "household,now,new\nAda,900,1500\n".bytes
-  expect command("rules homes --to 1500 --current now --offer new") == 0
-  expect Stdout.out.contains("""
-        Every raise up to 1,500 is safe once earnings reach 1,500.
-
-      Offer of 1,500
-        Total income stays at 1,500.
-        aid costs 600: it goes from 600 to 0.
-        Best up to the offer: 1,600, when earnings are just below 1,000.
-    """)
 }
 
 test "`--cents` rounds each amount by itself, and half a cent away from zero" {

@@ -35,21 +35,29 @@ test "in JSON, `current` follows the segments, and says if no raise is safe" {
   )
 }
 
+// What comes between the name and `current` for any household, with `aid_cliff` up to 2,000.
+fn drops_and_segments() -> Text {
+  [
+    `"worse_off":[{"from":{"earnings":"1000","inclusive":true},`,
+    `"to":{"earnings":"1600","inclusive":false}}],`,
+    `"drops":[{"shape":"cliff","from":{"earnings":"1000","inclusive":true},`,
+    `"bottom_at":"1000","income_before":"1600","income_after":"1000","loss":"600",`,
+    `"responsible":[{"rule":"aid","before":"600","after":"0","gain":"-600","depends_on":[]}],`,
+    `"offsetting":[],"recovery":{"earnings":"1600","inclusive":true}}],`,
+    `"segments":[{"from":{"earnings":"0","inclusive":true},"to":{"earnings":"1000",`,
+    `"inclusive":false},"income":{"intercept":"600","slope":"1"},`,
+    `"rules":{"aid":{"intercept":"600","slope":"0"}}},{"from":{"earnings":"1000",`,
+    `"inclusive":true},"to":{"earnings":"2000","inclusive":true},"income":{"intercept":"0",`,
+    `"slope":"1"},"rules":{"aid":{"intercept":"0","slope":"0"}}}],`,
+  ].join("")
+}
+
 test "in JSON, `offer` comes last, with nulls for what it doesn't have" {
   homes = "household,now,new\nAda,900,1200\nBo,1000,1100\n"
   expect report(aid_cliff, homes, "--to 2000 --json --current now --offer new").trim()
     == [
-      `{"households":[{"household":"Ada","worse_off":[{"from":{"earnings":"1000",`,
-      `"inclusive":true},"to":{"earnings":"1600","inclusive":false}}],`,
-      `"drops":[{"shape":"cliff","from":{"earnings":"1000","inclusive":true},`,
-      `"bottom_at":"1000","income_before":"1600","income_after":"1000","loss":"600",`,
-      `"responsible":[{"rule":"aid","before":"600","after":"0","gain":"-600","depends_on":[]}],`,
-      `"offsetting":[],"recovery":{"earnings":"1600","inclusive":true}}],`,
-      `"segments":[{"from":{"earnings":"0","inclusive":true},"to":{"earnings":"1000",`,
-      `"inclusive":false},"income":{"intercept":"600","slope":"1"},`,
-      `"rules":{"aid":{"intercept":"600","slope":"0"}}},{"from":{"earnings":"1000",`,
-      `"inclusive":true},"to":{"earnings":"2000","inclusive":true},"income":{"intercept":"0",`,
-      `"slope":"1"},"rules":{"aid":{"intercept":"0","slope":"0"}}}],`,
+      `{"households":[{"household":"Ada",`,
+      drops_and_segments(),
       `"current":{"earnings":"900","income":"1500","worse_off":[{"from":{"earnings":"1000",`,
       `"inclusive":true},"to":{"earnings":"1500","inclusive":false}}],`,
       `"safe_from":{"earnings":"1500","inclusive":true}},`,
@@ -57,17 +65,8 @@ test "in JSON, `offer` comes last, with nulls for what it doesn't have" {
       `"before":"600","after":"0","gain":"-600","depends_on":[]}],"offsetting":[],`,
       `"recovery":{"earnings":"1500","inclusive":true},"best":{"earnings":"1000",`,
       `"side":"below","income":"1600"}}},`,
-      `{"household":"Bo","worse_off":[{"from":{"earnings":"1000","inclusive":true},`,
-      `"to":{"earnings":"1600","inclusive":false}}],"drops":[{"shape":"cliff",`,
-      `"from":{"earnings":"1000","inclusive":true},"bottom_at":"1000","income_before":"1600",`,
-      `"income_after":"1000","loss":"600","responsible":[{"rule":"aid","before":"600",`,
-      `"after":"0","gain":"-600","depends_on":[]}],"offsetting":[],`,
-      `"recovery":{"earnings":"1600","inclusive":true}}],"segments":[{"from":{"earnings":"0",`,
-      `"inclusive":true},"to":{"earnings":"1000","inclusive":false},`,
-      `"income":{"intercept":"600","slope":"1"},"rules":{"aid":{"intercept":"600",`,
-      `"slope":"0"}}},{"from":{"earnings":"1000","inclusive":true},"to":{"earnings":"2000",`,
-      `"inclusive":true},"income":{"intercept":"0","slope":"1"},`,
-      `"rules":{"aid":{"intercept":"0","slope":"0"}}}],`,
+      `{"household":"Bo",`,
+      drops_and_segments(),
       `"current":{"earnings":"1000","income":"1000","worse_off":[],`,
       `"safe_from":{"earnings":"1000","inclusive":true}},`,
       `"offer":{"earnings":"1100","income":"1100","gain":"100","responsible":[],`,

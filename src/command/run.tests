@@ -55,3 +55,27 @@ pub fn refusal(rules: Str, homes: Str, options: Str) -> Text {
   expect outcome.errors.size == 1 and outcome.errors[0].starts_with("cliffs: ")
   outcome.errors[0].trim_prefix("cliffs: ")
 }
+
+// The paragraphs that `raise_options` add to a report, under each household's name. They have to
+// come ahead of its drops, and all the rest has to be as it is without them.
+pub fn raises(rules: Str, homes: Str, options: Str, raise_options: Str) -> Text {
+  var added = List<Text>(), rest = List<Text>(), is_among_drops = false
+  for paragraph in paragraphs(report(rules, homes, "{options} {raise_options}")) {
+    if paragraph.starts_with("  Now earning") or paragraph.starts_with("  Offer of") {
+      expect not is_among_drops
+      added.push(paragraph)
+    } else {
+      is_among_drops = paragraph.starts_with(" ")
+      if paragraph.cut(':') is (name, some(_)) and not is_among_drops { added.push(name) }
+      rest.push(paragraph)
+    }
+  }
+
+  expect rest == paragraphs(report(rules, homes, options))
+  added.join("\n")
+}
+
+fn paragraphs(output: Str) -> List<Text> { "{output}\n".split_text("\n\n").map(part => copy part) }
+
+// A whole report, in which those households differ only in their names.
+pub fn same_for(names: [Str], text: Str) -> Text { names.map(name => "{name}: {text}").join("\n") }

@@ -57,6 +57,25 @@ test "in cents, the present earnings and the offer stay on their own side of a c
     """
 }
 
+test "in cents, pay at both ends of the range stays clear of the jumps just outside it" {
+  rules = """
+    benefit aid
+      add 600 if earnings > 500 and earnings < 1000
+    """
+  homes = "household,now,new\nA,500.004,999.996\n"
+  range = "--from 500.004 --to 999.996"
+  expect report(rules, homes, "{range} --current now --offer new --cents") == """
+    A: 0 drops for 500.01 <= earnings <= 999.99
+
+      Now earning 500.01, with a total income of 1,100
+        No raise up to 999.99 loses money.
+
+      Offer of 999.99
+        Total income rises by 499.99, from 1,100 to 1,600.
+
+    """
+}
+
 test "in cents, pay is at the nearest cent, unless income jumps on the way, even out of range" {
   (condition, pay, shown) = each(
     ("< 500", "100.006", "100.01"),

@@ -25,6 +25,17 @@ test "a cent between two rules is refused at the household that meets it" {
   expect message.starts_with("homes:3: for B, total income jumps just above 999.99,")
 }
 
+test "bands that overlap by a cent are refused too" {
+  rules = """
+    benefit low
+      add 600 if earnings < 10000
+    benefit high
+      add 500 if earnings > 9999.99
+    """
+  message = refusal(rules, no_facts, "--to 20000")
+  expect message.starts_with("homes:2: for A, total income jumps just above 9,999.99,")
+}
+
 test "two cliffs that are a cent apart are both reported" {
   rules = """
     benefit aid

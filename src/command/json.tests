@@ -1,5 +1,5 @@
 // The report that `--json` writes.
-import ./run { ada, aid_cliff, report, three_drops }
+import ./run { ada, aid_cliff, no_facts, report, three_drops }
 
 test "the JSON report has exact numbers, and says which edges are inclusive" {
   rules = "benefit aid\nadd 100 / 3 if earnings <= 10"
@@ -15,6 +15,31 @@ test "the JSON report has exact numbers, and says which edges are inclusive" {
       `"income":{"intercept":"100/3","slope":"1"},"rules":{"aid":{"intercept":"100/3","slope":"0"}}},`,
       `{"from":{"earnings":"10","inclusive":false},"to":{"earnings":"50","inclusive":true},`,
       `"income":{"intercept":"0","slope":"1"},"rules":{"aid":{"intercept":"0","slope":"0"}}}]}]}`,
+    ].join("")
+}
+
+test "in JSON, a slope has its bottom, and the rules that make up part of it" {
+  rules = """
+    benefit aid
+      add 100
+      withdraw 200% of earnings
+    tax levy
+      add 10% of aid
+    """
+  expect report(rules, no_facts, "--to 60 --json").trim()
+    == [
+      `{"households":[{"household":"A","worse_off":[{"from":{"earnings":"0","inclusive":false},`,
+      `"to":{"earnings":"60","inclusive":true}}],"drops":[{"shape":"slope",`,
+      `"from":{"earnings":"0","inclusive":false},"bottom_at":"50","income_before":"90",`,
+      `"income_after":"50","loss":"40","responsible":[{"rule":"aid","before":"100","after":"0",`,
+      `"gain":"-100","depends_on":[]}],"offsetting":[{"rule":"levy","before":"10","after":"0",`,
+      `"gain":"10","depends_on":["aid"]}],"recovery":null}],`,
+      `"segments":[{"from":{"earnings":"0","inclusive":true},"to":{"earnings":"50",`,
+      `"inclusive":false},"income":{"intercept":"90","slope":"-0.8"},`,
+      `"rules":{"aid":{"intercept":"100","slope":"-2"},"levy":{"intercept":"10",`,
+      `"slope":"-0.2"}}},{"from":{"earnings":"50","inclusive":true},"to":{"earnings":"60",`,
+      `"inclusive":true},"income":{"intercept":"0","slope":"1"},`,
+      `"rules":{"aid":{"intercept":"0","slope":"0"},"levy":{"intercept":"0","slope":"0"}}}]}]}`,
     ].join("")
 }
 

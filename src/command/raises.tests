@@ -24,6 +24,40 @@ test "`--current` lists the raises that lose, ahead of the drops" {
     """
 }
 
+test "the ranges that are worse than now start from the present income, even on a slope" {
+  rules = """
+    benefit aid
+      add 50 if earnings < 100
+      add 400 - 2 * earnings if earnings > 120 and earnings < 130
+    """
+  homes = "household,now\nA,125\n"
+  expect report(rules, homes, "--to 400 --current now") == """
+    A: 3 drops for 0 <= earnings <= 400
+      Worse off than on lower earnings: 100 <= earnings <= 120
+      Worse off than on lower earnings: 120 < earnings < 280
+
+      Now earning 125, with a total income of 275
+        Worse off than now: 125 < earnings < 275
+        Every raise up to 400 is safe once earnings reach 275.
+
+      Cliff when earnings reach 100
+        Total income falls by 50, from 150 to 100.
+        aid costs 50: it goes from 50 to 0.
+        Income recovers when earnings go above 120.
+
+      Slope as earnings go from 120 to 130, losing 1 for each extra 1
+        Total income falls by 10, from 280 to 270.
+        aid costs 20: it goes from 160 to 140.
+        Income recovers when earnings reach 280.
+
+      Cliff when earnings reach 130
+        Total income falls by 140, from 270 to 130.
+        aid costs 140: it goes from 140 to 0.
+        Income recovers when earnings reach 270.
+
+    """
+}
+
 test "an offer may lose, gain, or equal the present earnings" {
   homes = "household,now,new\nAda,900,1200\nBo,100,1200\nCy,1000,1000\n"
   expect raises(aid_cliff, homes, "--to 2000", "--current now --offer new") == """

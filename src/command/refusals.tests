@@ -11,6 +11,29 @@ test "a refusal names the file and the line, and nothing is reported" {
     == "homes:3: there's already a household named Ada"
 }
 
+test "a circle is refused even if it runs through a step that applies to nobody" {
+  rules = """
+    benefit aid
+      add 600
+      withdraw meals if children > 5
+    benefit meals
+      only if aid > 0
+      add 100
+    """
+  homes = "household,children\nA,1\n"
+  expect refusal(rules, homes, "--to 2000")
+    == "rules:1: rules depend on each other in a circle: aid -> meals -> aid"
+}
+
+test "a division by zero for one household stops the whole run" {
+  rules = """
+    benefit housing
+      add rent / children
+    """
+  homes = "household,children,rent\nAda,2,600\nBo,0,600\n"
+  expect refusal(rules, homes, "--to 2000") == "rules:2: for Bo, this divides by zero"
+}
+
 test "a file with no rules is refused, and not reported as having no drops" {
   rules = each("", "# The rules for next year\n\n")
   expect refusal(rules, ada, "--to 2000") == "rules:1: there are no rules"

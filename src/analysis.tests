@@ -148,6 +148,20 @@ test "a household is warned exactly where lower earnings would leave it with mor
   }
 }
 
+// The rule's effects. It has to be blamed once if `direction` is below 0, and credited once if it's
+// above, and otherwise isn't listed.
+fn checked_effects(
+  rule: Int,
+  direction: Int,
+  responsible: [Effect],
+  offsetting: [Effect],
+) -> List<Effect> {
+  blamed = responsible.filter(effect => effect.rule == "r{rule}")
+  credited = offsetting.filter(effect => effect.rule == "r{rule}")
+  expect blamed.size == Int(direction < 0) and credited.size == Int(direction > 0)
+  blamed + credited
+}
+
 test "each drop shows what every rule costs or gives there" (sample: Sample) {
   for finding in analysis_of(sample).findings {
     at = finding.start.at
@@ -165,10 +179,8 @@ test "each drop shows what every rule costs or gives there" (sample: Sample) {
     for rule in 0..sample.rules.size {
       gain = after.gains[rule].minus(before.gains[rule])
       direction = if is_close(gain, Fraction.whole(0)) { 0 } else { gain.sign() }
-      blamed = finding.responsible.filter(effect => effect.rule == "r{rule}")
-      credited = finding.offsetting.filter(effect => effect.rule == "r{rule}")
-      expect blamed.size == Int(direction < 0) and credited.size == Int(direction > 0)
-      expect (blamed + credited).all(effect => is_close(effect.gain, gain))
+      own = checked_effects(rule, direction, finding.responsible, finding.offsetting)
+      expect own.all(effect => is_close(effect.gain, gain))
     }
   }
 }
@@ -298,10 +310,8 @@ test "an offer lists the rules that differ, and they add up to its gain" (
   for rule in 0..sample.rules.size {
     gain = offered.gains[rule].minus(now.gains[rule])
     amount = Change { before: now.amounts[rule], after: offered.amounts[rule] }
-    blamed = offer.responsible.filter(effect => effect.rule == "r{rule}")
-    credited = offer.offsetting.filter(effect => effect.rule == "r{rule}")
-    expect blamed.size == Int(gain.sign() < 0) and credited.size == Int(gain.sign() > 0)
-    expect (blamed + credited).all(effect => effect.gain == gain and effect.amount == amount)
+    own = checked_effects(rule, gain.sign(), offer.responsible, offer.offsetting)
+    expect own.all(effect => effect.gain == gain and effect.amount == amount)
   }
 
   effects = offer.responsible + offer.offsetting

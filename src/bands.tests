@@ -1,26 +1,15 @@
 // Generated rules whose thresholds are quarters of a cent apart, and a plain way to apply them. The
 // samples in model.tests hardly ever have two things happen within a cent.
-import ./analysis { Analysis, analyze }
 import ./fraction { Fraction }
-import ./helpers { number }
-import ./households { parse_households }
-import ./parser { parse_rules }
+import ./helpers { Inputs, number }
+import ./model { Relation }
 import ./pay { Pay }
-import ./rulebook { Rulebook }
 
 // Every generated amount is a number of quarters of a cent.
 type Place = Int where -4 <= it <= 8
 type Step = Int where -3 <= it <= 3
 type Rate = Int where -2 <= it <= 1
 type Margin = Int where 0 <= it <= 3
-
-table Relation | symbol: Str {
-  less         | "<"
-  no_more      | "<="
-  same         | "="
-  no_less      | ">="
-  more         | ">"
-}
 
 // Where it applies, it adds `step`, and `rate` times the earnings past its threshold.
 data Band { relation: Relation, threshold: Place, step: Step, rate: Rate }
@@ -45,14 +34,14 @@ pub fn Bands.rules_text(self) -> Text {
   text
 }
 
-pub fn Bands.analysis(self, now: Int, offer: Int) -> Analysis {
-  analyze(
-    Rulebook(parse_rules(@rules_text())),
-    parse_households("household\nAda")[0],
-    quarters(@first()),
-    quarters(@last()),
-    Pay { current: quarters(now), offer: quarters(offer) },
-  )
+pub fn Bands.inputs(self, now: Int, offer: Int) -> Inputs {
+  Inputs {
+    rules: @rules_text(),
+    households: "household\nAda",
+    first: quarters(@first()),
+    last: quarters(@last()),
+    pay: Pay { current: quarters(now), offer: quarters(offer) },
+  }
 }
 
 // The benefit at those earnings, or what it approaches there from below (-1) or above (1).
@@ -61,15 +50,7 @@ fn Bands.benefit(self, earnings: Fraction, side: Int) -> Fraction {
   for band in @bands {
     past = earnings.minus(quarters(band.threshold))
     order = if past.sign() == 0 { side } else { past.sign() }
-    applies = match band.relation {
-      :less => order < 0
-      :no_more => order <= 0
-      :same => order == 0
-      :no_less => order >= 0
-      :more => order > 0
-    }
-
-    if applies {
+    if band.relation.holds(order) {
       total = total.plus(quarters(band.step)).plus(past.times(Fraction.whole(band.rate)))
     }
   }

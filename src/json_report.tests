@@ -1,9 +1,10 @@
-import ./helpers { analysis_of, number, rulebook_of }
+import ./helpers { analysis_of, inputs_of, number }
 import ./model { Sample }
 
 // The report as the portal would read it.
 fn read_back(sample: Sample) -> HouseholdEntry {
-  json.decode<Report>(json_report([analysis_of(sample)], rulebook_of(sample))).households[0]
+  inputs = inputs_of(sample)
+  json.decode<Report>(json_report([inputs.analysis()], inputs.rulebook())).households[0]
 }
 
 // The first earnings within a bound, or some very close to it if it's exclusive.

@@ -38,12 +38,23 @@ type Amount =
   | sum(Term, Term)
   | difference(Term, Term, Term)  // The first, less both of the others.
 
-table Relation | symbol: Str {
-  less         | "<"
-  no_more      | "<="
-  same         | "="
-  no_less      | ">="
-  more         | ">"
+pub table Relation | symbol: Str {
+  less             | "<"
+  no_more          | "<="
+  same             | "="
+  no_less          | ">="
+  more             | ">"
+}
+
+// `over` is the sign of the left side less the right.
+pub fn Relation.holds(self, over: Int) -> Bool {
+  match self {
+    :less => over < 0
+    :no_more => over <= 0
+    :same => over == 0
+    :no_less => over >= 0
+    :more => over > 0
+  }
 }
 
 type Limit = threshold(Basis, Relation, Small) | general(Amount, Relation, Term)
@@ -237,17 +248,10 @@ fn Outcome.amount(self, amount: Amount) -> Fraction {
 }
 
 fn Outcome.meets(self, limit: Limit) -> Bool {
-  (relation, over) = match limit {
-    :threshold(basis, it, at) => (it, @basis(basis).minus(Fraction.whole(at)).sign())
-    :general(left, it, right) => (it, @amount(left).minus(@term(right)).sign())
-  }
-
-  match relation {
-    :less => over < 0
-    :no_more => over <= 0
-    :same => over == 0
-    :no_less => over >= 0
-    :more => over > 0
+  match limit {
+    :threshold(basis, relation, at) =>
+      relation.holds(@basis(basis).minus(Fraction.whole(at)).sign())
+    :general(left, relation, right) => relation.holds(@amount(left).minus(@term(right)).sign())
   }
 }
 

@@ -153,7 +153,7 @@ fn cent_for(bands: Bands, place: Int) -> Int? {
 
 test "in cents, pay is never across a jump from where it really is" (bands: Bands) {
   for pay in bands.first()..=bands.last() {
-    lines = lines_of(bands.analysis(pay, pay), :cents)
+    lines = lines_of(bands.inputs(pay, pay).analysis(), :cents)
     for words in ["Now earning", "Offer of"] {
       expect read_line(line_starting(lines, words)).0[0] == quarters(cent_for(bands, pay) else pay)
     }
@@ -183,7 +183,7 @@ fn raises(bands: Bands) -> List<Analysis> {
   (first, last) = (bands.first(), bands.last())
   var found = List<Analysis>()
   for pay in first + 1..last {
-    found.extend([bands.analysis(first, pay), bands.analysis(pay, last)])
+    found.extend([bands.inputs(first, pay).analysis(), bands.inputs(pay, last).analysis()])
   }
 
   found
@@ -246,7 +246,7 @@ test "in cents, some raises are as safe as it says, and no whole cent among them
   bands: Bands,
 ) {
   for pay in bands.first()..bands.last() {
-    analysis = bands.analysis(pay, pay)
+    analysis = bands.inputs(pay, pay).analysis()
     line = lines_of(analysis, :cents).first_where(it => it.starts_with("Every")) else continue
     [end, start] = read_line(line).0 else panic("it has two figures")
     expect end.compare(start) >= Int(line.contains("go above"))

@@ -1,6 +1,6 @@
 import ./helpers { analysis_for, analysis_of, number }
 import ./model { Outcome, Sample }
-import ./peak { Approach }
+import ./peak { Approach, Peak }
 
 fn findings(rules: Str) -> List<Finding> { analysis_for(rules, "0", "1000").findings }
 
@@ -358,19 +358,19 @@ test "the best up to an offer is the first of the highest incomes" (
   marks.sort_with((a, b) => a.compare(b) < 0)
 
   // In order of preference. Two points on the way to an edge give the exact amount approached.
-  var places = List<(Fraction, Approach, Fraction)>()
+  var places = List<Peak>()
   for mark in marks {
     for (side, step) in [(Approach.at, "0"), (Approach.below, "-{tiny}"), (Approach.above, tiny)] {
       near = mark.plus(number(step))
       if not is_inside(near, stretch) { continue }
       (first, second) = (sample.apply(near).income, sample.apply(near.plus(number(step))).income)
-      places.push((mark, side, first.plus(first).minus(second)))
+      places.push(Peak { earnings: mark, side, income: first.plus(first).minus(second) })
     }
   }
 
-  highest = places.first_where(place => places.all(other => other.2.compare(place.2) <= 0))
-  expect offer.best.map(best => (best.earnings, best.side, best.income))
-    == if highest?.2 == offered.income { none } else { highest }
+  highest =
+    places.first_where(place => places.all(other => other.income.compare(place.income) <= 0))
+  expect offer.best == if highest?.income == offered.income { none } else { highest }
 
   limit = offer.best?.income else offered.income
   for earnings in probes(analysis, small).filter(point => is_inside(point, stretch)) {

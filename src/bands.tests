@@ -17,11 +17,26 @@ data Band { relation: Relation, threshold: Place, step: Step, rate: Rate }
 // The margins shorten the range, so some thresholds are just outside it.
 pub data Bands { bands: [Band; 6], margins: (Margin, Margin) }
 
-pub fn quarters(count: Int) -> Fraction { number("{count}/400") }
+pub const quarters_per_cent = 4
+
+// The places that are whole cents, from -0.01 to 0.02.
+pub const whole_cents = [-4, 0, 4, 8]
+
+pub fn quarters(count: Int) -> Fraction { number("{count}/{100 * quarters_per_cent}") }
+
+// How many quarters of a cent there are in an amount that's a whole number of them.
+pub fn in_quarters(amount: Fraction) -> Int {
+  count = amount.times(Fraction.whole(100 * quarters_per_cent))
+  count.numerator.to_int() else panic("it's a small number")
+}
 
 pub fn Bands.first(self) -> Int { -4 + @margins.0 }
 
 pub fn Bands.last(self) -> Int { 8 - @margins.1 }
+
+pub fn Bands.cents_in_range(self) -> List<Int> {
+  whole_cents.filter(cent => @first() <= cent <= @last())
+}
 
 pub fn Bands.rules_text(self) -> Text {
   var text = "benefit aid\n"

@@ -1,5 +1,5 @@
 // These read the report in cents as a person would, and hold it to the exact one and to the rules.
-import ./bands { Bands, quarters }
+import ./bands { Bands, in_quarters, quarters, quarters_per_cent, whole_cents }
 import ./helpers { analysis_of, number }
 import ./model { Sample }
 import ./pay { Pay }
@@ -22,9 +22,11 @@ fn lines_of(analysis: Analysis, precision: Precision) -> List<Text> {
   text_report(analysis, false, precision).lines().map(line => copy line.trim())
 }
 
+data Reading { figures: List<Fraction>, words: List<Text> }
+
 // A line's figures, and its other words but for the caveat. "earnings = 5" counts as a range from 5
 // to 5.
-fn read_line(line: Str) -> (List<Fraction>, List<Text>) {
+fn read_line(line: Str) -> Reading {
   var figures = List<Fraction>(), words = List<Text>(), follows_figure = false
   for word in line.replace("less than 0.01", "0").replace(caveat, ".").words() {
     found = Fraction.read(word.replace(",", "").trim_suffix(".").trim_suffix(":"))
@@ -41,7 +43,7 @@ fn read_line(line: Str) -> (List<Fraction>, List<Text>) {
   }
 
   if line.contains("earnings = ") { figures.push(figures[figures.size - 1]) }
-  (figures, words)
+  Reading { figures, words }
 }
 
 fn distance(a: Fraction, b: Fraction) -> Fraction {
@@ -52,6 +54,25 @@ fn is_whole_cents(amount: Fraction) -> Bool {
   amount.times(number("100")).denominator.to_int() == some(1)
 }
 
+// What's asked of a figure, besides being less than a cent from the exact one.
+type Rounding = exact | nearest_cent | whole_cent | whole_cent_or_exact
+
+fn starts_with_any(line: Str, openings: [Str]) -> Bool {
+  openings.any(opening => line.starts_with(opening))
+}
+
+// `position` counts the line's figures from 0.
+fn rounding_of(line: Str, position: Int) -> Rounding {
+  is_rate = line.starts_with("Slope") and position == 2  // It follows the slope's two ends.
+  is_pay = starts_with_any(line, ["Now earning", "Offer of"]) and position == 0
+  is_best_earnings = line.starts_with("Best") and position == 1  // They follow the best's income.
+  is_promise = starts_with_any(line, ["Income recovers", "Income is lower", "Every raise"])
+  is_edge = starts_with_any(line, ["Ada:", "Worse off", "No raise", "Cliff", "Income hasn't"])
+  if is_rate { return :exact }
+  if is_pay or is_best_earnings or is_promise { return :whole_cent_or_exact }
+  if is_edge { :whole_cent } else { :nearest_cent }
+}
+
 test "in cents, the lines are the same, and no figure is a cent away from the exact one" (
   sample: Sample,
   parts: (Hundredths, Hundredths),
@@ -60,26 +81,23 @@ test "in cents, the lines are the same, and no figure is a cent away from the ex
   (exact_lines, lines) = (lines_of(analysis, :exact), lines_of(analysis, :cents))
   expect lines.size == exact_lines.size
   for row, line in lines {
-    ((exact, exact_words), (shown, words)) = (read_line(exact_lines[row]), read_line(line))
-    expect words == exact_words and shown.size == exact.size
-    for at, value in shown {
-      error = distance(value, exact[at])
+    (exact, shown) = (read_line(exact_lines[row]), read_line(line))
+    expect shown.words == exact.words and shown.figures.size == exact.figures.size
+    for at, value in shown.figures {
+      error = distance(value, exact.figures[at])
       expect error.compare(number("0.01")) < 0
-      match (words[0][..], words[1][..], at) {
-        ("Slope", _, 2) => expect error.sign() == 0
-        ("Income", "recovers" | "is", _)
-          | ("Every", _, _)
-          | ("Best", _, 1)
-          | ("Now" | "Offer", _, 0) => expect is_whole_cents(value) or error.sign() == 0
-        ("Ada:" | "Worse" | "No" | "Cliff" | "Income", _, _) => expect is_whole_cents(value)
-        else => expect is_whole_cents(value) and error.compare(number("0.005")) <= 0
+      match rounding_of(line, at) {
+        :exact => expect error.sign() == 0
+        :whole_cent_or_exact => expect is_whole_cents(value) or error.sign() == 0
+        :whole_cent => expect is_whole_cents(value)
+        :nearest_cent => expect is_whole_cents(value) and error.compare(number("0.005")) <= 0
       }
     }
   }
 }
 
 fn range_has(line: Str, earnings: Fraction) -> Bool {
-  [low, high] = read_line(line).0 else panic("a range has two ends")
+  [low, high] = read_line(line).figures else panic("a range has two ends")
   (from_low, to_high) = (earnings.compare(low), high.compare(earnings))
   (from_low > 0 or (from_low == 0 and not line.contains("< earnings")))
     and (to_high > 0 or (to_high == 0 and not line.contains("earnings < ")))
@@ -112,12 +130,21 @@ test "in cents, a whole cent is shown as worse off exactly when it is" (
   }
 }
 
-// The start, the income before and the recovery of each fall that has one, in the report's order.
-fn recovering_falls(analysis: Analysis) -> List<(Edge, Fraction, Edge?)> {
+// A drop or a losing offer.
+data Fall { start: Edge, income_before: Fraction, recovery: Edge }
+
+// Those that recover, in the report's order.
+fn recovering_falls(analysis: Analysis) -> List<Fall> {
   offer = analysis.offer else panic("it was asked for")
-  var falls = analysis.findings.map(it => (it.start, it.income.before, it.recovery))
-  falls.insert(0, (Edge.below(offer.earnings), offer.income.before, offer.recovery))
-  falls.retain(fall => fall.2 is not none)
+  var falls = analysis.findings.filter_map(it => {
+    Fall { start: it.start, income_before: it.income.before, recovery: try it.recovery }
+  })
+
+  if offer.recovery is some(recovery) {
+    start = Edge.below(offer.earnings)
+    falls.insert(0, Fall { start, income_before: offer.income.before, recovery })
+  }
+
   falls
 }
 
@@ -129,14 +156,16 @@ test "in cents, the rules give the income back at a recovery, and not a cent soo
   falls = recovering_falls(analysis)
   lines = lines_of(analysis, :cents).filter(line => line.starts_with("Income recovers"))
   expect lines.size == falls.size
-  for at, (start, level, recovery) in falls {
-    shown = read_line(lines[at]).0[0]
-    if shown == recovery?.at { continue }  // The tests of the analysis cover an exact figure.
+  for at, fall in falls {
+    shown = read_line(lines[at]).figures[0]
+    if shown == fall.recovery.at { continue }  // The tests of the analysis cover an exact figure.
 
     first = if lines[at].contains("go above") { shown.plus(number("0.01")) } else { shown }
-    expect sample.apply(first).income.compare(level) >= 0
+    expect sample.apply(first).income.compare(fall.income_before) >= 0
     sooner = first.minus(number("0.01"))
-    if start.is_before(Edge.above(sooner)) { expect sample.apply(sooner).income.compare(level) < 0 }
+    if fall.start.is_before(Edge.above(sooner)) {
+      expect sample.apply(sooner).income.compare(fall.income_before) < 0
+    }
   }
 }
 
@@ -146,8 +175,10 @@ fn line_starting(lines: [Text], words: Str) -> Text {
 
 // The nearest whole cent that's less than a cent from the place, with no jump in between.
 fn cent_for(bands: Bands, place: Int) -> Int? {
-  [-4, 0, 4, 8]
-    .filter(cent => (cent - place).abs() < 4 and not bands.jumps_between(cent, place))
+  whole_cents
+    .filter(
+      cent => (cent - place).abs() < quarters_per_cent and not bands.jumps_between(cent, place)
+    )
     .min_by(cent => ((cent - place).abs(), -cent.abs()))
 }
 
@@ -155,25 +186,26 @@ test "in cents, pay is never across a jump from where it really is" (bands: Band
   for pay in bands.first()..=bands.last() {
     lines = lines_of(bands.inputs(pay, pay).analysis(), :cents)
     for words in ["Now earning", "Offer of"] {
-      expect read_line(line_starting(lines, words)).0[0] == quarters(cent_for(bands, pay) else pay)
+      expect read_line(line_starting(lines, words)).figures[0]
+        == quarters(cent_for(bands, pay) else pay)
     }
   }
 }
 
 // The figure that sends someone who is paid in whole cents to the best's side of every jump.
 fn figure_for(bands: Bands, best: Peak) -> Int? {
-  place = best.earnings.times(number("400")).numerator.to_int() else panic("it's a small number")
+  place = in_quarters(best.earnings)
   match best.side {
     :at => cent_for(bands, place)
     :below => {
-      cent = (place - 1).floor_div(4) * 4
+      cent = (place - 1).floor_div(quarters_per_cent) * quarters_per_cent
       jumps = bands.jumps_between(cent, place - 1) or bands.jump_leaving(place - 1) != 0
-      if jumps { none } else { cent + 4 }
+      if jumps { none } else { cent + quarters_per_cent }
     }
     :above => {
-      cent = (place + 1).ceil_div(4) * 4
+      cent = (place + 1).ceil_div(quarters_per_cent) * quarters_per_cent
       jumps = bands.jump_reaching(place + 1) != 0 or bands.jumps_between(place + 1, cent)
-      if jumps { none } else { cent - 4 }
+      if jumps { none } else { cent - quarters_per_cent }
     }
   }
 }
@@ -197,7 +229,7 @@ test "in cents, the best is within the raise, and not across a jump unless it sa
     best = analysis.offer?.best else continue
     lines = lines_of(analysis, :cents)
     line = line_starting(lines, "Best")
-    (shown, place) = (read_line(line).0[1], figure_for(bands, best))
+    (shown, place) = (read_line(line).figures[1], figure_for(bands, best))
     expect shown == (place.map(quarters) else best.earnings)
     expect line.ends_with(caveat) == (place is none)
     expect not line_starting(lines_of(analysis, :exact), "Best").ends_with(caveat)
@@ -209,16 +241,15 @@ test "in cents, the best is within the raise, and not across a jump unless it sa
       else => shown
     }
 
-    expect read_line(line_starting(lines, "Now")).0[0].compare(asked) <= 0
-    expect read_line(line_starting(lines, "Offer")).0[0].compare(asked) >= 0
+    expect read_line(line_starting(lines, "Now")).figures[0].compare(asked) <= 0
+    expect read_line(line_starting(lines, "Offer")).figures[0].compare(asked) >= 0
   }
 }
 
 // The first whole cent in the range that does what the line says, with its last figure.
 fn first_cent_meeting(line: Str, bands: Bands) -> Fraction? {
-  threshold = read_line(line).0.last() else panic("it has a figure")
-  [-4, 0, 4, 8]
-    .filter(cent => bands.first() <= cent <= bands.last())
+  threshold = read_line(line).figures.last() else panic("it has a figure")
+  bands.cents_in_range()
     .map(quarters)
     .first_where(cent => cent.compare(threshold) >= Int(line.contains("go above")))
 }
@@ -229,13 +260,17 @@ test "in cents, the first whole cent that meets a recovery is enough, unless it 
   set_time_limit(120s)
   for analysis in raises(bands) {
     lines = lines_of(analysis, :cents).filter(line => line.starts_with("Income recovers"))
-    for at, (_, level, recovery) in recovering_falls(analysis) {
+    for at, fall in recovering_falls(analysis) {
       first = first_cent_meeting(lines[at], bands)
-      is_short = first is some(cent) and bands.income(cent).compare(level) < 0
+      is_short = first is some(cent) and bands.income(cent).compare(fall.income_before) < 0
       expect lines[at].ends_with(caveat) == is_short
 
-      shown = read_line(lines[at]).0[0]
-      expect if is_short or first is none { shown == recovery?.at } else { is_whole_cents(shown) }
+      shown = read_line(lines[at]).figures[0]
+      expect if is_short or first is none {
+        shown == fall.recovery.at
+      } else {
+        is_whole_cents(shown)
+      }
     }
 
     expect not lines_of(analysis, :exact).any(line => line.ends_with(caveat))
@@ -248,7 +283,7 @@ test "in cents, some raises are as safe as it says, and no whole cent among them
   for pay in bands.first()..bands.last() {
     analysis = bands.inputs(pay, pay).analysis()
     line = lines_of(analysis, :cents).first_where(it => it.starts_with("Every")) else continue
-    [end, start] = read_line(line).0 else panic("it has two figures")
+    [end, start] = read_line(line).figures else panic("it has two figures")
     expect end.compare(start) >= Int(line.contains("go above"))
 
     first = first_cent_meeting(line, bands) else {
@@ -257,7 +292,7 @@ test "in cents, some raises are as safe as it says, and no whole cent among them
     }
 
     expect is_whole_cents(start) and is_whole_cents(end)
-    for cent in [-4, 0, 4, 8].map(quarters) {
+    for cent in whole_cents.map(quarters) {
       if first.compare(cent) <= 0 and cent.compare(end) <= 0 {
         expect bands.income(cent).compare(bands.income(quarters(pay))) >= 0
       }

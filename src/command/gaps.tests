@@ -1,5 +1,5 @@
 // The refusal of a cent between bands.
-import /src/bands { Bands, quarters }
+import /src/bands { Bands, quarters, quarters_per_cent }
 import ./run { ada, no_facts, refusal, report, run }
 
 test "a cent between a table's bands is refused, whatever the options" {
@@ -83,11 +83,13 @@ test "a household is refused just where income jumps one way and back between tw
   bands: Bands,
 ) {
   range = "--from {quarters(bands.first())} --to {quarters(bands.last())}"
-  gap = [-4, 0, 4]
-    .filter(cent => bands.first() <= cent and cent + 4 <= bands.last())
-    .first_where(cent => bands.jump_leaving(cent) * bands.jump_reaching(cent + 4) < 0)
+  gap = bands.cents_in_range()
+    .filter(cent => cent + quarters_per_cent <= bands.last())
+    .first_where(
+      cent => bands.jump_leaving(cent) * bands.jump_reaching(cent + quarters_per_cent) < 0
+    )
   if gap is some(cent) {
-    (low, high) = (quarters(cent).for_people(), quarters(cent + 4).for_people())
+    (low, high) = (quarters(cent).for_people(), quarters(cent + quarters_per_cent).for_people())
     message = refusal(bands.rules_text(), ada, range)
     expect message.contains("just above {low}, and the opposite way at {high}.")
   } else {

@@ -3,6 +3,7 @@ import ./blame {
   Effect, Passage, effects_of, gain_from_all, gains_explain_change, lists_effects, total_gain,
 }
 import ./calculation { Calculation }
+import ./cents { cents_around }
 import ./current { Current, judge_current }
 import ./curve { Curve, Segment }
 import ./drops { Change, Drop, Shape, are_all_drops, drops_start_in_order, find_drops, touches }
@@ -11,7 +12,6 @@ import ./households { Household }
 import ./meaning { Situation, is_translation }
 import ./offer { Offer, judge_offer }
 import ./pay { Pay }
-import ./precision { cents_around }
 import ./ratio { Ratio, equality_chains, equals_are_interchangeable }
 import ./recovery {
   find_recovery, has_reached, is_recovery, reached_edge_is_inside, shortfall_is_real,

@@ -1,9 +1,9 @@
 // Tables are often published with a cent between their bands. Taken as written, that gives a cliff
 // that nobody who is paid in whole cents can meet, and which band should cover it is a guess.
+import ./cents { cents, is_in_cents, is_whole_cents, one_cent }
 import ./curve { Curve }
 import ./fraction { Fraction }
 import ./households { Household }
-import ./precision { cents, is_in_cents, is_whole_cents, one_cent }
 import ./ratio { Ratio, equals_are_interchangeable }
 import ./rulebook { Mistake }
 import ./span { Edge, edge_order_chains }

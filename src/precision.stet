@@ -1,9 +1,12 @@
 // Which figure the text report shows for an exact one.
-import big { Integer }
+import ./cents {
+  Cents, cents, first_cent_past, from_cents, is_close, is_first_past, is_nearest, is_whole_cents,
+  lies_between_cents, one_cent, rounded,
+}
 import ./curve { Curve, Segment }
 import ./fraction { Fraction }
 import ./peak { Peak }
-import ./ratio { Ratio, equals_are_interchangeable }
+import ./ratio { Ratio }
 import ./span { Edge, Span, edges_are_passed_in_order }
 
 part lemmas/precision
@@ -13,37 +16,6 @@ pub type Precision = exact | cents
 // Earnings that someone may aim for. If the next whole cent wouldn't give what they promise,
 // they're missed, and are shown exactly.
 pub data Aim<T> { shown: T, is_missed: Bool = false }
-
-// Any whole number of cents, however large.
-pub spec data Cents { count: Int }
-
-pub spec fn Cents.value(self) -> Ratio { Ratio { top: @count, bottom: 100 } }
-
-pub spec fn cents(count: Int) -> Ratio { Cents { count }.value() }
-
-pub spec fn is_whole_cents(figure: Fraction) -> Bool {
-  any whole: Cents { figure.value().equals(whole.value()) }
-}
-
-// Whether the figure is less than a cent away from the exact one.
-spec fn is_close(figure: Fraction, exact: Fraction) -> Bool {
-  figure.value().is_below(exact.value().plus(cents(1)))
-    and exact.value().is_below(figure.value().plus(cents(1)))
-}
-
-spec fn is_nearest(figure: Fraction, exact: Fraction) -> Bool {
-  is_within_half(figure.value().minus(exact.value()), exact.value().top < 0)
-}
-
-// Whether an amount's error is less than half a cent, or is just that and leads away from zero.
-spec fn is_within_half(error: Ratio, is_negative: Bool) -> Bool {
-  outward = if is_negative { -error.top } else { error.top }
-  -error.bottom < 200 * outward <= error.bottom
-}
-
-spec fn is_first_past(whole: Cents, edge: Edge) -> Bool {
-  edge.is_passed_by(whole.value()) and not edge.is_passed_by(cents(whole.count - 1))
-}
 
 // Whether no jump in income parts the two amounts of earnings, and the curve would show one.
 spec fn are_together(a: Ratio, b: Ratio, curve: Curve) -> Bool {
@@ -252,67 +224,4 @@ fn cent_for_peak(peak: Peak, curve: Curve) -> Fraction? {
   if curve.jumps_within(way) { return none }
   proof unbroken_way_leads_to(peak, curve, cent, way)
   cent
-}
-
-// The closest whole cents that have all the earnings from `first` to `last` between them.
-pub fn cents_around(first: Fraction, last: Fraction) -> (Fraction, Fraction) {
-  (rounded(first, :floor), rounded(last, :ceiling))
-}
-
-pub fn is_in_cents(figure: Fraction) -> Bool {
-  claim result == is_whole_cents(figure)
-
-  rounded(figure, :floor).compare(figure) == 0
-}
-
-pub fn one_cent() -> Fraction {
-  claim result.value().equals(cents(1))
-
-  from_cents(Integer.from_int(1))
-}
-
-fn first_cent_past(edge: Edge) -> Integer {
-  claim every whole: Cents {
-    edge.is_passed_by(whole.value()) == (whole.count >= result.value())
-  }
-
-  match edge.side {
-    :below => in_cents(edge.at, :ceiling)
-    :above => in_cents(edge.at, :floor).add_int(1)
-  }
-}
-
-fn rounded(amount: Fraction, rounding: Round) -> Fraction {
-  claim is_whole_cents(result) and is_close(result, amount)
-  claim if rounding == :half_up { is_nearest(result, amount) }
-  claim if rounding == :ceiling {
-    every whole: Cents {
-      whole.value().is_below(result.value()) == whole.value().is_below(amount.value())
-    }
-  }
-
-  claim if rounding == :floor {
-    every whole: Cents {
-      result.value().is_below(whole.value()) == amount.value().is_below(whole.value())
-    }
-  }
-
-  count = in_cents(amount, rounding)
-  figure = from_cents(count)
-  proof error_is_kept(figure, count.value(), amount)
-  figure
-}
-
-fn in_cents(amount: Fraction, rounding: Round) -> Integer {
-  amount.numerator.mul_int(100).div_rounded(amount.denominator, rounding)
-    else panic("a denominator isn't zero")
-}
-
-fn from_cents(count: Integer) -> Fraction {
-  claim result.value().equals(cents(count.value())) and is_whole_cents(result)
-  claim every whole: Cents {
-    result.value().order(whole.value()) == (count.value() - whole.count).sign()
-  }
-
-  Fraction.reduced(count, Integer.from_int(100))
 }

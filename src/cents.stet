@@ -37,6 +37,59 @@ pub spec fn is_first_past(whole: Cents, edge: Edge) -> Bool {
   edge.is_passed_by(whole.value()) and not edge.is_passed_by(cents(whole.count - 1))
 }
 
+pub spec fn has_whole_ends(span: Span) -> Bool {
+  is_whole_cents(span.start.at) and is_whole_cents(span.end.at)
+}
+
+// Whether the two have just the same whole cents, and their ends are less than a cent apart.
+pub spec fn stands_for(shown: Span, exact: Span) -> Bool {
+  (every whole: Cents { shown.has(whole.value()) == exact.has(whole.value()) })
+    and if exact.start.precedes(exact.end) {
+      is_close(shown.start.at, exact.start.at) and is_close(shown.end.at, exact.end.at)
+    }
+}
+
+pub spec fn has_no_cent(span: Span) -> Bool {
+  every whole: Cents { not span.has(whole.value()) }
+}
+
+// The edge at a whole cent that leaves every whole cent on the side where it was.
+pub fn edge_in_cents(edge: Edge) -> Edge {
+  claim result.side == edge.side and is_whole_cents(result.at) and is_close(result.at, edge.at)
+  claim every whole: Cents {
+    result.is_passed_by(whole.value()) == edge.is_passed_by(whole.value())
+  }
+
+  rounding: Round = if edge.side == :below { :ceiling } else { :floor }
+  Edge { side: edge.side, at: rounded(edge.at, rounding) }
+}
+
+// The span with its edges at whole cents, or none if it has no whole cent.
+pub fn span_in_cents(span: Span) -> Span? {
+  claim (result is none) == has_no_cent(span)
+  claim if result is some(shown) { has_whole_ends(shown) and stands_for(shown, span) }
+
+  count = first_cent_past(span.start)
+  first = from_cents(count)
+  spec reached = Cents { count: count.value() }
+  proof span_has_equals(span, first.value(), reached.value())
+  if not span.includes(first) { return none }
+  Span { start: edge_in_cents(span.start), end: edge_in_cents(span.end) }
+}
+
+// The earnings between the two whole cents around a span that has none.
+pub fn between_cents(span: Span) -> Span {
+  proved require has_no_cent(span)
+  claim has_whole_ends(result) and stands_for(result, span)
+
+  count = first_cent_past(span.start)
+  spec reached = Cents { count: count.value() }
+  (low, high) = (from_cents(count.sub_int(1)), from_cents(count))
+  proof span_has_equals(span, high.value(), reached.value())
+  proof lies_between_cents(span, reached, low, high)
+  Span.between(low, high)
+}
+
 // The closest whole cents that have all the earnings from `first` to `last` between them.
 pub fn cents_around(first: Fraction, last: Fraction) -> (Fraction, Fraction) {
   (rounded(first, :floor), rounded(last, :ceiling))

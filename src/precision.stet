@@ -1,7 +1,8 @@
 // Which figure the text report shows for an exact one.
 import ./cents {
-  Cents, cents, first_cent_past, from_cents, is_close, is_first_past, is_nearest, is_whole_cents,
-  lies_between_cents, one_cent, rounded,
+  Cents, between_cents, cents, edge_in_cents, first_cent_past, from_cents, has_whole_ends, is_close,
+  is_first_past, is_nearest, is_whole_cents, one_cent, rounded, span_has_equals, span_in_cents,
+  stands_for,
 }
 import ./curve { Curve, Segment }
 import ./fraction { Fraction }
@@ -59,54 +60,35 @@ pub fn Precision.edge(self, edge: Edge) -> Edge {
     result.is_passed_by(whole.value()) == edge.is_passed_by(whole.value())
   }
 
-  if self == :exact { return edge }
-  rounding: Round = if edge.side == :below { :ceiling } else { :floor }
-  Edge { side: edge.side, at: rounded(edge.at, rounding) }
+  if self == :exact { edge } else { edge_in_cents(edge) }
 }
 
 // In cents, it has just the same whole cents. If that's none, it lies between the two around it.
 pub fn Precision.span(self, span: Span) -> Span {
-  claim if self == :exact {
-    result == span
-  } else {
-    is_whole_cents(result.start.at) and is_whole_cents(result.end.at)
-  }
+  claim if self == :exact { result == span } else { has_whole_ends(result) }
+  claim stands_for(result, span)
 
-  claim if span.start.precedes(span.end) {
-    is_close(result.start.at, span.start.at) and is_close(result.end.at, span.end.at)
-  }
-
-  claim every whole: Cents { result.has(whole.value()) == span.has(whole.value()) }
-
-  if self == :exact { return span }
-  first = first_cent_past(span.start)
-  spec reached = Cents { count: first.value() }
-  (low, high) = (from_cents(first.sub_int(1)), from_cents(first))
-  if span.includes(high) {
-    return Span { start: @edge(span.start), end: @edge(span.end) }
-  }
-
-  proof lies_between_cents(span, reached, low, high)
-  Span.between(low, high)
+  if self == :exact { span } else { span_in_cents(span) else between_cents(span) }
 }
 
-// For words that speak of some earnings in the span. If it has no whole cent, it stays exact.
-pub fn Precision.span_or_exact(self, span: Span) -> Span {
+// The report promises that some raise in this span is safe, so with no whole cent it stays exact.
+pub fn Precision.safe_raises(self, span: Span) -> Span {
   claim if self == :exact { result == span }
-  claim if span.start.precedes(span.end) {
-    is_close(result.start.at, span.start.at) and is_close(result.end.at, span.end.at)
-  }
-
-  claim every whole: Cents { result.has(whole.value()) == span.has(whole.value()) }
+  claim stands_for(result, span)
   claim result == span or any whole: Cents { result.has(whole.value()) }
 
-  count = first_cent_past(span.start)
-  first = from_cents(count)
-  spec reached = Cents { count: count.value() }
-  proof span_has_equals(span, first.value(), reached.value())
-  if span.includes(first) { return @span(span) }
-  prove is_close(span.start.at, span.start.at) and is_close(span.end.at, span.end.at)
-  span
+  if self == :exact { span } else { span_in_cents(span) else span }
+}
+
+// The end of a range that ends in a loss. That loss may only begin after the last whole cent, and
+// then the end stays exact.
+pub fn Precision.losing_end(self, end: Edge, worse_off: [Span]) -> Fraction {
+  claim if self == :exact { result == end.at }
+  claim is_close(result, end.at)
+  claim result == end.at or any span in worse_off { span.has(result.value()) }
+
+  last = @edge(end).at
+  if worse_off.any(span => span.includes(last)) { last } else { end.at }
 }
 
 // The edge past which income is back to `level`. It stays exact if income is short again by the

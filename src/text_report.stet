@@ -34,24 +34,21 @@ pub fn text_report(analysis: Analysis, shows_segments: Bool, precision: Precisio
 }
 
 fn current_paragraph(current: Current, analysis: Analysis, precision: Precision) -> Text {
-  curve = analysis.curve
+  end = analysis.curve.span.end
   earnings = precision.earnings(current.earnings, analysis.curve_around_pay()).for_people()
   income = figure(current.income, precision)
   var text = "  Now earning {earnings}, with a total income of {income}\n"
   for span in current.worse_off { text.add("    Worse off than now: {precision.span(span)}\n") }
 
-  last = precision.edge(curve.span.end).at
   text + match current.safe_from {
     none => {
-      // The loss may only begin after the last whole cent.
-      loses_there = current.worse_off.any(span => span.includes(last))
-      losing = if loses_there { last } else { curve.span.end.at }
-      "    Income is lower than now at {losing.for_people()}, the end of the range.\n"
+      last = precision.losing_end(end, current.worse_off)
+      "    Income is lower than now at {last.for_people()}, the end of the range.\n"
     }
     some(_) if current.worse_off.is_empty() =>
-      "    No raise up to {last.for_people()} loses money.\n"
+      "    No raise up to {precision.edge(end).at.for_people()} loses money.\n"
     some(start) => {
-      safe = precision.span_or_exact(Span { start, end: curve.span.end })
+      safe = precision.safe_raises(Span { start, end })
       "    Every raise up to {safe.end.at.for_people()} is safe once earnings {passing(safe.start)}.\n"
     }
   }

@@ -33,15 +33,20 @@ proof fn edge_is_passed_by_equals(edge: Edge, a: Ratio, b: Ratio) {
   claim edge.is_passed_by(a) == edge.is_passed_by(b)
 }
 
+pub proof fn span_has_equals(span: Span, a: Ratio, b: Ratio) {
+  require a.equals(b)
+  claim span.has(a) == span.has(b)
+}
+
 // A span that ends before its first whole cent has none, and is within the cent before that.
-pub proof fn lies_between_cents(span: Span, first: Cents, low: Fraction, high: Fraction) {
+proof fn lies_between_cents(span: Span, first: Cents, low: Fraction, high: Fraction) {
   require low.value().equals(cents(first.count - 1)), high.value().equals(first.value())
   require every whole: Cents {
     span.start.is_passed_by(whole.value()) == (whole.count >= first.count)
   }
 
   require not span.has(high.value())
-  claim every whole: Cents { not span.has(whole.value()) }
+  claim has_no_cent(span)
   claim if span.start.precedes(span.end) {
     is_close(low, span.start.at) and is_close(high, span.end.at)
   }

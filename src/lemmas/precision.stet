@@ -1,11 +1,6 @@
 // Why a figure in cents gives the same income, and is on the same side of every jump.
 part of precision
 
-proof fn span_has_equals(span: Span, a: Ratio, b: Ratio) {
-  require a.equals(b)
-  claim span.has(a) == span.has(b)
-}
-
 proof fn equal_earnings_give(segment: Segment, a: Ratio, b: Ratio, income: Ratio, level: Ratio) {
   require a.equals(b), segment.span.has(a)
   require income.equals(segment.income.value(a))

@@ -3,7 +3,6 @@ import ./blame {
   Effect, Passage, effects_of, gain_from_all, gains_explain_change, lists_effects, total_gain,
 }
 import ./calculation { Calculation }
-import ./cents { cents_around }
 import ./current { Current, judge_current }
 import ./curve { Curve, Segment }
 import ./drops { Change, Drop, Shape, are_all_drops, drops_start_in_order, find_drops, touches }
@@ -29,12 +28,6 @@ pub data Analysis {
   worse_off: List<Span>,  // The earnings that leave it with less than some lower earnings would.
   current: Current?,
   offer: Offer?,
-  overhang: Curve?,  // Over the whole cents around the pay, if one of them is outside the range.
-}
-
-// Income from the whole cent below the pay to the one above it, where `--cents` may show it.
-pub fn Analysis.curve_around_pay(self) -> read Curve {
-  if @overhang is some(curve) { curve } else { @curve }
 }
 
 pub data Finding {
@@ -69,12 +62,7 @@ pub fn analyze(
     result.is_right_for(rulebook.rules, household, first, last, pay)
   }
 
-  calculation = translate(rulebook, household)
-  curve = Curve.compose(calculation, first, last)
-  prove every segment in curve.segments { applies_rules(segment, rulebook.rules, household) } by {
-    translation_carries_over(segment, calculation, rulebook.rules, household)
-  }
-
+  curve = income_curve(rulebook, household, first, last)
   drops = find_drops(curve)
   var findings = List<Finding>()
   for done, drop in drops {
@@ -88,17 +76,9 @@ pub fn analyze(
   }
 
   (current, offer) = judge_pay(pay, curve, rulebook, proof_only(household))
-  overhang = find_overhang(pay, curve.span, calculation)
-  if overhang is some(wider) {
-    prove every segment in wider.segments { applies_rules(segment, rulebook.rules, household) } by {
-      translation_carries_over(segment, calculation, rulebook.rules, household)
-    }
-  }
-
   Analysis {
     household: household.name,
     worse_off: worse_off(findings, proof_only(drops), curve),
-    overhang,
     curve,
     findings,
     current,
@@ -106,15 +86,27 @@ pub fn analyze(
   }
 }
 
-fn find_overhang(pay: Pay?, range: Span, calculation: Calculation) -> Curve? {
-  claim if succeeds and result is some(curve) {
-    every segment in curve.segments { segment.agrees_with(calculation) }
+// The household's total income, and each rule's amount, from `first` to `last`.
+pub fn income_curve(
+  rulebook: Rulebook,
+  household: Household,
+  first: Fraction,
+  last: Fraction,
+) -> Curve {
+  require first.compare(last) <= 0
+  claim if succeeds {
+    result.span.start == Edge { side: :below, at: first }
+      and result.span.end == Edge { side: :above, at: last }
+      and every segment in result.segments { applies_rules(segment, rulebook.rules, household) }
   }
 
-  given = try pay
-  (low, high) = cents_around(given.current, given.offer else given.current)
-  if range.includes(low) and range.includes(high) { return none }
-  Curve.compose(calculation, low, high)
+  calculation = translate(rulebook, household)
+  curve = Curve.compose(calculation, first, last)
+  prove every segment in curve.segments { applies_rules(segment, rulebook.rules, household) } by {
+    translation_carries_over(segment, calculation, rulebook.rules, household)
+  }
+
+  curve
 }
 
 fn judge_pay(
@@ -157,7 +149,6 @@ pub spec fn Analysis.is_right_for(
     and @curve.span.start == Edge { side: :below, at: first }
     and @curve.span.end == Edge { side: :above, at: last }
     and (every segment in @curve.segments { applies_rules(segment, rules, household) })
-    and (every segment in @curve_around_pay().segments { applies_rules(segment, rules, household) })
     and (any drops: List<Drop> {
       lists_drops(@findings, drops, @curve)
         and every at, finding in @findings { finding.blames_rightly(drops[at], @curve, rules) }
@@ -197,7 +188,7 @@ spec fn warns_exactly(spans: [Span], curve: Curve) -> Bool {
 
 // Whether, at all the segment's earnings, its amounts are what the rules as written give, and its
 // income is the earnings plus the benefits, less the taxes.
-spec fn applies_rules(segment: Segment, rules: [Rule], household: Household) -> Bool {
+pub spec fn applies_rules(segment: Segment, rules: [Rule], household: Household) -> Bool {
   opaque
   segment.amounts.size == rules.size and every earnings: Ratio {
     amounts = segment.amounts.map(line => line.value(earnings))

@@ -5,12 +5,13 @@ import cli
 import glue
 import io
 import system
-import ./analysis { Analysis, analyze }
+import ./analysis { Analysis, analyze, applies_rules }
 import ./crossings { WrongCrossing }
 import ./fraction { Fraction }
 import ./gaps { refuse_gaps }
 import ./households { Household, parse_households }
 import ./json_report { json_report }
+import ./overhang { find_overhang }
 import ./parser { parse_rules }
 import ./pay { NoSuchColumn, Pay, is_pay_of, read_pay }
 import ./precision { Precision }
@@ -91,8 +92,56 @@ fn analyze_all(rulebook: Rulebook, households: [Household], options: Options) ->
   List.filled_by(
     households.size,
     at => analyze(rulebook, households[at], options.from, options.to, pays[at]),
-  ) catch e {
+  )
+}
+
+// How each household's figures are shown.
+fn precisions_for(
+  analyses: [Analysis],
+  rulebook: Rulebook,
+  households: [Household],
+  options: Options,
+) -> List<Precision> {
+  claim if succeeds {
+    result.size == households.size and every at, precision in result {
+      if precision is :cents(some(overhang)) {
+        every segment in overhang.segments {
+          applies_rules(segment, rulebook.rules, households[at])
+        }
+      }
+    }
+  }
+
+  List.filled_by(households.size, at => {
+    if options.cents {
+      :cents(find_overhang(analyses[at], rulebook, households[at]))
+    } else {
+      :exact
+    }
+  })
+}
+
+fn report_on(rulebook: Rulebook, households: [Household], options: Options) -> Text {
+  analyses = analyze_all(rulebook, households, options)
+  for at, analysis in analyses {
+    refuse_gaps(households[at], analysis.curve) catch e { fail refusal(options.households, e) }
+  }
+
+  if options.json { return json_report(analyses, rulebook) }
+  precisions = precisions_for(analyses, rulebook, households, options)
+  List
+    .filled_by(analyses.size, at => text_report(analyses[at], options.segments, precisions[at]))
+    .join("\n")
+}
+
+// Nothing is printed until every household is done, so a refusal never leaves part of a report.
+fn run(options: Options) {
+  (rules_text, households_text) = (read_file(options.rules), read_file(options.households))
+  rulebook = Rulebook(parse_rules(rules_text)) catch e { fail refusal(options.rules, e) }
+  households = parse_households(households_text) catch e { fail refusal(options.households, e) }
+  report = report_on(rulebook, households, options) catch e {
     fail match e {
+      Failure(failure) => failure
       Mistake(mistake) => refusal(options.rules, mistake)
       WrongCrossing(_) => Failure {
         problem: :python_failed,
@@ -103,24 +152,6 @@ fn analyze_all(rulebook: Rulebook, households: [Household], options: Options) ->
         message: "Python failed: {error.message}",
       }
     }
-  }
-}
-
-// Nothing is printed until every household is done, so a refusal never leaves part of a report.
-fn run(options: Options) {
-  (rules_text, households_text) = (read_file(options.rules), read_file(options.households))
-  rulebook = Rulebook(parse_rules(rules_text)) catch e { fail refusal(options.rules, e) }
-  households = parse_households(households_text) catch e { fail refusal(options.households, e) }
-  analyses = analyze_all(rulebook, households, options)
-  for at, analysis in analyses {
-    refuse_gaps(households[at], analysis.curve) catch e { fail refusal(options.households, e) }
-  }
-
-  report = if options.json {
-    json_report(analyses, rulebook)
-  } else {
-    precision: Precision = if options.cents { :cents } else { :exact }
-    analyses.map(analysis => text_report(analysis, options.segments, precision)).join("\n")
   }
 
   io.write_stdout(report) catch e {

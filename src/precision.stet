@@ -12,7 +12,14 @@ import ./span { Edge, Span, edges_are_passed_in_order }
 
 part lemmas/precision
 
-pub type Precision = exact | cents
+// Each household has its own, since overhang.stet may have found it some income outside the range.
+// Wherever a method takes a curve, that's the analysis's own.
+pub type Precision = exact | cents(overhang: Curve?)
+
+// The curve that has every jump between the pay and the whole cents around it.
+fn Precision.around_pay(self, curve: Curve) -> read Curve {
+  if self is :cents(some(overhang)) { overhang } else { curve }
+}
 
 // Earnings that someone may aim for. If the next whole cent wouldn't give what they promise,
 // they're missed, and are shown exactly.
@@ -45,45 +52,45 @@ spec fn leads_to(figure: Fraction, peak: Peak, curve: Curve) -> Bool {
 
 // In cents it's the nearest, and half a cent goes away from zero.
 pub fn Precision.amount(self, amount: Fraction) -> Fraction {
-  claim if self == :exact { result == amount } else { is_whole_cents(result) }
+  claim if self is :exact { result == amount } else { is_whole_cents(result) }
   claim is_nearest(result, amount) and is_close(result, amount)
 
-  if self == :exact { amount } else { rounded(amount, :half_up) }
+  if self is :exact { amount } else { rounded(amount, :half_up) }
 }
 
 // In cents, it leaves every whole cent on the side where it was. The nearest cent might not, and
 // would tell someone that they keep a benefit at earnings where they've lost it.
 pub fn Precision.edge(self, edge: Edge) -> Edge {
-  claim if self == :exact { result == edge } else { is_whole_cents(result.at) }
+  claim if self is :exact { result == edge } else { is_whole_cents(result.at) }
   claim result.side == edge.side and is_close(result.at, edge.at)
   claim every whole: Cents {
     result.is_passed_by(whole.value()) == edge.is_passed_by(whole.value())
   }
 
-  if self == :exact { edge } else { edge_in_cents(edge) }
+  if self is :exact { edge } else { edge_in_cents(edge) }
 }
 
 // In cents, it has just the same whole cents. If that's none, it lies between the two around it.
 pub fn Precision.span(self, span: Span) -> Span {
-  claim if self == :exact { result == span } else { has_whole_ends(result) }
+  claim if self is :exact { result == span } else { has_whole_ends(result) }
   claim stands_for(result, span)
 
-  if self == :exact { span } else { span_in_cents(span) else between_cents(span) }
+  if self is :exact { span } else { span_in_cents(span) else between_cents(span) }
 }
 
 // The report promises that some raise in this span is safe, so with no whole cent it stays exact.
 pub fn Precision.safe_raises(self, span: Span) -> Span {
-  claim if self == :exact { result == span }
+  claim if self is :exact { result == span }
   claim stands_for(result, span)
   claim result == span or any whole: Cents { result.has(whole.value()) }
 
-  if self == :exact { span } else { span_in_cents(span) else span }
+  if self is :exact { span } else { span_in_cents(span) else span }
 }
 
 // The end of a range that ends in a loss. That loss may only begin after the last whole cent, and
 // then the end stays exact.
 pub fn Precision.losing_end(self, end: Edge, worse_off: [Span]) -> Fraction {
-  claim if self == :exact { result == end.at }
+  claim if self is :exact { result == end.at }
   claim is_close(result, end.at)
   claim result == end.at or any span in worse_off { span.has(result.value()) }
 
@@ -94,7 +101,7 @@ pub fn Precision.losing_end(self, end: Edge, worse_off: [Span]) -> Fraction {
 // The edge past which income is back to `level`. It stays exact if income is short again by the
 // next whole cent, or the range has ended, since no cent nearby is then known to be enough.
 pub fn Precision.recovery(self, edge: Edge, level: Fraction, curve: Curve) -> Aim<Edge> {
-  claim if self == :exact { not result.is_missed and result.shown == edge }
+  claim if self is :exact { not result.is_missed and result.shown == edge }
   claim result.shown.side == edge.side and is_close(result.shown.at, edge.at)
   claim every whole: Cents {
     result.shown.is_passed_by(whole.value()) == edge.is_passed_by(whole.value())
@@ -102,7 +109,7 @@ pub fn Precision.recovery(self, edge: Edge, level: Fraction, curve: Curve) -> Ai
 
   // The first whole cent that meets it, if that's in the range, is short just when it's missed.
   claim every whole: Cents {
-    if self == :cents and is_first_past(whole, edge) and curve.span.has(whole.value()) {
+    if self is :cents(_) and is_first_past(whole, edge) and curve.span.has(whole.value()) {
       any segment in curve.segments {
         segment.span.has(whole.value())
           and segment.income.value(whole.value()).is_below(level.value()) == result.is_missed
@@ -118,7 +125,7 @@ pub fn Precision.recovery(self, edge: Edge, level: Fraction, curve: Curve) -> Ai
     }
   }
 
-  if self == :exact { return Aim { shown: edge } }
+  if self is :exact { return Aim { shown: edge } }
   count = first_cent_past(edge)
   first = from_cents(count)
   proof span_has_equals(curve.span, first.value(), cents(count.value()))
@@ -138,24 +145,26 @@ pub fn Precision.recovery(self, edge: Edge, level: Fraction, curve: Curve) -> Ai
 
 // Someone may take these for their pay, so they're never moved across a jump in income.
 pub fn Precision.earnings(self, earnings: Fraction, curve: Curve) -> Fraction {
-  claim if self == :exact { result == earnings }
+  claim if self is :exact { result == earnings }
   claim is_close(result, earnings)
   claim result == earnings
-    or (is_whole_cents(result) and are_together(result.value(), earnings.value(), curve))
+    or (is_whole_cents(result)
+      and are_together(result.value(), earnings.value(), @around_pay(curve)))
 
-  if self == :exact { earnings } else { cent_beside(earnings, curve) else earnings }
+  if self is :exact { earnings } else { cent_beside(earnings, @around_pay(curve)) else earnings }
 }
 
 pub fn Precision.peak_earnings(self, peak: Peak, curve: Curve) -> Aim<Fraction> {
-  claim if self == :exact { not result.is_missed and result.shown == peak.earnings }
+  claim if self is :exact { not result.is_missed and result.shown == peak.earnings }
   claim is_close(result.shown, peak.earnings)
   claim if result.is_missed { result.shown == peak.earnings }
-  claim if self == :cents and not result.is_missed {
-    is_whole_cents(result.shown) and leads_to(result.shown, peak, curve)
+  claim if self is :cents(_) and not result.is_missed {
+    is_whole_cents(result.shown) and leads_to(result.shown, peak, @around_pay(curve))
   }
 
-  if self == :exact { return Aim { shown: peak.earnings } }
-  cent = cent_for_peak(peak, curve) else return Aim { shown: peak.earnings, is_missed: true }
+  if self is :exact { return Aim { shown: peak.earnings } }
+  cent = cent_for_peak(peak, @around_pay(curve))
+    else return Aim { shown: peak.earnings, is_missed: true }
   Aim { shown: cent }
 }
 

@@ -1,5 +1,7 @@
 import ./helpers { number }
 
+fn in_cents() -> Precision { :cents(none) }
+
 test "an amount goes to the nearest cent, and half a cent away from zero" {
   (exact, shown) = each(
     ("1.005", "1.01"),
@@ -14,17 +16,15 @@ test "an amount goes to the nearest cent, and half a cent away from zero" {
     ("-2000/3", "-666.67"),
     ("99999999999999999999.995", "100,000,000,000,000,000,000"),
   )
-  expect Precision.cents.amount(number(exact)).for_people() == shown
+  expect in_cents().amount(number(exact)).for_people() == shown
   expect Precision.exact.amount(number(exact)) == number(exact)
 }
 
 test "a range in cents keeps just its own whole cents, wherever the nearest is" {
   (low, high) = each(("0.104", "0.204"), ("0.106", "0.206"))
-  expect "{Precision.cents.span(Span.through(number(low), number(high)))}"
-    == "0.11 <= earnings <= 0.20"
-  expect "{Precision.cents.span(Span.between(number(low), number(high)))}"
-    == "0.10 < earnings < 0.21"
-  expect "{Precision.cents.span(Span.through(number("-{high}"), number("-{low}")))}"
+  expect "{in_cents().span(Span.through(number(low), number(high)))}" == "0.11 <= earnings <= 0.20"
+  expect "{in_cents().span(Span.between(number(low), number(high)))}" == "0.10 < earnings < 0.21"
+  expect "{in_cents().span(Span.through(number("-{high}"), number("-{low}")))}"
     == "-0.20 <= earnings <= -0.11"
 }
 
@@ -35,5 +35,5 @@ test "a narrow range in cents is its one whole cent, or lies between two" {
     ("100/3", "100/3", "33.33 < earnings < 33.34"),
     ("-0.009", "-0.001", "-0.01 < earnings < 0"),
   )
-  expect "{Precision.cents.span(Span.through(number(low), number(high)))}" == shown
+  expect "{in_cents().span(Span.through(number(low), number(high)))}" == shown
 }

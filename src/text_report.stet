@@ -23,19 +23,19 @@ pub fn text_report(analysis: Analysis, shows_segments: Bool, precision: Precisio
   }
 
   if analysis.current is some(current) {
-    text.add("\n{current_paragraph(current, analysis, precision)}")
+    text.add("\n{current_paragraph(current, curve, precision)}")
   }
 
-  if analysis.offer is some(offer) { text.add("\n{offer_paragraph(offer, analysis, precision)}") }
+  if analysis.offer is some(offer) { text.add("\n{offer_paragraph(offer, curve, precision)}") }
   for finding in analysis.findings { text.add("\n{paragraph(finding, curve, precision)}") }
 
   if shows_segments { text.add("\n{segment_table(curve)}") }
   text
 }
 
-fn current_paragraph(current: Current, analysis: Analysis, precision: Precision) -> Text {
-  end = analysis.curve.span.end
-  earnings = precision.earnings(current.earnings, analysis.curve_around_pay()).for_people()
+fn current_paragraph(current: Current, curve: Curve, precision: Precision) -> Text {
+  end = curve.span.end
+  earnings = precision.earnings(current.earnings, curve).for_people()
   income = figure(current.income, precision)
   var text = "  Now earning {earnings}, with a total income of {income}\n"
   for span in current.worse_off { text.add("    Worse off than now: {precision.span(span)}\n") }
@@ -54,16 +54,15 @@ fn current_paragraph(current: Current, analysis: Analysis, precision: Precision)
   }
 }
 
-fn offer_paragraph(offer: Offer, analysis: Analysis, precision: Precision) -> Text {
-  around = analysis.curve_around_pay()
-  var text = "  Offer of {precision.earnings(offer.earnings, around).for_people()}\n"
+fn offer_paragraph(offer: Offer, curve: Curve, precision: Precision) -> Text {
+  var text = "  Offer of {precision.earnings(offer.earnings, curve).for_people()}\n"
   text.add(income_line(offer.income, precision))
   text.add(effect_lines(offer.responsible, offer.offsetting, precision))
   if offer.income.gain().sign() < 0 {
-    text.add(recovery_line(offer.recovery, offer.income.before, analysis.curve, precision))
+    text.add(recovery_line(offer.recovery, offer.income.before, curve, precision))
   }
 
-  if offer.best is some(best) { text.add(best_line(best, around, precision)) }
+  if offer.best is some(best) { text.add(best_line(best, curve, precision)) }
   text
 }
 

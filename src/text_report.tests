@@ -1,25 +1,37 @@
 // These read the report in cents as a person would, and hold it to the exact one and to the rules.
 import ./bands { Bands, in_quarters, quarters, quarters_per_cent, whole_cents }
-import ./helpers { analysis_of, number }
+import ./helpers { Inputs, inputs_of, number }
 import ./model { Sample }
+import ./overhang { find_overhang }
 import ./pay { Pay }
 
 const caveat = ", but not at the next whole cent."
 
-type Hundredths = Int where 0 <= it <= 100
+// An analysis, and the lines of its report without `--cents` and with it.
+data Report { analysis: Analysis, exact: List<Text>, cents: List<Text> }
 
-// The present earnings and the offer are those parts of the way through the sample's range.
-fn with_pay(sample: Sample, parts: (Hundredths, Hundredths)) -> Analysis {
-  first = number(sample.first_text())
-  length = number(sample.last_text()).minus(first)
-  analysis_of(sample, Pay {
-    current: first.plus(length.times(number("{min(parts.0, parts.1)}%"))),
-    offer: first.plus(length.times(number("{max(parts.0, parts.1)}%"))),
-  })
+fn report_on(inputs: Inputs) -> Report {
+  analysis = inputs.analysis()
+  in_cents = Precision.cents(find_overhang(analysis, inputs.rulebook(), inputs.household()))
+  Report { exact: lines_of(analysis, :exact), cents: lines_of(analysis, in_cents), analysis }
 }
 
 fn lines_of(analysis: Analysis, precision: Precision) -> List<Text> {
   text_report(analysis, false, precision).lines().map(line => copy line.trim())
+}
+
+type Hundredths = Int where 0 <= it <= 100
+
+// The present earnings and the offer are those parts of the way through the sample's range.
+fn with_pay(sample: Sample, parts: (Hundredths, Hundredths)) -> Report {
+  first = number(sample.first_text())
+  length = number(sample.last_text()).minus(first)
+  pay = Pay {
+    current: first.plus(length.times(number("{min(parts.0, parts.1)}%"))),
+    offer: first.plus(length.times(number("{max(parts.0, parts.1)}%"))),
+  }
+
+  report_on(inputs_of(sample, pay))
 }
 
 data Reading { figures: List<Fraction>, words: List<Text> }
@@ -77,11 +89,10 @@ test "in cents, the lines are the same, and no figure is a cent away from the ex
   sample: Sample,
   parts: (Hundredths, Hundredths),
 ) {
-  analysis = with_pay(sample, parts)
-  (exact_lines, lines) = (lines_of(analysis, :exact), lines_of(analysis, :cents))
-  expect lines.size == exact_lines.size
-  for row, line in lines {
-    (exact, shown) = (read_line(exact_lines[row]), read_line(line))
+  report = with_pay(sample, parts)
+  expect report.cents.size == report.exact.size
+  for row, line in report.cents {
+    (exact, shown) = (read_line(report.exact[row]), read_line(line))
     expect shown.words == exact.words and shown.figures.size == exact.figures.size
     for at, value in shown.figures {
       error = distance(value, exact.figures[at])
@@ -108,7 +119,8 @@ fn cents_near_edges(analysis: Analysis) -> List<Fraction> {
   var spans = analysis.curve.segments.map(segment => segment.span) + analysis.worse_off
   if analysis.current is some(current) { spans.extend(current.worse_off) }
   spans
-    .flat_map(span => [Precision.cents.amount(span.start.at), Precision.cents.amount(span.end.at)])
+    .flat_map(span => [span.start.at, span.end.at])
+    .map(earnings => Precision.cents(none).amount(earnings))
     .flat_map(cent => [cent.minus(number("0.01")), cent, cent.plus(number("0.01"))])
     .filter(cent => analysis.curve.span.includes(cent))
 }
@@ -117,16 +129,15 @@ test "in cents, a whole cent is shown as worse off exactly when it is" (
   sample: Sample,
   parts: (Hundredths, Hundredths),
 ) {
-  analysis = with_pay(sample, parts)
-  now = sample.apply(analysis.current?.earnings else panic("it was asked for"))
-  lines = lines_of(analysis, :cents)
-  than_lower = lines.filter(line => line.starts_with("Worse off than on lower"))
-  than_now = lines.filter(line => line.starts_with("Worse off than now"))
-  for cent in cents_near_edges(analysis) {
+  report = with_pay(sample, parts)
+  now = sample.apply(report.analysis.current?.earnings else panic("it was asked for"))
+  than_lower = report.cents.filter(line => line.starts_with("Worse off than on lower"))
+  than_now = report.cents.filter(line => line.starts_with("Worse off than now"))
+  for cent in cents_near_edges(report.analysis) {
     loses = cent.compare(now.earnings) > 0 and sample.apply(cent).income.compare(now.income) < 0
     expect than_now.any(line => range_has(line, cent)) == loses
     expect than_lower.any(line => range_has(line, cent))
-      == analysis.worse_off.any(span => span.includes(cent))
+      == report.analysis.worse_off.any(span => span.includes(cent))
   }
 }
 
@@ -152,9 +163,9 @@ test "in cents, the rules give the income back at a recovery, and not a cent soo
   sample: Sample,
   parts: (Hundredths, Hundredths),
 ) {
-  analysis = with_pay(sample, parts)
-  falls = recovering_falls(analysis)
-  lines = lines_of(analysis, :cents).filter(line => line.starts_with("Income recovers"))
+  report = with_pay(sample, parts)
+  falls = recovering_falls(report.analysis)
+  lines = report.cents.filter(line => line.starts_with("Income recovers"))
   expect lines.size == falls.size
   for at, fall in falls {
     shown = read_line(lines[at]).figures[0]
@@ -184,7 +195,7 @@ fn cent_for(bands: Bands, place: Int) -> Int? {
 
 test "in cents, pay is never across a jump from where it really is" (bands: Bands) {
   for pay in bands.first()..=bands.last() {
-    lines = lines_of(bands.inputs(pay, pay).analysis(), :cents)
+    lines = report_on(bands.inputs(pay, pay)).cents
     for words in ["Now earning", "Offer of"] {
       expect read_line(line_starting(lines, words)).figures[0]
         == quarters(cent_for(bands, pay) else pay)
@@ -211,11 +222,11 @@ fn figure_for(bands: Bands, best: Peak) -> Int? {
 }
 
 // Raises from the start of the range to each place in it, and from there to the end.
-fn raises(bands: Bands) -> List<Analysis> {
+fn raises(bands: Bands) -> List<Report> {
   (first, last) = (bands.first(), bands.last())
-  var found = List<Analysis>()
+  var found = List<Report>()
   for pay in first + 1..last {
-    found.extend([bands.inputs(first, pay).analysis(), bands.inputs(pay, last).analysis()])
+    found.extend([report_on(bands.inputs(first, pay)), report_on(bands.inputs(pay, last))])
   }
 
   found
@@ -225,14 +236,14 @@ test "in cents, the best is within the raise, and not across a jump unless it sa
   bands: Bands,
 ) {
   set_time_limit(120s)
-  for analysis in raises(bands) {
-    best = analysis.offer?.best else continue
-    lines = lines_of(analysis, :cents)
+  for report in raises(bands) {
+    best = report.analysis.offer?.best else continue
+    lines = report.cents
     line = line_starting(lines, "Best")
     (shown, place) = (read_line(line).figures[1], figure_for(bands, best))
     expect shown == (place.map(quarters) else best.earnings)
     expect line.ends_with(caveat) == (place is none)
-    expect not line_starting(lines_of(analysis, :exact), "Best").ends_with(caveat)
+    expect not line_starting(report.exact, "Best").ends_with(caveat)
 
     // What someone would ask to be paid, having read that line.
     asked = match best.side {
@@ -258,9 +269,9 @@ test "in cents, the first whole cent that meets a recovery is enough, unless it 
   bands: Bands,
 ) {
   set_time_limit(120s)
-  for analysis in raises(bands) {
-    lines = lines_of(analysis, :cents).filter(line => line.starts_with("Income recovers"))
-    for at, fall in recovering_falls(analysis) {
+  for report in raises(bands) {
+    lines = report.cents.filter(line => line.starts_with("Income recovers"))
+    for at, fall in recovering_falls(report.analysis) {
       first = first_cent_meeting(lines[at], bands)
       is_short = first is some(cent) and bands.income(cent).compare(fall.income_before) < 0
       expect lines[at].ends_with(caveat) == is_short
@@ -273,7 +284,7 @@ test "in cents, the first whole cent that meets a recovery is enough, unless it 
       }
     }
 
-    expect not lines_of(analysis, :exact).any(line => line.ends_with(caveat))
+    expect not report.exact.any(line => line.ends_with(caveat))
   }
 }
 
@@ -281,13 +292,13 @@ test "in cents, some raises are as safe as it says, and no whole cent among them
   bands: Bands,
 ) {
   for pay in bands.first()..bands.last() {
-    analysis = bands.inputs(pay, pay).analysis()
-    line = lines_of(analysis, :cents).first_where(it => it.starts_with("Every")) else continue
+    report = report_on(bands.inputs(pay, pay))
+    line = report.cents.first_where(it => it.starts_with("Every")) else continue
     [end, start] = read_line(line).figures else panic("it has two figures")
     expect end.compare(start) >= Int(line.contains("go above"))
 
     first = first_cent_meeting(line, bands) else {
-      expect lines_of(analysis, :exact).has(line)
+      expect report.exact.has(line)
       continue
     }
 

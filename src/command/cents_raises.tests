@@ -1,5 +1,6 @@
 // How `--cents` shows the present earnings, the offer, the safe raises and the best.
-import ./run { ada, raises, report, same_for }
+import /src/crossings { Crossings }
+import ./run { ada, aid_cliff, raises, report, same_for }
 
 test "`--cents` covers the present earnings and the offer" {
   rules = """
@@ -93,6 +94,12 @@ test "in cents, pay is at the nearest cent, unless income jumps on the way, even
   range = "--from {each("0", pay)} --to {each("200", pay)}"
   output = report(rules, homes, "{range} --current now --offer now --cents")
   expect output.contains("Now earning {shown}, ") and output.contains("Offer of {shown}\n")
+}
+
+test "the rules are only applied outside the range for a text report in cents" {
+  (options, passes) = each(("", 1), ("--json --cents", 1), ("--cents", 2))
+  _ = report(aid_cliff, "household,now\nA,999.996\n", "--to 999.996 --current now {options}")
+  expect Crossings.of_choices.calls.size == passes
 }
 
 // The safe raises, and a loss at the end of the range.

@@ -17,11 +17,10 @@ pub spec fn Drop.is_in(self, curve: Curve) -> Bool {
   if @segment >= curve.segments.size { return false }
 
   segment = curve.segments[@segment]
-  start = segment.span.start.at.value()
+  (start, end) = (segment.span.start.at.value(), segment.span.end.at.value())
   match @shape {
-    :cliff => @segment > 0
-      and segment.income.value(start).is_below(curve.segments[@segment - 1].income.value(start))
-    :slope => segment.income.falls() and start.is_below(segment.span.end.at.value())
+    :cliff => curve.jump(@segment) < 0
+    :slope => segment.income.falls() and start.is_below(end)
   }
 }
 
@@ -43,10 +42,7 @@ pub fn find_drops(curve: Curve) -> List<Drop> {
     invariant every drop: Drop { drops.has(drop) == (drop.segment < at and drop.is_in(curve)) }
     invariant every drop in drops { drop.segment < at }
 
-    if at > 0
-        and segment.income.order_at(curve.segments[at - 1].income, segment.span.start.at) < 0 {
-      drops.push(Drop { shape: :cliff, segment: at })
-    }
+    if at > 0 and curve.jump_into(at) < 0 { drops.push(Drop { shape: :cliff, segment: at }) }
 
     if segment.income.is_falling() and not segment.span.is_point() {
       drops.push(Drop { shape: :slope, segment: at })
@@ -83,7 +79,6 @@ spec fn has_no_drop(curve: Curve, first: Size, last: Size) -> Bool {
 // The edge past which the household first has less than it had before the drop.
 pub fn Drop.start(self, curve: Curve) -> Edge {
   claim result == @edge(curve)
-  claim every earnings: Ratio { result.is_passed_by(earnings) == @starts_by(curve, earnings) }
 
   start = curve.segments[@segment].span.start
   match @shape {
@@ -94,9 +89,9 @@ pub fn Drop.start(self, curve: Curve) -> Edge {
 
 pub proof fn drops_start_in_order(curve: Curve, earlier: Drop, later: Drop, earnings: Ratio) {
   require earlier.is_in(curve), later.is_in(curve), earlier.rank() < later.rank()
-  claim if later.starts_by(curve, earnings) { earlier.starts_by(curve, earnings) }
+  claim if later.edge(curve).is_passed_by(earnings) { earlier.edge(curve).is_passed_by(earnings) }
 
-  if earlier.segment < later.segment and later.starts_by(curve, earnings) {
+  if earlier.segment < later.segment and later.edge(curve).is_passed_by(earnings) {
     curve.is_in_order(earlier.segment, later.segment, earnings)
     span = curve.segments[earlier.segment].span
     edges_are_passed_in_order(span.start, span.end, earnings)
@@ -110,12 +105,6 @@ pub spec fn Drop.edge(self, curve: Curve) -> Edge {
   } else {
     Edge { side: :above, at: segment.span.start.at }
   }
-}
-
-pub spec fn Drop.starts_by(self, curve: Curve, earnings: Ratio) -> Bool {
-  segment = curve.segments.get(@segment) else return false
-  start = segment.span.start
-  if @shape == :cliff { start.is_passed_by(earnings) } else { start.at.value().is_below(earnings) }
 }
 
 // Some amount just before the drop and just after it. At an exclusive edge, that's the amount which

@@ -94,7 +94,7 @@ spec fn is_worse_off_until(curve: Curve, drop: Drop, end: Edge?) -> Bool {
   every segment in curve.segments {
     every earnings: Ratio {
       if segment.span.has(earnings)
-          and drop.starts_by(curve, earnings)
+          and drop.edge(curve).is_passed_by(earnings)
           and is_short_of_edge(earnings, end) {
         segment.income.value(earnings).is_below(drop.income_before(curve))
       }
@@ -104,7 +104,7 @@ spec fn is_worse_off_until(curve: Curve, drop: Drop, end: Edge?) -> Bool {
 
 spec fn is_past_drop(curve: Curve, drop: Drop, edge: Edge) -> Bool {
   every earnings: Ratio {
-    if edge.is_passed_by(earnings) { drop.starts_by(curve, earnings) }
+    if edge.is_passed_by(earnings) { drop.edge(curve).is_passed_by(earnings) }
   }
 }
 

@@ -39,7 +39,7 @@ proof fn never_falls(curve: Curve, first: Size, low: Ratio, last: Size, high: Ra
 
 // The income before a drop may only be a limit, but real earnings come as close to it as we like.
 pub proof fn Drop.had_more(self, curve: Curve, x: Ratio, income: Ratio) {
-  require @is_in(curve), @starts_by(curve, x), income.is_below(@income_before(curve))
+  require @is_in(curve), @edge(curve).is_passed_by(x), income.is_below(@income_before(curve))
   claim curve.gives_more_below(x, income)
 
   own = curve.segments[@segment]

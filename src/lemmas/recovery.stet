@@ -23,7 +23,7 @@ spec fn is_searched(curve: Curve, drop: Drop, last: Size, end: Edge?) -> Bool {
 
 proof fn is_short_at(curve: Curve, drop: Drop, last: Size, end: Edge?, at: Size, x: Ratio) {
   require is_searched(curve, drop, last, end), at < curve.segments.size
-  require curve.segments[at].span.has(x), drop.starts_by(curve, x), is_short_of_edge(x, end)
+  require curve.segments[at].span.has(x), drop.edge(curve).is_passed_by(x), is_short_of_edge(x, end)
   claim curve.segments[at].income.value(x).is_below(drop.income_before(curve))
 
   own = curve.segments[drop.segment]
@@ -46,7 +46,7 @@ proof fn shortfalls_join(curve: Curve, drop: Drop, last: Size, end: Edge?) {
 
   prove every at, segment in curve.segments {
     every x: Ratio {
-      if segment.span.has(x) and drop.starts_by(curve, x) and is_short_of_edge(x, end) {
+      if segment.span.has(x) and drop.edge(curve).is_passed_by(x) and is_short_of_edge(x, end) {
         segment.income.value(x).is_below(drop.income_before(curve))
       }
     }
@@ -61,7 +61,7 @@ proof fn recovery_is_past_drop(curve: Curve, drop: Drop, at: Size, edge: Edge) {
   claim is_past_drop(curve, drop, edge)
 
   prove every x: Ratio {
-    if edge.is_passed_by(x) { drop.starts_by(curve, x) }
+    if edge.is_passed_by(x) { drop.edge(curve).is_passed_by(x) }
   } by {
     prove curve.segments[at].span.start.is_passed_by(x)
     if drop.segment < at { curve.is_in_order(drop.segment, at, x) }

@@ -81,7 +81,7 @@ proof fn loss_is_warned(
     slope = Drop { shape: :slope, segment: first }
     segment.income.falls_everywhere_or_nowhere(start, low)
     prove start.is_below(until)
-    prove slope.is_in(curve) and slope.starts_by(curve, high)
+    prove slope.is_in(curve) and slope.edge(curve).is_passed_by(high)
     drop_is_warned(findings, drops, curve, slope, last, high)
   } else {
     prove income.is_below(segment.income.value(end))
@@ -103,7 +103,9 @@ proof fn drop_is_warned(
   last: Size,
   high: Ratio,
 ) {
-  require lists_drops(findings, drops, curve), drop.is_in(curve), drop.starts_by(curve, high)
+  require lists_drops(findings, drops, curve),
+    drop.is_in(curve),
+    drop.edge(curve).is_passed_by(high)
   require drop.segment <= last < curve.segments.size, curve.segments[last].span.has(high)
   require curve.segments[last].income.value(high).is_below(drop.income_before(curve))
   claim is_warned(findings, curve, high)

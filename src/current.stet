@@ -1,5 +1,5 @@
 // Which raises would leave a household with less than it has now.
-import ./crossings { Crossings, WrongCrossing }
+import ./crossings { meeting_point }
 import ./curve { Curve }
 import ./fraction { Fraction }
 import ./line { Line }
@@ -176,17 +176,7 @@ fn part_below(income: Line, span: Span, level: Fraction) -> Span? {
     return if order < 0 { span } else { none }
   }
 
-  point = Crossings.of_level(income.slope(), income.intercept(), level)
-  if income.order_at(target, point) != 0 { fail WrongCrossing {} }
-  prove every x: Ratio {
-    income.value(x).is_below(level.value())
-      == if income.falls() { point.value().is_below(x) } else { x.is_below(point.value()) }
-  } by {
-    (start, end) = (span.start.at.value(), span.end.at.value())
-    elsewhere = if income.value(start).equals(level.value()) { end } else { start }
-    income.crosses_once(level.value(), point.value(), elsewhere, x)
-  }
-
+  point = meeting_point(income, level)
   if income.is_falling() {
     span.overlap(Span { start: Edge.above(point), end: span.end })
   } else {

@@ -1,3 +1,4 @@
+import ./crossings { Crossings, WrongCrossing }
 import ./helpers { curve_for, number }
 
 // The ranges that are worse than now, and then the edge from which raises are safe.

@@ -1,7 +1,7 @@
 // An amount that's a straight-line function of earnings.
 import big { Integer }
 import ./fraction { Fraction, without_factor }
-import ./ratio { Ratio, equality_chains, equals_are_interchangeable }
+import ./ratio { Ratio, equals_are_interchangeable }
 import ./span { Span }
 
 part lemmas/line
@@ -96,14 +96,15 @@ pub proof fn Line.falls_everywhere_or_nowhere(self, low: Ratio, high: Ratio) {
     == @rise.value() * distance * @scale.value()
 }
 
-// A line that meets a level, and isn't always on it, is below it on just one side of that point.
-pub proof fn Line.crosses_once(self, level: Ratio, point: Ratio, elsewhere: Ratio, x: Ratio) {
-  require @value(point).equals(level), not @value(elsewhere).equals(level)
-  claim @value(x).is_below(level) == if @falls() { point.is_below(x) } else { x.is_below(point) }
-
-  equals_are_interchangeable(@value(x), @value(x), @value(point), level)
-  equality_chains(@value(elsewhere), @value(point), level)
-  order_follows_rise(self, x, point)
+// A sloping line that meets a level is below it on just one side of that point.
+pub proof fn Line.crosses_once(self, level: Ratio, point: Ratio) {
+  require @value(point).equals(level), not @is_level()
+  claim every x: Ratio {
+    @value(x).is_below(level) == if @falls() { point.is_below(x) } else { x.is_below(point) }
+  } by {
+    equals_are_interchangeable(@value(x), @value(x), @value(point), level)
+    order_follows_rise(self, x, point)
+  }
 }
 
 // Some earnings between `from` and `toward`, so close to `from` that the line is still above the
@@ -170,9 +171,12 @@ pub fn Line.order_over(self, other: Line, span: Span) -> Int? {
     }
   }
 
-  claim if result is none {
+  // It's the order at an end, if the other end has the same, or is a meeting that's left out.
+  claim {
     (start, end) = (span.start.at.value(), span.end.at.value())
-    @value(start).order(other.value(start)) != @value(end).order(other.value(end))
+    (first, last) = (@value(start).order(other.value(start)), @value(end).order(other.value(end)))
+    (if first == last or (last == 0 and span.end.side == :below) { result == first })
+      and if first == 0 and last != 0 and span.start.side == :above { result == last }
   }
 
   at_start = @order_at(other, span.start.at)

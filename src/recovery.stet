@@ -1,5 +1,5 @@
 // The earnings that a household needs to get back the income it had before a drop.
-import ./crossings { Crossings, WrongCrossing }
+import ./crossings { meeting_point }
 import ./curve { Curve, Segment }
 import ./drops { Drop, touches }
 import ./fraction { Fraction }
@@ -135,12 +135,7 @@ fn first_reaching(segment: Segment, level: Fraction, exact: ProofOnly<Ratio>) ->
   if income.order_over(target, span) == -1 { return none }
   if income.order_at(target, span.start.at) >= 0 { return span.start }
 
-  point = Crossings.of_level(income.slope(), income.intercept(), level)
-  edge = Edge.below(point)
-  is_right = span.start.is_before(edge)
-    and edge.is_before(span.end)
-    and income.order_at(target, point) == 0
-    and income.order_over(target, Span { start: span.start, end: edge }) == -1
-  if not is_right { fail WrongCrossing {} }
-  edge
+  point = meeting_point(income, level)
+  proof level_is_met_inside(segment, exact, point)
+  Edge.below(point)
 }

@@ -1,3 +1,4 @@
+import ./crossings { Crossings, WrongCrossing }
 import ./drops { find_drops }
 import ./helpers { curve_for, number }
 

@@ -6,6 +6,26 @@ spec fn is_short_until(segment: Segment, level: Ratio, end: Edge?) -> Bool {
   }
 }
 
+// Income that starts out short, and isn't short all through the segment, rises to the level in it.
+proof fn level_is_met_inside(segment: Segment, level: Ratio, point: Fraction) {
+  require segment.span.start.precedes(segment.span.end)
+  require not segment.income.is_level(), segment.income.value(point.value()).equals(level)
+  require segment.income.value(segment.span.start.at.value()).is_below(level)
+  require segment.income.value(segment.span.end.at.value()).order(level)
+    >= Int(segment.span.end.side == :below)
+  claim is_short_until(segment, level, Edge { side: :below, at: point })
+  claim has_reached(segment, level, Edge { side: :below, at: point })
+
+  (income, span) = (segment.income, segment.span)
+  (start, end, meeting) = (span.start.at.value(), span.end.at.value(), point.value())
+  income.falls_everywhere_or_nowhere(start, end)
+  income.crosses_once(level, meeting)
+  prove start.is_below(meeting) and not end.is_below(meeting)
+  prove if end.equals(meeting) { income.value(end).equals(income.value(meeting)) }
+  equality_chains(income.value(end), income.value(meeting), level)
+  prove span.has(meeting)
+}
+
 // Whether the search stopped rightly at segment `last`, which is past the end if it found nothing.
 spec fn is_searched(curve: Curve, drop: Drop, last: Size, end: Edge?) -> Bool {
   level = drop.income_before(curve)

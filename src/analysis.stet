@@ -16,7 +16,7 @@ import ./recovery {
   find_recovery, has_reached, is_recovery, reached_edge_is_inside, shortfall_is_real,
 }
 import ./rulebook { Rule, Rulebook }
-import ./span { Edge, Span, are_apart, merged, starts_first }
+import ./span { Edge, Span, are_merged, merged, starts_first }
 import ./translation { translate }
 
 part lemmas/analysis, lemmas/worse_off
@@ -181,7 +181,7 @@ spec fn lists_drops(findings: [Finding], drops: [Drop], curve: Curve) -> Bool {
 
 // Whether the spans have just those earnings at which lower earnings would give more income.
 spec fn warns_exactly(spans: [Span], curve: Curve) -> Bool {
-  are_apart(spans) and every earnings: Ratio {
+  are_merged(spans, :kept_apart) and every earnings: Ratio {
     spans.any(span => span.has(earnings)) == curve.is_worse_off_at(earnings)
   }
 }
@@ -262,7 +262,7 @@ fn worse_off(findings: [Finding], drops: ProofOnly<List<Drop>>, curve: Curve) ->
     shortfalls_are_in_order(findings, drops, curve, earlier, later)
   }
 
-  spans = merged(shortfalls)
+  spans = merged(shortfalls, :kept_apart)
   prove every x: Ratio { spans.any(span => span.has(x)) == curve.is_worse_off_at(x) } by {
     shortfalls_are_exact(findings, drops, curve, x)
   }

@@ -4,7 +4,10 @@ import ./curve { Curve }
 import ./fraction { Fraction }
 import ./line { Line }
 import ./ratio { Ratio, equals_are_interchangeable }
-import ./span { Edge, Span, add_joined, edge_order_chains, edges_are_passed_in_order, have_gaps }
+import ./span {
+  Edge, Span, are_in_start_order, are_merged, edge_order_chains, edges_are_passed_in_order, merged,
+  starts_first,
+}
 
 part lemmas/current
 
@@ -30,7 +33,7 @@ pub spec fn Current.is_right_on(self, curve: Curve) -> Bool {
 // Whether the ranges have just the raises that lose, and are joined where they touch.
 spec fn Current.lists_losses(self, curve: Curve) -> Bool {
   opaque
-  have_gaps(@worse_off)
+  are_merged(@worse_off, :joined)
     and (every span in @worse_off { not curve.span.end.precedes(span.end) })
     and every x: Ratio { @worse_off.any(span => span.has(x)) == @loses_at(x, curve) }
 }
@@ -111,7 +114,7 @@ pub fn Current.recovery_from(self, earnings: Fraction, curve: Curve) -> Edge? {
 // The earnings in `stretch` at which income is below `level`.
 fn ranges_below(curve: Curve, stretch: Span, level: Fraction) -> List<Span> {
   claim if succeeds {
-    have_gaps(result) and every span in result { not curve.span.end.precedes(span.end) }
+    are_merged(result, :joined) and every span in result { not curve.span.end.precedes(span.end) }
   }
 
   claim if succeeds {
@@ -120,41 +123,30 @@ fn ranges_below(curve: Curve, stretch: Span, level: Fraction) -> List<Span> {
     }
   }
 
-  var ranges = List<Span>()
+  var parts = List<Span>()
   for at, segment in curve.segments {
-    // The ranges so far end before this segment, and have just the earnings so far that fall short.
-    invariant every it in ranges {
-      at > 0 and not curve.segments[at - 1].span.end.precedes(it.end)
+    // The parts so far are in order, and have just the earnings so far that fall short.
+    invariant are_in_start_order(parts)
+    invariant every it in parts {
+      any done in 0..at { it.is_part_of(curve.segments[done].span) }
     }
 
     invariant every x: Ratio {
-      ranges.any(it => it.has(x))
+      parts.any(it => it.has(x))
         == (stretch.has(x) and any done in 0..at {
           curve.segments[done].span.has(x)
             and curve.segments[done].income.value(x).is_below(level.value())
         })
     }
 
-    prove every it in ranges { not segment.span.start.precedes(it.end) }
-    prove every it in ranges { not segment.span.end.precedes(it.end) } by {
-      edge_order_chains(it.end, segment.span.start, segment.span.end)
-    }
-
     span = segment.span.overlap(stretch) else continue
     short = part_below(segment.income, span, level) else continue
-    proof edge_order_chains(segment.span.start, span.start, short.start)
-    proof edge_order_chains(short.end, span.end, segment.span.end)
-    prove every it in ranges { not short.start.precedes(it.end) } by {
-      edge_order_chains(it.end, segment.span.start, short.start)
-    }
-
-    add_joined(edit ranges, short)
-    prove every it in ranges { not segment.span.end.precedes(it.end) } by {
-      edge_order_chains(it.end, short.end, segment.span.end)
-    }
+    proof part_comes_next(curve, at, parts, span, short)
+    parts.push(short)
   }
 
-  ranges
+  proof parts_end_in_range(curve, parts)
+  merged(parts, :joined)
 }
 
 fn part_below(income: Line, span: Span, level: Fraction) -> Span? {

@@ -2,10 +2,12 @@
 import ./fraction { Fraction }
 import ./ratio { Ratio }
 
+part lemmas/span
+
 pub type Side = below | above
 
 // A place between earnings, just below or just above a number. No earnings are on an edge, so two
-// spans that share one have no gap and no overlap.
+// spans that share one neither overlap nor leave anything out.
 pub data Edge { side: Side, at: Fraction }
 
 pub fn Edge.below(take at: Fraction) -> Edge { Edge { side: :below, at } }
@@ -99,52 +101,17 @@ pub fn Span.overlap(self, other: Span) -> Span? {
   if start.is_before(end) { Span { start, end } } else { none }
 }
 
-// Adds a span that comes after all the others, and joins it to the last if the two touch.
-pub fn add_joined(edit spans: List<Span>, span: Span) {
-  proved require have_gaps(spans) and span.start.precedes(span.end)
-  proved require every it in spans { not span.start.precedes(it.end) }
-  claim have_gaps(spans) and every it in spans { not span.end.precedes(it.end) }
-  claim every x: Ratio {
-    spans.any(it => it.has(x)) == ((old spans).any(it => it.has(x)) or span.has(x))
+// What becomes of two spans that touch, which means that one starts just where the other ends.
+pub type Touching = joined | kept_apart
+
+// Joins the spans that overlap, and those that touch if it's asked to.
+pub fn merged(spans: [Span], touching: Touching) -> List<Span> {
+  proved require are_in_start_order(spans)
+  claim are_merged(result, touching)
+  claim every it in result {
+    any span in spans { it.end == span.end }
   }
 
-  prove every it in spans { not span.end.precedes(it.end) }
-
-  prove every it in spans {
-    if spans[spans.size - 1].end.precedes(span.start) { it.end.precedes(span.start) }
-  } by {
-    last = spans[spans.size - 1]
-    edge_order_chains(it.end, last.start, last.end)
-  }
-
-  if edit spans.last() is some(last) and not last.end.is_before(span.start) {
-    proof touching_spans_join(last, span)
-    last.end = span.end
-  } else {
-    spans.push(span)
-  }
-}
-
-proof fn touching_spans_join(a: Span, b: Span) {
-  require a.start.precedes(a.end), b.start.precedes(b.end)
-  require not a.end.precedes(b.start), not b.start.precedes(a.end)
-  claim a.start.precedes(b.end)
-  claim every x: Ratio {
-    Span { start: a.start, end: b.end }.has(x) == (a.has(x) or b.has(x))
-  } by {
-    edges_are_passed_in_order(a.start, a.end, x)
-    edges_are_passed_in_order(a.end, b.start, x)
-    edges_are_passed_in_order(b.start, b.end, x)
-  }
-}
-
-// Joins the spans that overlap. Two that only meet at an edge stay apart.
-pub fn merged(spans: [Span]) -> List<Span> {
-  proved require every later, span in spans {
-    every earlier in 0..later { starts_first(spans[earlier], span) }
-  }
-
-  claim are_apart(result)
   claim every x: Ratio {
     result.any(span => span.has(x)) == spans.any(span => span.has(x))
   }
@@ -160,43 +127,44 @@ pub fn merged(spans: [Span]) -> List<Span> {
       every i in at..spans.size { starts_first(it, spans[i]) }
     }
 
-    add_span(edit done, span)
+    invariant every it in done {
+      any i in 0..at { it.end == spans[i].end }
+    }
+
+    merge_into(edit done, span, touching)
   }
 
   done
 }
 
-fn add_span(edit spans: List<Span>, span: Span) {
-  proved require are_apart(spans) and every it in spans { starts_first(it, span) }
-  claim are_apart(spans)
+fn merge_into(edit spans: List<Span>, span: Span, touching: Touching) {
+  proved require are_merged(spans, touching) and every it in spans { starts_first(it, span) }
+  claim are_merged(spans, touching)
   claim every x: Ratio {
     spans.any(it => it.has(x)) == ((old spans).any(it => it.has(x)) or span.has(x))
   }
 
   claim every it in spans {
-    it.start == span.start or any was in old spans { it.start == was.start }
+    (it.start == span.start or any was in old spans { it.start == was.start })
+      and (it.end == span.end or any was in old spans { it.end == was.end })
   }
 
   if not span.start.is_before(span.end) { return }
-  if edit spans.last() is some(last) and span.start.is_before(last.end) {
-    prove every x: Ratio {
-      if last.end.is_passed_by(x) { span.start.is_passed_by(x) }
-    }
-
-    prove every x: Ratio {
-      if last.end.precedes(span.end) {
-        if span.end.is_passed_by(x) { last.end.is_passed_by(x) }
-      } else {
-        if last.end.is_passed_by(x) { span.end.is_passed_by(x) }
-      }
-    } by {
-      edges_are_passed_in_order(last.end, span.end, x)
-    }
-
-    proof edge_order_chains(last.start, last.end, span.end)
+  proof last_span_decides(spans, span, touching)
+  if edit spans.last() is some(last) and touching.joins(last, span) {
+    proof spans_join(last, span)
     if last.end.is_before(span.end) { last.end = span.end }
   } else {
     spans.push(span)
+  }
+}
+
+fn Touching.joins(self, first: Span, second: Span) -> Bool {
+  claim result == not stays_before(first, second, self)
+
+  match self {
+    :joined => not first.end.is_before(second.start)
+    :kept_apart => second.start.is_before(first.end)
   }
 }
 
@@ -206,18 +174,23 @@ pub spec fn starts_first(a: Span, b: Span) -> Bool {
   }
 }
 
-// Whether the spans are in order, none is empty, and no two overlap.
-pub spec fn are_apart(spans: [Span]) -> Bool {
-  (every span in spans { span.start.precedes(span.end) })
-    and every at in 1..spans.size { not spans[at].start.precedes(spans[at - 1].end) }
+pub spec fn are_in_start_order(spans: [Span]) -> Bool {
+  every later, span in spans {
+    every earlier in 0..later { starts_first(spans[earlier], span) }
+  }
 }
 
-// Whether the spans are in order, none is empty, and no two overlap or touch.
-pub spec fn have_gaps(spans: [Span]) -> Bool {
+// Whether the spans are in order, none is empty, and no two are left to join.
+pub spec fn are_merged(spans: [Span], touching: Touching) -> Bool {
   every later, span in spans {
     span.start.precedes(span.end)
-      and every earlier in 0..later { spans[earlier].end.precedes(span.start) }
+      and every earlier in 0..later { stays_before(spans[earlier], span, touching) }
   }
+}
+
+// Whether `a` ends before `b` starts, or just there if spans that touch are kept apart.
+spec fn stays_before(a: Span, b: Span, touching: Touching) -> Bool {
+  if touching == :joined { a.end.precedes(b.start) } else { not b.start.precedes(a.end) }
 }
 
 pub Span is Shown {

@@ -14,7 +14,7 @@ test "edges are in order of their numbers, and then of their sides" {
   expect edges[i].is_before(edges[j]) == (i < j)
 }
 
-test "spans that overlap are joined, and those that only meet aren't" {
+test "spans that overlap are joined, and those that only touch are if that's asked for" {
   spans = [
     Span.through(number("1"), number("5")),
     Span.through(number("2"), number("3")),
@@ -22,7 +22,9 @@ test "spans that overlap are joined, and those that only meet aren't" {
     Span.through(number("6"), number("7")),
     Span.between(number("8"), number("8")),
   ]
-  expect merged(spans).map(span => "{span}") == ["1 <= earnings < 6", "6 <= earnings <= 7"]
+  expect merged(spans, :kept_apart).map(span => "{span}")
+    == ["1 <= earnings < 6", "6 <= earnings <= 7"]
+  expect merged(spans, :joined).map(span => "{span}") == ["1 <= earnings <= 7"]
 }
 
 test "two spans overlap where both have earnings, even at one point" {

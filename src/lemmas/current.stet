@@ -1,5 +1,53 @@
 part of current
 
+// A part of one segment starts after the parts of those before it.
+proof fn part_comes_next(curve: Curve, at: Size, parts: [Span], span: Span, short: Span) {
+  require at < curve.segments.size, span.is_part_of(curve.segments[at].span), short.is_part_of(span)
+  require every it in parts {
+    any done in 0..at { it.is_part_of(curve.segments[done].span) }
+  }
+
+  claim short.is_part_of(curve.segments[at].span)
+  claim every it in parts { starts_first(it, short) }
+
+  segment = curve.segments[at]
+  edge_order_chains(segment.span.start, span.start, short.start)
+  edge_order_chains(short.end, span.end, segment.span.end)
+  prove every it in parts {
+    every done in 0..at {
+      every x: Ratio {
+        if it.is_part_of(curve.segments[done].span) and short.start.is_passed_by(x) {
+          it.start.is_passed_by(x)
+        }
+      }
+    }
+  } by {
+    edges_are_passed_in_order(short.start, segment.span.start, x)
+    curve.is_in_order(done, at, x)
+    edges_are_passed_in_order(curve.segments[done].span.end, it.end, x)
+    edges_are_passed_in_order(it.start, it.end, x)
+  }
+}
+
+proof fn parts_end_in_range(curve: Curve, parts: [Span]) {
+  require every it in parts {
+    any at in 0..curve.segments.size { it.is_part_of(curve.segments[at].span) }
+  }
+
+  claim every it in parts { not curve.span.end.precedes(it.end) }
+
+  prove every it in parts {
+    every at, segment in curve.segments {
+      if it.is_part_of(segment.span) { not curve.span.end.precedes(it.end) }
+    }
+  } by {
+    last = curve.segments.size - 1
+    if at + 1 < last { curve.starts_in_order(at + 1, last) }
+    edge_order_chains(segment.span.end, curve.segments[last].span.start, curve.span.end)
+    edge_order_chains(it.end, segment.span.end, curve.span.end)
+  }
+}
+
 proof fn last_range_ends_losses(current: Current, curve: Curve) {
   require current.lists_losses(curve), curve.span.end.side == :above
   claim if current.worse_off.last() is some(last) and not last.end.precedes(curve.span.end) {

@@ -4,8 +4,8 @@ import ./cents { cents, is_in_cents, is_whole_cents, one_cent }
 import ./curve { Curve }
 import ./fraction { Fraction }
 import ./households { Household }
+import ./mistake { Mistake }
 import ./ratio { Ratio, equals_are_interchangeable }
-import ./rulebook { Mistake }
 import ./span { Edge, edge_order_chains }
 
 part lemmas/gaps

@@ -1,8 +1,8 @@
 // Reads the sample households from CSV. The first column names each one, and the others are facts.
 import csv
 import ./fraction { Fraction }
+import ./mistake { Mistake }
 import ./parser { is_free_name }
-import ./rulebook { Mistake }
 
 const name_column = "household"
 

@@ -11,11 +11,12 @@ import ./fraction { Fraction }
 import ./gaps { refuse_gaps }
 import ./households { Household, parse_households }
 import ./json_report { json_report }
+import ./mistake { Mistake }
 import ./overhang { find_overhang }
 import ./parser { parse_rules }
 import ./pay { NoSuchColumn, Pay, is_pay_of, read_pay }
 import ./precision { Precision }
-import ./rulebook { Mistake, Rulebook }
+import ./rulebook { Rulebook }
 import ./span { Span }
 import ./text_report { text_report }
 

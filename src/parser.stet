@@ -2,9 +2,8 @@
 import scan { Scanner }
 import ./calculation { Comparison }
 import ./fraction { Fraction }
-import ./rulebook {
-  Action, Condition, Formula, Kind, Mistake, Rule, Step, Threshold, earnings_name,
-}
+import ./mistake { Mistake }
+import ./rulebook { Action, Condition, Formula, Kind, Rule, Step, Threshold, earnings_name }
 
 const name_chars = ascii_set_where(c => c is 'a'..='z' | 'A'..='Z' | '0'..='9' | '_')
 const number_chars = ascii_set("0123456789.%")

@@ -1,7 +1,7 @@
 // What a household earns now and has been offered, as its own row gives it.
 import ./fraction { Fraction }
 import ./households { Household }
-import ./rulebook { Mistake }
+import ./mistake { Mistake }
 import ./span { Span }
 
 pub data Pay { current: Fraction, offer: Fraction? = none }

@@ -2,6 +2,7 @@
 import graph
 import ./calculation { Comparison }
 import ./fraction { Fraction }
+import ./mistake { Mistake }
 
 part lemmas/rulebook
 
@@ -69,9 +70,6 @@ spec fn Formula.names(self, name: Text) -> Bool {
   }
 }
 
-// A mistake on a line of an input file.
-pub data Mistake { line: Int, message: Text }
-
 // Rules that have distinct names, and don't depend on each other in a circle. At least one is a
 // benefit or a tax, and each adds before it withdraws or caps. A rule is known by its position in
 // `rules`, which are in the order of the file.
@@ -81,7 +79,6 @@ pub type Rulebook {
   positions: Map<Text, Size>,
   dependencies: graph.Graph,
 }
-  claim @rules.size > 0
   claim any rule in @rules { rule.kind is :benefit | :tax }
   claim @rules.all_distinct(rule => rule.name)
     and every rule in @rules { rule.name != earnings_name }

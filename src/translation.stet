@@ -3,8 +3,9 @@ import ./calculation { Calculation, Choice, Comparison, Node, holds, is_met }
 import ./fraction { Fraction }
 import ./households { Household }
 import ./meaning { Situation }
+import ./mistake { Mistake }
 import ./ratio { Ratio, equality_chains }
-import ./rulebook { Condition, Formula, Mistake, Rule, Rulebook, Step, Threshold, earnings_name }
+import ./rulebook { Condition, Formula, Rule, Rulebook, Step, Threshold, earnings_name }
 
 part lemmas/translation
 

@@ -20,7 +20,7 @@ pub fn Segment.moves(self, rule: Size) -> Bool {
 pub type Curve { pub readonly span: Span, pub readonly segments: List<Segment> }
   claim @segments.size > 0 and tiles(@segments, @span.start, @span.end)
 
-// No gaps and no overlaps: any earnings in the range are in exactly one segment, and no others are.
+// Any earnings in the range are in exactly one segment, and no others are.
 pub proof fn Curve.covers_once(self, earnings: Ratio) {
   claim @segments.count(segment => segment.span.has(earnings)) == Int(@span.has(earnings))
 

@@ -107,8 +107,8 @@ pub spec fn Drop.edge(self, curve: Curve) -> Edge {
   }
 }
 
-// Some amount just before the drop and just after it. At an exclusive edge, that's the amount which
-// it comes ever closer to.
+// Some amount just before a drop and just after it, or at the present earnings and at an offer. At
+// a drop's exclusive edge, it's the amount that's approached.
 pub data Change { before: Fraction, after: Fraction }
 
 pub fn Change.gain(self) -> Fraction {

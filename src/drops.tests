@@ -26,7 +26,7 @@ test "a loss that another rule makes up at once isn't a drop" {
   expect outline("benefit a\nadd 50 if earnings < 100\nbenefit b\nadd 50 if earnings >= 100") == []
 }
 
-test "a gap of one point between two benefits is a drop" {
+test "one point that neither of two benefits covers is a drop" {
   expect outline("benefit a\nadd 50 if earnings < 100\nbenefit b\nadd 50 if earnings > 100")
     == ["cliff below 100: 150 to 100"]
 }

@@ -158,7 +158,7 @@ fn Line.top_at(self, earnings: Fraction) -> Integer {
 pub fn Line.order_at(self, other: Line, earnings: Fraction) -> Int {
   claim result == @value(earnings.value()).order(other.value(earnings.value()))
 
-  proof order_is_sign_of_gap(self, other, earnings.value())
+  proof order_is_sign_of_difference(self, other, earnings.value())
   @top_at(earnings).mul(other.scale).compare(other.top_at(earnings).mul(@scale))
 }
 

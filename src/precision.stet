@@ -22,7 +22,7 @@ fn Precision.around_pay(self, curve: Curve) -> read Curve {
 }
 
 // Earnings that someone may aim for. If the next whole cent wouldn't give what they promise,
-// they're missed, and are shown exactly.
+// they're missed. They're then shown exactly, and their line says so.
 pub data Aim<T> { shown: T, is_missed: Bool = false }
 
 // Whether no jump in income parts the two amounts of earnings, and the curve would show one.

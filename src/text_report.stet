@@ -27,7 +27,7 @@ pub fn text_report(analysis: Analysis, shows_segments: Bool, precision: Precisio
   }
 
   if analysis.offer is some(offer) { text.add("\n{offer_paragraph(offer, curve, precision)}") }
-  for finding in analysis.findings { text.add("\n{paragraph(finding, curve, precision)}") }
+  for finding in analysis.findings { text.add("\n{drop_paragraph(finding, curve, precision)}") }
 
   if shows_segments { text.add("\n{segment_table(curve)}") }
   text
@@ -66,7 +66,7 @@ fn offer_paragraph(offer: Offer, curve: Curve, precision: Precision) -> Text {
   text
 }
 
-fn paragraph(finding: Finding, curve: Curve, precision: Precision) -> Text {
+fn drop_paragraph(finding: Finding, curve: Curve, precision: Precision) -> Text {
   var text = match finding.shape {
     :cliff => "  Cliff when earnings {passing(precision.edge(finding.start))}\n"
     :slope => {
@@ -113,7 +113,7 @@ fn recovery_line(recovery: Edge?, level: Fraction, curve: Curve, precision: Prec
   match recovery {
     some(edge) => {
       aim = precision.recovery(edge, level, curve)
-      "    Income recovers when earnings {passing(aim.shown)}{warning(aim)}.\n"
+      "    Income recovers when earnings {passing(aim.shown)}{ending_if_missed(aim)}.\n"
     }
     none => {
       last = precision.edge(curve.span.end).at
@@ -131,11 +131,11 @@ fn best_line(best: Peak, curve: Curve, precision: Precision) -> Text {
 
   income = figure(best.income, precision)
   aim = precision.peak_earnings(best, curve)
-  earnings = aim.shown.for_people()
-  "    Best up to the offer: {income}, when earnings are {side} {earnings}{warning(aim)}.\n"
+  place = "{side} {aim.shown.for_people()}"
+  "    Best up to the offer: {income}, when earnings are {place}{ending_if_missed(aim)}.\n"
 }
 
-fn warning<T>(aim: Aim<T>) -> Str {
+fn ending_if_missed<T>(aim: Aim<T>) -> Str {
   if aim.is_missed { ", but not at the next whole cent" } else { "" }
 }
 

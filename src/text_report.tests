@@ -5,7 +5,8 @@ import ./model { Sample }
 import ./overhang { find_overhang }
 import ./pay { Pay }
 
-const caveat = ", but not at the next whole cent."
+// How a line ends if its figure is missed.
+const missed_ending = ", but not at the next whole cent."
 
 // An analysis, and the lines of its report without `--cents` and with it.
 data Report { analysis: Analysis, exact: List<Text>, cents: List<Text> }
@@ -36,11 +37,11 @@ fn with_pay(sample: Sample, parts: (Hundredths, Hundredths)) -> Report {
 
 data Reading { figures: List<Fraction>, words: List<Text> }
 
-// A line's figures, and its other words but for the caveat. "earnings = 5" counts as a range from 5
-// to 5.
+// A line's figures, and its other words but for `missed_ending`. "earnings = 5" counts as a range
+// from 5 to 5.
 fn read_line(line: Str) -> Reading {
   var figures = List<Fraction>(), words = List<Text>(), follows_figure = false
-  for word in line.replace("less than 0.01", "0").replace(caveat, ".").words() {
+  for word in line.replace("less than 0.01", "0").replace(missed_ending, ".").words() {
     found = Fraction.read(word.replace(",", "").trim_suffix(".").trim_suffix(":"))
     match found {
       none => if word is not "<" | "<=" | "=" { words.push(word) }
@@ -242,8 +243,8 @@ test "in cents, the best is within the raise, and not across a jump unless it sa
     line = line_starting(lines, "Best")
     (shown, place) = (read_line(line).figures[1], figure_for(bands, best))
     expect shown == (place.map(quarters) else best.earnings)
-    expect line.ends_with(caveat) == (place is none)
-    expect not line_starting(report.exact, "Best").ends_with(caveat)
+    expect line.ends_with(missed_ending) == (place is none)
+    expect not line_starting(report.exact, "Best").ends_with(missed_ending)
 
     // What someone would ask to be paid, having read that line.
     asked = match best.side {
@@ -274,7 +275,7 @@ test "in cents, the first whole cent that meets a recovery is enough, unless it 
     for at, fall in recovering_falls(report.analysis) {
       first = first_cent_meeting(lines[at], bands)
       is_short = first is some(cent) and bands.income(cent).compare(fall.income_before) < 0
-      expect lines[at].ends_with(caveat) == is_short
+      expect lines[at].ends_with(missed_ending) == is_short
 
       shown = read_line(lines[at]).figures[0]
       expect if is_short or first is none {
@@ -284,7 +285,7 @@ test "in cents, the first whole cent that meets a recovery is enough, unless it 
       }
     }
 
-    expect not report.exact.any(line => line.ends_with(caveat))
+    expect not report.exact.any(line => line.ends_with(missed_ending))
   }
 }
 

@@ -96,27 +96,27 @@ proof fn range_ends_in_recovery(current: Current, curve: Curve, at: Size, earnin
     edges_are_passed_in_order(first, span.start, x)
   }
 
-  if span.end.precedes(curve.span.end) { gap_is_safe(current, curve, at) }
+  if span.end.precedes(curve.span.end) { stretch_after_is_safe(current, curve, at) }
 }
 
 // The earnings from the end of one range to the start of the next, or to the end of the curve.
-spec fn gap_after(ranges: [Span], at: Size, curve: Curve) -> Span {
+spec fn stretch_after(ranges: [Span], at: Size, curve: Curve) -> Span {
   Span {
     start: ranges.get(at)?.end else curve.span.end,
     end: ranges.get(at + 1)?.start else curve.span.end,
   }
 }
 
-proof fn gap_is_safe(current: Current, curve: Curve, at: Size) {
+proof fn stretch_after_is_safe(current: Current, curve: Curve, at: Size) {
   require current.lists_losses(curve), at < current.worse_off.size
   require current.worse_off[at].end.precedes(curve.span.end)
-  claim current.is_safe_in(gap_after(current.worse_off, at, curve), curve)
+  claim current.is_safe_in(stretch_after(current.worse_off, at, curve), curve)
 
-  (ranges, gap) = (current.worse_off, gap_after(current.worse_off, at, curve))
+  (ranges, stretch) = (current.worse_off, stretch_after(current.worse_off, at, curve))
   if ranges.get(at + 1) is some(next) { edge_order_chains(next.start, next.end, curve.span.end) }
   prove every other, span in ranges {
     every x: Ratio {
-      if gap.has(x) { not span.has(x) }
+      if stretch.has(x) { not span.has(x) }
     }
   } by {
     if other < at {

@@ -7,11 +7,11 @@ spec fn sign_of(n: Int) -> Int {
 // The sign of rise * x + base.
 spec fn sign_at(rise: Int, base: Int, x: Ratio) -> Int { sign_of(rise * x.top + base * x.bottom) }
 
-spec fn rise_gap(a: Line, b: Line) -> Int {
+spec fn rise_difference(a: Line, b: Line) -> Int {
   a.rise.value() * b.scale.value() - b.rise.value() * a.scale.value()
 }
 
-spec fn base_gap(a: Line, b: Line) -> Int {
+spec fn base_difference(a: Line, b: Line) -> Int {
   a.base.value() * b.scale.value() - b.base.value() * a.scale.value()
 }
 
@@ -21,11 +21,11 @@ proof fn scaling_keeps_sign(n: Int, factor: Int) {
 }
 
 // Two lines are in the order that the sign of their difference gives.
-proof fn order_is_sign_of_gap(a: Line, b: Line, x: Ratio) {
-  claim a.value(x).order(b.value(x)) == sign_at(rise_gap(a, b), base_gap(a, b), x)
+proof fn order_is_sign_of_difference(a: Line, b: Line, x: Ratio) {
+  claim a.value(x).order(b.value(x)) == sign_at(rise_difference(a, b), base_difference(a, b), x)
 
-  gap = rise_gap(a, b) * x.top + base_gap(a, b) * x.bottom
-  scaling_keeps_sign(gap, x.bottom)
+  difference = rise_difference(a, b) * x.top + base_difference(a, b) * x.bottom
+  scaling_keeps_sign(difference, x.bottom)
 }
 
 // A line's sign follows its slope, from one number to one that's no lower.
@@ -56,11 +56,11 @@ proof fn ends_settle_order(a: Line, b: Line, span: Span, x: Ratio) {
     span,
   )
 
-  order_is_sign_of_gap(a, b, span.start.at.value())
-  order_is_sign_of_gap(a, b, x)
-  order_is_sign_of_gap(a, b, span.end.at.value())
-  sign_follows_rise(rise_gap(a, b), base_gap(a, b), span.start.at.value(), x)
-  sign_follows_rise(rise_gap(a, b), base_gap(a, b), x, span.end.at.value())
+  order_is_sign_of_difference(a, b, span.start.at.value())
+  order_is_sign_of_difference(a, b, x)
+  order_is_sign_of_difference(a, b, span.end.at.value())
+  sign_follows_rise(rise_difference(a, b), base_difference(a, b), span.start.at.value(), x)
+  sign_follows_rise(rise_difference(a, b), base_difference(a, b), x, span.end.at.value())
 }
 
 proof fn order_follows_rise(line: Line, a: Ratio, b: Ratio) {

@@ -85,7 +85,6 @@ pub fn between_cents(span: Span) -> Span {
   count = first_cent_past(span.start)
   spec reached = Cents { count: count.value() }
   (low, high) = (from_cents(count.sub_int(1)), from_cents(count))
-  proof span_has_equals(span, high.value(), reached.value())
   proof lies_between_cents(span, reached, low, high)
   Span.between(low, high)
 }

@@ -125,12 +125,12 @@ fn ranges_below(curve: Curve, stretch: Span, level: Fraction) -> List<Span> {
 
   var parts = List<Span>()
   for at, segment in curve.segments {
-    // The parts so far are in order, and have just the earnings so far that fall short.
-    invariant are_in_start_order(parts)
-    invariant every it in parts {
+    // Each part so far is within one of the earlier segments, so the next one starts after it.
+    invariant are_in_start_order(parts) and every it in parts {
       any done in 0..at { it.is_part_of(curve.segments[done].span) }
     }
 
+    // They have just the earnings so far that fall short.
     invariant every x: Ratio {
       parts.any(it => it.has(x))
         == (stretch.has(x) and any done in 0..at {

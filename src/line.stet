@@ -102,7 +102,6 @@ pub proof fn Line.crosses_once(self, level: Ratio, point: Ratio) {
   claim every x: Ratio {
     @value(x).is_below(level) == if @falls() { point.is_below(x) } else { x.is_below(point) }
   } by {
-    equals_are_interchangeable(@value(x), @value(x), @value(point), level)
     order_follows_rise(self, x, point)
   }
 }

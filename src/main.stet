@@ -130,9 +130,9 @@ fn report_on(rulebook: Rulebook, households: [Household], options: Options) -> T
 
   if options.json { return json_report(analyses, rulebook) }
   precisions = precisions_for(analyses, rulebook, households, options)
-  List
-    .filled_by(analyses.size, at => text_report(analyses[at], options.segments, precisions[at]))
-    .join("\n")
+  reports =
+    List.filled_by(analyses.size, at => text_report(analyses[at], options.segments, precisions[at]))
+  reports.join("\n")
 }
 
 // Nothing is printed until every household is done, so a refusal never leaves part of a report.

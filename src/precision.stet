@@ -12,8 +12,8 @@ import ./span { Edge, Span, edges_are_passed_in_order }
 
 part lemmas/precision
 
-// Each household has its own, since overhang.stet may have found it some income outside the range.
-// Wherever a method takes a curve, that's the analysis's own.
+// `overhang` is one household's income around its pay, if that reaches outside the range, as
+// overhang.stet explains. Any curve that a method takes is the one from that household's analysis.
 pub type Precision = exact | cents(overhang: Curve?)
 
 // The curve that has every jump between the pay and the whole cents around it.

@@ -128,8 +128,6 @@ fn first_reaching(segment: Segment, level: Fraction, exact: ProofOnly<Ratio>) ->
   (income, span, target) = (segment.income, segment.span, Line.level(level))
   prove every x: Ratio {
     income.value(x).order(target.value(x)) == income.value(x).order(exact)
-  } by {
-    equality_chains(target.value(x), level.value(), exact)
   }
 
   if income.order_over(target, span) == -1 { return none }

@@ -127,10 +127,6 @@ pub fn merged(spans: [Span], touching: Touching) -> List<Span> {
       every i in at..spans.size { starts_first(it, spans[i]) }
     }
 
-    invariant every it in done {
-      any i in 0..at { it.end == spans[i].end }
-    }
-
     merge_into(edit done, span, touching)
   }
 

@@ -59,6 +59,5 @@ pub proof fn Drop.had_more(self, curve: Curve, x: Ratio, income: Ratio) {
     }
 
     prove previous.span.has(lower)
-    prove lower.is_below(x) and income.is_below(previous.income.value(lower))
   }
 }

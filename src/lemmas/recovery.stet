@@ -18,12 +18,12 @@ proof fn level_is_met_inside(segment: Segment, level: Ratio, point: Fraction) {
 
   (income, span) = (segment.income, segment.span)
   (start, end, meeting) = (span.start.at.value(), span.end.at.value(), point.value())
+
+  // It's higher at the end than at the start, so it rises all along.
   income.falls_everywhere_or_nowhere(start, end)
   income.crosses_once(level, meeting)
   prove start.is_below(meeting) and not end.is_below(meeting)
-  prove if end.equals(meeting) { income.value(end).equals(income.value(meeting)) }
   equality_chains(income.value(end), income.value(meeting), level)
-  prove span.has(meeting)
 }
 
 // Whether the search stopped rightly at segment `last`, which is past the end if it found nothing.

@@ -23,6 +23,4 @@ proof fn spans_join(a: Span, b: Span) {
     edges_are_passed_in_order(a.end, b.start, x)
     edges_are_passed_in_order(a.end, b.end, x)
   }
-
-  edge_order_chains(a.start, a.end, b.end)
 }

@@ -14,8 +14,6 @@ proof fn shortfalls_are_in_order(
   require lists_drops(findings, drops, curve), earlier < later < findings.size
   claim starts_first(findings[earlier].shortfall(curve), findings[later].shortfall(curve))
 
-  prove findings[earlier].describes(drops[earlier], curve)
-    and findings[later].describes(drops[later], curve)
   prove every x: Ratio {
     if findings[later].start.is_passed_by(x) { findings[earlier].start.is_passed_by(x) }
   } by {

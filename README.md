@@ -1,99 +1,105 @@
 # Benefit Cliff Finder
 
-`cliffs` combines a household's benefit and tax rules, and finds the exact earnings at which earning
-more leaves it with less. It lists each drop in total income, the rules responsible and the earnings
-needed to recover. Total income is earnings plus benefits, less taxes. Rules are applied exactly, and
-nothing is rounded while it's worked out. `--cents` rounds what the text report shows.
+A raise can leave a household with less, if it costs more in benefits and taxes than it brings in. `cliffs` finds the
+exact earnings at which that happens. You give it benefit and tax rules and some households, and it lists each drop in
+total income, the rules responsible and the earnings needed to recover. Total income is earnings plus benefits, less
+taxes.
 
-Building it needs Python 3.11 or later and a C compiler. Ship the whole of out/.
+## A first example
+Build the program with this command, which needs Python 3.11 or later and a C compiler. To ship it, copy the whole
+of out/.
 
     stet release -o out/cliffs
-    out/cliffs examples/rules.txt examples/households.csv --to 60000
 
-Part of what that prints:
+These rules pay 300 for each child until earnings reach 1,000, and tax earnings at 10%.
 
-    Parent of two: 3 drops for 0 <= earnings <= 60,000
-      Worse off than on lower earnings: 20,000 < earnings < 30,606 2/33
-      Worse off than on lower earnings: 32,000 <= earnings < 33,555 5/9
-      ...
-      Cliff when earnings reach 32,000
-        Total income falls by 1,400, from 31,400 to 30,000.
-        school_meals costs 1,400: it goes from 1,400 to 0, and depends on food_aid.
-        Income recovers when earnings reach 33,555 5/9.
+    $ cat examples/small/rules.txt
+    benefit aid
+      add 300 * children
+      only if earnings < 1000
 
-A drop is a *cliff*, where income falls at once, or a *slope*, where it falls steadily. The range runs
-from `--from` (0 by default) to `--to`, and includes both. `--segments` also lists the straight-line
-segments of total income, and `--json` writes everything for a program to read.
+    tax income_tax
+      add 10% of earnings
 
-- A drop's recovery is the first return to the income just before it, though a later drop may lose that
-  again. It's only looked for inside the range, and a drop that hasn't recovered by the end says so.
-- A fall is listed in parts wherever any rule changes, even a measure that nothing uses, and each part has
-  its own recovery. The "worse off" range gives the whole of it.
+There's one household, with two children. Its columns `now` and `new` are for the next example.
 
-The exit code is 0 whether or not there are drops, 1 if the rules or households are refused, 2 for a
-wrong option or a file that can't be read, 3 if output was lost, and 4 if Python gave an error or a wrong
-answer. If Python's process is killed, it's 101.
+    $ cat examples/small/households.csv
+    household,children,now,new
+    Ada,2,900,1200
 
-Rules are meant to be short formulas. The time for each household grows with the square of the number of
-thresholds. A few dozen take a fraction of a second, and a table of 1,000 bands takes over ten seconds.
+This command looks at all earnings from 0 to 2,000.
 
-## Households
-A CSV file. Its first column, `household`, has their names. Every other column is a number that the
-rules can use by the column's name, such as `children` or `rent`.
+    $ out/cliffs examples/small/rules.txt examples/small/households.csv --to 2000
+    Ada: 1 drop for 0 <= earnings <= 2,000
+      Worse off than on lower earnings: 1,000 <= earnings < 1,666 2/3
 
-## A household's own raise
-`--current COLUMN` names the households' column with their present earnings, and `--offer COLUMN`, which needs
-it, the one with their earnings after a raise. Rules may still use both. Each adds a paragraph ahead of the drops:
+      Cliff when earnings reach 1,000
+        Total income falls by 600, from 1,500 to 900.
+        aid costs 600: it goes from 600 to 0.
+        Income recovers when earnings reach 1,666 2/3.
 
-      Now earning 900, with a total income of 1,500
-        Worse off than now: 1,000 <= earnings < 1,500
-        Every raise up to 2,000 is safe once earnings reach 1,500.
+So Ada loses 600 on reaching 1,000, and has to earn 1,666 2/3 to get it back. A drop like that, where income falls at
+once, is a *cliff*. One where it falls steadily is a *slope*. For a larger example, run examples/rules.txt and
+examples/households.csv with `--to 60000`.
+
+## Judging a raise
+`--current` names the column with each household's present earnings, and `--offer` the one with its earnings after a
+raise. Each adds a paragraph ahead of the drops. Ada earns 900, and has been offered 1,200.
+
+    $ out/cliffs examples/small/rules.txt examples/small/households.csv --to 2000 --current now --offer new
+    Ada: 1 drop for 0 <= earnings <= 2,000
+      Worse off than on lower earnings: 1,000 <= earnings < 1,666 2/3
+
+      Now earning 900, with a total income of 1,410
+        Worse off than now: 1,000 <= earnings < 1,566 2/3
+        Every raise up to 2,000 is safe once earnings reach 1,566 2/3.
 
       Offer of 1,200
-        Total income falls by 300, from 1,500 to 1,200.
+        Total income falls by 330, from 1,410 to 1,080.
         aid costs 600: it goes from 600 to 0.
-        Income recovers when earnings reach 1,500.
-        Best up to the offer: 1,600, when earnings are just below 1,000.
+        income_tax costs 30: it goes from 90 to 120.
+        Income recovers when earnings reach 1,566 2/3.
+        Best up to the offer: 1,500, when earnings are just below 1,000.
 
-- "Worse off than now" gives each range of higher earnings, up to `--to`, with less total income than now.
-  Equal income is no loss.
-- An offer lists the benefits and taxes whose amounts differ between the two earnings, whatever happens in
-  between. If it loses, its recovery is the first return to the present income above it.
-- "Best" is the highest total income from the present earnings to the offer, and is only shown if it beats the
-  offer's. At an exclusive edge, it's the amount approached. A tie goes to the lowest earnings, and there to
-  `at`, then `just below`, then `just above`.
+      Cliff when earnings reach 1,000
+        Total income falls by 600, from 1,500 to 900.
+        aid costs 600: it goes from 600 to 0.
+        Income recovers when earnings reach 1,666 2/3.
 
-A household is refused if either amount is outside the range, or its offer is below its present earnings. A
-name that isn't one of the numeric columns is a wrong option.
+## Showing whole cents
+Every figure is exact, so it may be a fraction such as 1,666 2/3. `--cents` shows the report in whole cents.
 
-## Whole cents
-`--cents` shows the text report's earnings, incomes, losses, gains and rules' amounts in whole cents:
+    $ out/cliffs examples/small/rules.txt examples/small/households.csv --to 2000 --cents
+    Ada: 1 drop for 0 <= earnings <= 2,000
+      Worse off than on lower earnings: 1,000 <= earnings < 1,666.67
 
-      Cliff when earnings reach 32,000
-        Total income falls by 1,400, from 31,400 to 30,000.
-        school_meals costs 1,400: it goes from 1,400 to 0, and depends on food_aid.
-        Income recovers when earnings reach 33,555.56.
+      Cliff when earnings reach 1,000
+        Total income falls by 600, from 1,500 to 900.
+        aid costs 600: it goes from 600 to 0.
+        Income recovers when earnings reach 1,666.67.
 
-- Everything is still worked out exactly, and the same drops and rules are listed, in the same order. Each figure
-  is rounded from its own exact amount, so **those in a paragraph may miss adding up by a few cents.**
-- An amount goes to the nearest cent, and half a cent goes away from zero. A whole amount has no decimals, and any
-  other has two. A loss or a gain that would round to 0 reads `less than 0.01`.
-- A cliff's threshold, a recovery or an end of a range goes to the other cent beside it, if the nearest would mislead
-  someone who is paid in whole cents. Income that recovers at 30,606.0606 hasn't recovered at 30,606.06, so that
-  reads 30,606.07.
-- So do the present earnings, the offer and the earnings that the best is "at", if income jumps on the way to the
-  nearest. With a cliff at 1,000, an offer of 999.996 reads 999.99. With a jump on both sides, they stay exact.
-- A best that's "just below" some earnings rounds up, and one that's "just above" down. If income jumps between the
-  best and the first whole cent on that side, or on both sides of a best "at" some earnings, they stay exact, and the
-  line ends `, but not at the next whole cent.`
-- If income is short again at the first whole cent that meets a recovery, the figure stays exact, and the line ends
-  that way too. A recovery at 999.996 does, if there's another cliff at 1,000. If that cent is past `--to`, the
-  figure stays exact, with no such ending.
-- If the first safe whole cent is past `--to`, both figures in "Every raise up to" stay exact.
-- A slope's loss "for each extra 1", the table of segments and error messages stay exact. With `--json`, `--cents`
-  changes nothing.
+## Options
+| Option | What it does |
+|-|-|
+| `--to EARNINGS` | Gives the highest earnings to look at. It's required. |
+| `--from EARNINGS` | Gives the lowest, which is 0 by default. The range includes both ends. |
+| `--current COLUMN` | Lists the raises that would leave each household with less than it has now. |
+| `--offer COLUMN` | Says what one raise would gain or lose. It needs `--current`. |
+| `--cents` | Rounds the text report to whole cents. |
+| `--segments` | Also lists the straight-line segments of total income. |
+| `--json` | Writes everything for a program to read. |
+
+The exit code is 0 whether or not there are drops, 1 if the rules or households are refused, 2 for a wrong option or a
+file that can't be read, 3 if output was lost, and 4 if Python gave an error or a wrong answer. If Python's process is
+killed, it's 101.
+
+## Households
+The households are in a CSV file. Its first column, `household`, has their names. Every other column is a number that
+the rules can use by the column's name, such as `children` or `rent`.
 
 ## Rules
+A rule can use the earnings, the households' columns and other rules:
+
     benefit food_aid  # This is a comment.
       only if earnings + cash_aid <= 130% of poverty_line
       add 2400 * (adults + children)
@@ -137,6 +143,53 @@ Whatever the options, a household is refused if, within the range, its total inc
 and jumps the opposite way on reaching the next. Bands that overlap by that cent are refused too. **Any other gap is
 taken as written,** such as that between `<= 9999` and `>= 10000`, and its cliff is reported.
 
+## Fine points
+### Drops
+- The rules responsible for a drop are the benefits and taxes that lower income across it, with the costliest first.
+  Those that make up part of it come after them.
+- A drop's recovery is the first return to the income just before it, though a later drop may lose that again. It's
+  only looked for inside the range, and a drop that hasn't recovered by the end says so.
+- A fall is listed in parts wherever any rule changes, even a measure that nothing uses, and each part has its own
+  recovery. The "worse off" range gives the whole of it.
+
+### Raises
+- "Worse off than now" gives each range of higher earnings, up to `--to`, with less total income than now. Equal
+  income is no loss, and ranges that touch are joined.
+- An offer lists the benefits and taxes whose amounts differ between the two earnings, whatever happens in between.
+  If it loses, its recovery is the first return to the present income above it.
+- "Best" is the highest total income from the present earnings to the offer, and is only shown if it beats the
+  offer's. At an exclusive edge, it's the amount approached. A tie goes to the lowest earnings, and there to `at`,
+  then `just below`, then `just above`.
+- A household is refused if either amount is outside the range, or its offer is below its present earnings. A name
+  that isn't one of the numeric columns is a wrong option. Rules may still use both columns.
+
+### Whole cents
+With `--cents`, everything is still worked out exactly, and the same drops and rules are listed, in the same order.
+Each figure is rounded from its own exact amount, so **those in a paragraph may miss adding up by a few cents.** A
+whole amount has no decimals, and any other has two. A loss or a gain that would round to 0 reads `less than 0.01`.
+
+Amounts and a slope's two ends go to the nearest cent, and half a cent goes away from zero. Other earnings do too,
+unless that would mislead someone who is paid in whole cents. They then go to the other cent beside them:
+- A cliff's threshold, a recovery and an end of a range keep every whole cent on its own side. Income that recovers
+  at 30,606.0606 hasn't recovered at 30,606.06, so that reads 30,606.07.
+- The present earnings, the offer and the earnings that the best is "at" don't cross a jump in income. With a cliff
+  at 1,000, an offer of 999.996 reads 999.99.
+- A best that's "just below" some earnings rounds up, and one that's "just above" rounds down.
+
+Some figures stay exact:
+- The present earnings and the offer do if income jumps on the way to both cents beside them.
+- The best's earnings do if income jumps between them and the first whole cent on the best's side, or on both sides
+  of a best "at" some earnings. The line then ends `, but not at the next whole cent.`
+- A recovery does if income is short again at the first whole cent that meets it, and its line ends that way too.
+  That happens to a recovery at 999.996 if there's another cliff at 1,000. If that cent is past `--to`, the figure
+  stays exact with no such ending.
+- Both figures in "Every raise up to" do if the first safe whole cent is past `--to`.
+- A slope's loss "for each extra 1", the table of segments, error messages and JSON are never rounded.
+
+### Speed
+Rules are meant to be short formulas. The time for each household grows with the square of the number of thresholds.
+A few dozen take a fraction of a second, and a table of 1,000 bands takes over ten seconds.
+
 ## JSON
 The output is `{"households": [...]}`. Each number is an exact string, such as `"1200.5"` or
 `"130/3"`, and each bound is like `{"earnings": "32000", "inclusive": true}`. A household has its name
@@ -156,79 +209,54 @@ in `household`, and these lists:
   `side` (`at`, `below` or `above`) and `income`.
 
 ## What's proved, and what's tested
-The proofs begin with the rules and households once they've been parsed, and end with each household's exact
-results, before they're rounded or written out. src/meaning.stet says what the rules mean, and
-`Analysis.is_right_for` in src/analysis.stet gathers what's proved of the results. The proofs rely on the claims
-of Stet's `big` and `graph` libraries.
+The proofs begin with the rules and households once they've been parsed, and end with each household's exact results.
+They rely on the claims of Stet's `big` and `graph` libraries. src/meaning.stet says what the rules mean, and
+`Analysis.is_right_for` in src/analysis.stet gathers what's proved of the results.
 
-These are **proved** of the exact results of every run that gives any, for every rational amount of earnings:
-- Each household has its own results, over just the range that was asked for. Any earnings in that range
-  are in exactly one segment, and no others are in any.
-- A segment's amount for each rule is what that rule, as written, gives from the earnings, the
-  household's facts and the segment's amounts for the other rules. That includes earnings exactly at an
-  inclusive or exclusive threshold. Its total income is the earnings plus the benefits, less the taxes.
-- Each downward jump and each falling segment is listed once as a drop, in order, and nothing else is. A
-  raise that passes none never lowers income.
-- Each drop has its own start, bottom, and incomes before and after. Its loss is their difference, and is
-  more than 0.
-- From a drop until its recovery, or the end of the range if there's none, income is below what it was
-  before the drop. At the recovery it's back.
-- The "worse off" ranges have just those earnings at which some lower earnings in the range give more.
-- The rules responsible for a drop are just those that lower income across it, and the offsetting ones
-  just those that raise it. Each is listed once, with its own amounts and its own cost or gain.
-- A household's raise is judged at the earnings in its own row and the columns that were named, with the
-  total incomes that the rules give there.
-- The ranges that are worse than now have just the higher earnings that give less than now. They're in order,
-  and no two touch. Raises are called safe from the end of the last one, unless a raise to `--to` loses, and
-  no raise that's called safe loses.
-- An offer lists just the benefits and taxes that differ, each once, with its own amounts and its own cost or
-  gain. Income changes by exactly the raise, plus what they make up, less what they cost.
-- Only a losing offer has a recovery. Income is lower than now from the offer until then, or the end of the
-  range if there's none, and at the recovery it's back.
-- No earnings from now to the offer give more than the best, or than the offer if there's no best. A best beats
-  the offer, and its income is really reached or approached where it says, between the two.
-- Rules that depend on each other in a circle are never accepted.
-- Nor is a rule with no `add`, a `withdraw` or a `cap` before its rule's first `add`, or a file with no
-  benefit and no tax.
-- The check for a cent between bands refuses a household just when its income has such a pair of jumps. That every
-  household is checked is only tested.
+This is **proved** of every run that gives results, for each household and every rational amount of earnings:
+- Any earnings in the range are in exactly one segment. It gives the amounts and the total income that the rules do
+  as they're written, even exactly at a threshold.
+- Each downward jump and each falling segment is listed once as a drop, in order, with its own earnings, incomes and
+  loss. Nothing else is listed.
+- Income is below what it was before a drop until the recovery, where it's back, or to the end of the range if
+  there's none. The same holds of a losing offer and the present income.
+- The "worse off" ranges have just the earnings at which some lower earnings in the range give more. Those that are
+  worse than now have just the raises that lose, and no raise that's called safe loses.
+- A drop or an offer lists just the rules that lower or raise income across it, each with its own amounts. An offer
+  changes income by exactly the raise, plus what they make up, less what they cost.
+- No earnings from now to the offer give more than the best, or than the offer if there's no best. A best is really
+  reached or approached where it says.
+- Rules are never accepted if they depend on each other in a circle or are all measures, or if one has no `add`, or
+  withdraws or caps before its first.
+- The check for a cent between bands fails just when a household's income has such a pair of jumps.
 
-Less is proved of the figures that `--cents` shows. These are **proved** of the functions that round them, in
-src/precision.stet:
-- No figure is a cent or more away from the exact one, and without `--cents` nothing is rounded.
-- An amount goes to the nearest cent, and half a cent goes away from zero.
-- Cliffs' thresholds and the ends of the listed ranges become whole cents.
-- Earnings in whole cents are on the same side of a threshold, an end of a range or a recovery as before rounding.
-- A recovery is marked as missed just when the first whole cent that meets it is in the range, and is short. It's
-  only rounded if that cent is in the range, and is enough.
-- The safe raises either stay exact, or have the same whole cents as before, and at least one.
-- The present earnings and the offer are either exact, or whole cents on the same side of every jump in income.
-- The best is either exact and marked as missed, or points to a whole cent on its own side of every jump.
+This is **proved** of the functions that round for `--cents`, in src/precision.stet:
+- No figure is a cent or more away from the exact one, and an amount goes to the nearest cent. Without `--cents`
+  they round nothing.
+- Every whole cent stays on its own side of a cliff's threshold, an end of a range or a recovery.
 
-Those last four hold because each figure is **checked each time** that it's rounded, and stays exact if it fails. A
-figure that's marked as missed is one whose line ends `, but not at the next whole cent.`
+This is proved too, but only because each figure is **checked each time**, and stays exact if it fails:
+- A recovery is only rounded if the first whole cent that meets it is in the range and is enough, and the safe raises
+  only if they have a whole cent.
+- The present earnings, the offer and the best are only rounded on their own side of every jump in income.
 
-Python's `fractions` module locates the crossings, in a sandbox. Nothing is proved about it. Its answers
-are **checked on every run**, and if they don't hold up, nothing is reported.
+Nothing is proved about Python's `fractions` module, which locates the crossings in a sandbox. Its answers are
+**checked on every run**, and if they don't hold up, nothing is reported.
 
-These are **only tested**:
-- Reading the command line, the rules and the households.
-- That good input gives results at all, without a refusal or a crash, and that Python's answers pass.
-- That neighboring segments are joined where no rule changes, so that a slope isn't listed in more parts
-  than it needs, and which segment has a threshold if the amounts on both sides meet there.
-- The line and the message that a refusal gives.
-- Refusing an unknown name or a division by zero, to which the proofs give the value 0.
-- That the costliest rule comes first, that a drop's effects add up to its loss, the rules that a blamed
-  one "depends on", and a slope's loss for each extra 1.
-- Which earnings are given for the best in a tie.
-- With `--cents`, that the report uses the right kind of rounding for each figure, and gives a missed one its ending.
-  Also that pay, the best, a recovery and the safe raises are rounded whenever they can be, that pay and a best "at"
-  some earnings go to the nearer cent if both would do, and that the best lies within the raise that's shown.
-- Writing the reports, and the exit codes. Turning one edge into a JSON bound, or one line into an intercept
-  and a slope, is proved, but not that each goes in the right field, or how its numbers are written.
+The rest is **only tested**, including these:
+- The command line, the rules and the households are read rightly, and the reports and exit codes are written
+  rightly.
+- Good input gives results at all, without a refusal or a crash.
+- An unknown name or a division by zero is refused, though the proofs give it the value 0. Every household is checked
+  for a cent between bands, and each refusal has the right line and message.
+- Segments are joined where no rule changes, and a threshold at which both sides agree goes to the side that its rule
+  states.
+- The costliest rule comes first, a drop's effects add up to its loss, and a tie for the best is settled as above.
+  The rules that one "depends on", and a slope's loss for each extra 1, are right.
+- With `--cents`, the report uses the right rounding and ending for each figure, and rounds one whenever it can. Pay
+  and the best go to the nearer cent if both would do, and the best lies within the raise that's shown.
 
-The tests generate rules, households and ranges, with every kind of step, amount and condition. They
-compare the results and the JSON with a separate, plain way of applying the rules, and read the report in cents
-back against the exact one. Other generated rules have thresholds a quarter of a cent apart, for the refusal of a cent
-between bands, and for pay, the best, recoveries and safe raises in cents. test/large.py checks the built program's
-income, drops, recoveries and raises on large inputs, and its recoveries in cents.
+`stet prove` proves the claims, and `stet test --scripts` runs the tests. Many tests generate rules, households and
+ranges, some with thresholds a quarter of a cent apart, and compare the results with a separate, plain way of applying
+the rules. Those in src/command/ run the whole command, with a file for each subject. The scripts in test/ run the
+built program on large inputs and on this page's examples.

@@ -1,0 +1,2 @@
+household,children,now,new
+Ada,2,900,1200

@@ -17,7 +17,6 @@ import ./recovery {
 }
 import ./rulebook { Rule, Rulebook }
 import ./span { Edge, Span, are_merged, merged, starts_first }
-import ./translation { translate }
 
 part lemmas/analysis, lemmas/worse_off
 
@@ -49,7 +48,9 @@ pub fn Finding.loss(self) -> Fraction {
 // The income that's lost for each extra 1 earned, or none for a cliff.
 pub fn Finding.loss_rate(self) -> Fraction? { @end.minus(@start.at).reciprocal()?.times(@loss()) }
 
+// `calculation` is the rules, translated for that household.
 pub fn analyze(
+  calculation: Calculation,
   rulebook: Rulebook,
   household: Household,
   first: Fraction,
@@ -57,12 +58,13 @@ pub fn analyze(
   pay: Pay? = none,
 ) -> Analysis {
   require first.compare(last) <= 0
+  proved require is_translation(calculation, rulebook.rules, household.facts)
   proved require if pay is some(it) { it.fits(Span.through(first, last)) }
   claim if succeeds {
     result.is_right_for(rulebook.rules, household, first, last, pay)
   }
 
-  curve = income_curve(rulebook, household, first, last)
+  curve = income_curve(calculation, first, last, proof_only(rulebook), proof_only(household))
   drops = find_drops(curve)
   var findings = List<Finding>()
   for done, drop in drops {
@@ -88,19 +90,20 @@ pub fn analyze(
 
 // The household's total income, and each rule's amount, from `first` to `last`.
 pub fn income_curve(
-  rulebook: Rulebook,
-  household: Household,
+  calculation: Calculation,
   first: Fraction,
   last: Fraction,
+  rulebook: ProofOnly<Rulebook>,
+  household: ProofOnly<Household>,
 ) -> Curve {
   require first.compare(last) <= 0
+  proved require is_translation(calculation, rulebook.rules, household.facts)
   claim if succeeds {
     result.span.start == Edge { side: :below, at: first }
       and result.span.end == Edge { side: :above, at: last }
       and every segment in result.segments { applies_rules(segment, rulebook.rules, household) }
   }
 
-  calculation = translate(rulebook, household)
   curve = Curve.compose(calculation, first, last)
   prove every segment in curve.segments { applies_rules(segment, rulebook.rules, household) } by {
     translation_carries_over(segment, calculation, rulebook.rules, household)

@@ -7,6 +7,7 @@ import ./model { Sample }
 import ./parser { parse_rules }
 import ./pay { Pay }
 import ./rulebook { Rulebook }
+import ./translation { translate }
 
 pub fn number(text: Str) -> Fraction { Fraction.read(text) else panic("{text} isn't a number") }
 
@@ -21,7 +22,10 @@ pub fn Inputs.rulebook(self) -> Rulebook { Rulebook(parse_rules(@rules)) }
 
 pub fn Inputs.household(self) -> Household { parse_households(@households)[0] }
 
-pub fn Inputs.analysis(self) -> Analysis { analyze(@rulebook(), @household(), @first, @last, @pay) }
+pub fn Inputs.analysis(self) -> Analysis {
+  (rulebook, household) = (@rulebook(), @household())
+  analyze(translate(rulebook, household), rulebook, household, @first, @last, @pay)
+}
 
 // For a household with no children and 600 of rent.
 pub fn analysis_for(rules: Str, first: Str, last: Str) -> Analysis {

@@ -19,6 +19,7 @@ import ./precision { Precision }
 import ./rulebook { Rulebook }
 import ./span { Span }
 import ./text_report { text_report }
+import ./translation { translate }
 
 // Finds the earnings at which earning more leaves a household with less.
 data Options {
@@ -78,12 +79,40 @@ fn pay_of(household: Household, options: Options) -> Pay? {
   }
 }
 
-fn analyze_all(rulebook: Rulebook, households: [Household], options: Options) -> List<Analysis> {
+// One household's results, and how a text report shows them.
+data Assessment { analysis: Analysis, precision: Precision }
+
+spec fn Assessment.is_right_for(
+  self,
+  rulebook: Rulebook,
+  household: Household,
+  options: Options,
+  pay: Pay?,
+) -> Bool {
+  opaque
+  @analysis.is_right_for(rulebook.rules, household, options.from, options.to, pay)
+    and if @precision is :cents(some(overhang)) {
+      every segment in overhang.segments { applies_rules(segment, rulebook.rules, household) }
+    }
+}
+
+fn assess(rulebook: Rulebook, household: Household, options: Options, pay: Pay?) -> Assessment {
+  proved require if pay is some(it) { it.fits(Span.through(options.from, options.to)) }
+  claim if succeeds { result.is_right_for(rulebook, household, options, pay) }
+
+  calculation = translate(rulebook, household)
+  analysis = analyze(calculation, rulebook, household, options.from, options.to, pay)
+  if options.json or not options.cents { return Assessment { analysis, precision: :exact } }
+  overhang = find_overhang(analysis, calculation, proof_only(rulebook), proof_only(household))
+  Assessment { analysis, precision: :cents(overhang) }
+}
+
+fn analyze_all(rulebook: Rulebook, households: [Household], options: Options) -> List<Assessment> {
   claim if succeeds {
     result.size == households.size and every at, household in households {
       any pay: Pay? {
         is_pay_of(pay, household, options.current, options.offer)
-          and result[at].is_right_for(rulebook.rules, household, options.from, options.to, pay)
+          and result[at].is_right_for(rulebook, household, options, pay)
       }
     }
   }
@@ -92,57 +121,9 @@ fn analyze_all(rulebook: Rulebook, households: [Household], options: Options) ->
   pays = households.map(household => pay_of(household, options))
   List.filled_by(
     households.size,
-    at => analyze(rulebook, households[at], options.from, options.to, pays[at]),
-  )
-}
-
-// How each household's figures are shown.
-fn precisions_for(
-  analyses: [Analysis],
-  rulebook: Rulebook,
-  households: [Household],
-  options: Options,
-) -> List<Precision> {
-  claim if succeeds {
-    result.size == households.size and every at, precision in result {
-      if precision is :cents(some(overhang)) {
-        every segment in overhang.segments {
-          applies_rules(segment, rulebook.rules, households[at])
-        }
-      }
-    }
-  }
-
-  List.filled_by(households.size, at => {
-    if options.cents {
-      :cents(find_overhang(analyses[at], rulebook, households[at]))
-    } else {
-      :exact
-    }
-  })
-}
-
-fn report_on(rulebook: Rulebook, households: [Household], options: Options) -> Text {
-  analyses = analyze_all(rulebook, households, options)
-  for at, analysis in analyses {
-    refuse_gaps(households[at], analysis.curve) catch e { fail refusal(options.households, e) }
-  }
-
-  if options.json { return json_report(analyses, rulebook) }
-  precisions = precisions_for(analyses, rulebook, households, options)
-  reports =
-    List.filled_by(analyses.size, at => text_report(analyses[at], options.segments, precisions[at]))
-  reports.join("\n")
-}
-
-// Nothing is printed until every household is done, so a refusal never leaves part of a report.
-fn run(options: Options) {
-  (rules_text, households_text) = (read_file(options.rules), read_file(options.households))
-  rulebook = Rulebook(parse_rules(rules_text)) catch e { fail refusal(options.rules, e) }
-  households = parse_households(households_text) catch e { fail refusal(options.households, e) }
-  report = report_on(rulebook, households, options) catch e {
+    at => assess(rulebook, households[at], options, pays[at]),
+  ) catch e {
     fail match e {
-      Failure(failure) => failure
       Mistake(mistake) => refusal(options.rules, mistake)
       WrongCrossing(_) => Failure {
         problem: :python_failed,
@@ -154,7 +135,33 @@ fn run(options: Options) {
       }
     }
   }
+}
 
+fn report_on(take assessments: List<Assessment>, rulebook: Rulebook, options: Options) -> Text {
+  if not options.json {
+    return assessments
+      .map(it => text_report(it.analysis, options.segments, it.precision))
+      .join("\n")
+  }
+
+  var analyses = List<Analysis>()
+  for assessment in take assessments { analyses.push(assessment.analysis) }
+  json_report(analyses, rulebook)
+}
+
+// Nothing is printed until every household is done, so a refusal never leaves part of a report.
+fn run(options: Options) {
+  (rules_text, households_text) = (read_file(options.rules), read_file(options.households))
+  rulebook = Rulebook(parse_rules(rules_text)) catch e { fail refusal(options.rules, e) }
+  households = parse_households(households_text) catch e { fail refusal(options.households, e) }
+  assessments = analyze_all(rulebook, households, options)
+  for at, assessment in assessments {
+    refuse_gaps(households[at], assessment.analysis.curve) catch e {
+      fail refusal(options.households, e)
+    }
+  }
+
+  report = report_on(assessments, rulebook, options)
   io.write_stdout(report) catch e {
     fail Failure { problem: :output_lost, message: "the output is incomplete: {e.unquoted()}" }
   }

@@ -4,6 +4,7 @@ import ./helpers { Inputs, inputs_of, number }
 import ./model { Sample }
 import ./overhang { find_overhang }
 import ./pay { Pay }
+import ./translation { translate }
 
 // How a line ends if its figure is missed.
 const missed_ending = ", but not at the next whole cent."
@@ -13,8 +14,14 @@ data Report { analysis: Analysis, exact: List<Text>, cents: List<Text> }
 
 fn report_on(inputs: Inputs) -> Report {
   analysis = inputs.analysis()
-  in_cents = Precision.cents(find_overhang(analysis, inputs.rulebook(), inputs.household()))
-  Report { exact: lines_of(analysis, :exact), cents: lines_of(analysis, in_cents), analysis }
+  (rulebook, household) = (inputs.rulebook(), inputs.household())
+  calculation = translate(rulebook, household)
+  overhang = find_overhang(analysis, calculation, proof_only(rulebook), proof_only(household))
+  Report {
+    exact: lines_of(analysis, :exact),
+    cents: lines_of(analysis, :cents(overhang)),
+    analysis,
+  }
 }
 
 fn lines_of(analysis: Analysis, precision: Precision) -> List<Text> {

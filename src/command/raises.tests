@@ -1,5 +1,5 @@
 // What `--current` and `--offer` add to the text report, and when they're refused.
-import ./run { Outcome, ada, aid_cliff, raises, refusal, report, run, same_for, three_drops }
+import ./run { RunResult, ada, aid_cliff, raises, refusal, report, run, same_for, three_drops }
 
 const two_dips = """
   benefit aid
@@ -179,7 +179,7 @@ test "`--current` has to name a numeric column" {
   name = each("wage", "household", "earnings", "aid")
   message = "cliffs: --current: `{name}` isn't one of the households' numeric columns"
   expect run(three_drops, ada, "--to 2000 --current {name}")
-    == Outcome { code: 2, output: "", errors: [message] }
+    == RunResult { code: 2, output: "", errors: [message] }
 }
 
 test "`--offer` needs `--current`, and a numeric column, whatever the households earn" {

@@ -28,16 +28,16 @@ pub fn disk_with(rules: Str, homes: Str) -> FakeDisk {
   disk
 }
 
-pub data Outcome { code: u8, output: Text, errors: List<Text> }
+pub data RunResult { code: u8, output: Text, errors: List<Text> }
 
 // Runs `cliffs rules homes OPTIONS`, with files of those names.
-pub fn run(rules: Str, homes: Str, options: Str) -> Outcome {
+pub fn run(rules: Str, homes: Str, options: Str) -> RunResult {
   with Env = FakeEnv.new(),
       Fs, Disk = disk_with(rules, homes),
       Log = FakeLog.new(),
       Stdout, Console = FakeStdout.new() {
     code = command("rules homes {options}")
-    Outcome { code, output: Stdout.out.utf8() else panic("a report is text"), errors: Log.lines }
+    RunResult { code, output: Stdout.out.utf8() else panic("a report is text"), errors: Log.lines }
   }
 }
 

@@ -50,13 +50,8 @@ pub fn Bands.rules_text(self) -> Text {
 }
 
 pub fn Bands.inputs(self, now: Int, offer: Int) -> Inputs {
-  Inputs {
-    rules: @rules_text(),
-    households: "household\nAda",
-    first: quarters(@first()),
-    last: quarters(@last()),
-    pay: Pay { current: quarters(now), offer: quarters(offer) },
-  }
+  pay = Pay { current: quarters(now), offer: quarters(offer) }
+  Inputs(@rules_text(), "household\nAda", quarters(@first()), quarters(@last()), pay)
 }
 
 // The benefit at those earnings, or what it approaches there from below (-1) or above (1).

@@ -1,4 +1,5 @@
 import ./analysis { Analysis, analyze }
+import ./calculation { Calculation }
 import ./curve { Curve }
 import ./fraction { Fraction }
 import ./households { Household, parse_households }
@@ -15,22 +16,35 @@ pub fn line(slope: Str, intercept: Str) -> Line {
   Line.earnings().times(number(slope)).plus(Line.level(number(intercept)))
 }
 
-// What one household is analyzed from. It's the first in `households`.
-pub data Inputs { rules: Text, households: Text, first: Fraction, last: Fraction, pay: Pay? = none }
+// What one household is analyzed from.
+pub data Inputs {
+  rulebook: Rulebook,
+  household: Household,
+  calculation: Calculation,
+  first: Fraction,
+  last: Fraction,
+  pay: Pay?,
+}
 
-pub fn Inputs.rulebook(self) -> Rulebook { Rulebook(parse_rules(@rules)) }
-
-pub fn Inputs.household(self) -> Household { parse_households(@households)[0] }
+// Takes the first of the households.
+pub fn Inputs.new(
+  rules: Str,
+  households: Str,
+  first: Fraction,
+  last: Fraction,
+  pay: Pay? = none,
+) -> Inputs {
+  (rulebook, household) = (Rulebook(parse_rules(rules)), parse_households(households)[0])
+  Inputs { calculation: translate(rulebook, household), rulebook, household, first, last, pay }
+}
 
 pub fn Inputs.analysis(self) -> Analysis {
-  (rulebook, household) = (@rulebook(), @household())
-  analyze(translate(rulebook, household), rulebook, household, @first, @last, @pay)
+  analyze(@calculation, @rulebook, @household, @first, @last, @pay)
 }
 
 // For a household with no children and 600 of rent.
 pub fn analysis_for(rules: Str, first: Str, last: Str) -> Analysis {
-  households = "household,children,rent\nAda,0,600"
-  Inputs { rules, households, first: number(first), last: number(last) }.analysis()
+  Inputs(rules, "household,children,rent\nAda,0,600", number(first), number(last)).analysis()
 }
 
 pub fn curve_for(rules: Str, first: Str, last: Str) -> Curve {
@@ -38,13 +52,8 @@ pub fn curve_for(rules: Str, first: Str, last: Str) -> Curve {
 }
 
 pub fn inputs_of(sample: Sample, pay: Pay? = none) -> Inputs {
-  Inputs {
-    rules: sample.rules_text(),
-    households: sample.households_text(),
-    first: number(sample.first_text()),
-    last: number(sample.last_text()),
-    pay,
-  }
+  (first, last) = (number(sample.first_text()), number(sample.last_text()))
+  Inputs(sample.rules_text(), sample.households_text(), first, last, pay)
 }
 
 pub fn analysis_of(sample: Sample, pay: Pay? = none) -> Analysis {

@@ -4,7 +4,7 @@ import ./model { Sample }
 // The report as the portal would read it.
 fn read_back(sample: Sample) -> HouseholdEntry {
   inputs = inputs_of(sample)
-  json.decode<Report>(json_report([inputs.analysis()], inputs.rulebook())).households[0]
+  json.decode<Report>(json_report([inputs.analysis()], inputs.rulebook)).households[0]
 }
 
 // The first earnings within a bound, or some very close to it if it's exclusive.

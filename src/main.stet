@@ -103,7 +103,7 @@ fn assess(rulebook: Rulebook, household: Household, options: Options, pay: Pay?)
   calculation = translate(rulebook, household)
   analysis = analyze(calculation, rulebook, household, options.from, options.to, pay)
   if options.json or not options.cents { return Assessment { analysis, precision: :exact } }
-  overhang = find_overhang(analysis, calculation, proof_only(rulebook), proof_only(household))
+  overhang = find_overhang(analysis, calculation, rulebook, household)
   Assessment { analysis, precision: :cents(overhang) }
 }
 

@@ -14,8 +14,8 @@ import ./rulebook { Rulebook }
 pub fn find_overhang(
   analysis: Analysis,
   calculation: Calculation,
-  rulebook: ProofOnly<Rulebook>,
-  household: ProofOnly<Household>,
+  rulebook: Rulebook,
+  household: Household,
 ) -> Curve? {
   proved require is_translation(calculation, rulebook.rules, household.facts)
   claim if succeeds and result is some(curve) {
@@ -26,5 +26,5 @@ pub fn find_overhang(
   (low, high) = cents_around(now, analysis.offer?.earnings else now)
   range = analysis.curve.span
   if range.includes(low) and range.includes(high) { return none }
-  income_curve(calculation, low, high, rulebook, household)
+  income_curve(calculation, low, high, proof_only(rulebook), proof_only(household))
 }

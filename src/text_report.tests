@@ -4,25 +4,21 @@ import ./helpers { Inputs, inputs_of, number }
 import ./model { Sample }
 import ./overhang { find_overhang }
 import ./pay { Pay }
-import ./translation { translate }
 
 // How a line ends if its figure is missed.
 const missed_ending = ", but not at the next whole cent."
 
-// An analysis, and the lines of its report without `--cents` and with it.
-data Report { analysis: Analysis, exact: List<Text>, cents: List<Text> }
+data Report { analysis: Analysis, in_cents: Precision }
 
 fn report_on(inputs: Inputs) -> Report {
   analysis = inputs.analysis()
-  (rulebook, household) = (inputs.rulebook(), inputs.household())
-  calculation = translate(rulebook, household)
-  overhang = find_overhang(analysis, calculation, proof_only(rulebook), proof_only(household))
-  Report {
-    exact: lines_of(analysis, :exact),
-    cents: lines_of(analysis, :cents(overhang)),
-    analysis,
-  }
+  overhang = find_overhang(analysis, inputs.calculation, inputs.rulebook, inputs.household)
+  Report { analysis, in_cents: :cents(overhang) }
 }
+
+fn Report.exact_lines(self) -> List<Text> { lines_of(@analysis, :exact) }
+
+fn Report.cents_lines(self) -> List<Text> { lines_of(@analysis, @in_cents) }
 
 fn lines_of(analysis: Analysis, precision: Precision) -> List<Text> {
   text_report(analysis, false, precision).lines().map(line => copy line.trim())
@@ -98,9 +94,10 @@ test "in cents, the lines are the same, and no figure is a cent away from the ex
   parts: (Hundredths, Hundredths),
 ) {
   report = with_pay(sample, parts)
-  expect report.cents.size == report.exact.size
-  for row, line in report.cents {
-    (exact, shown) = (read_line(report.exact[row]), read_line(line))
+  (exact_lines, lines) = (report.exact_lines(), report.cents_lines())
+  expect lines.size == exact_lines.size
+  for row, line in lines {
+    (exact, shown) = (read_line(exact_lines[row]), read_line(line))
     expect shown.words == exact.words and shown.figures.size == exact.figures.size
     for at, value in shown.figures {
       error = distance(value, exact.figures[at])
@@ -139,8 +136,9 @@ test "in cents, a whole cent is shown as worse off exactly when it is" (
 ) {
   report = with_pay(sample, parts)
   now = sample.apply(report.analysis.current?.earnings else panic("it was asked for"))
-  than_lower = report.cents.filter(line => line.starts_with("Worse off than on lower"))
-  than_now = report.cents.filter(line => line.starts_with("Worse off than now"))
+  lines = report.cents_lines()
+  than_lower = lines.filter(line => line.starts_with("Worse off than on lower"))
+  than_now = lines.filter(line => line.starts_with("Worse off than now"))
   for cent in cents_near_edges(report.analysis) {
     loses = cent.compare(now.earnings) > 0 and sample.apply(cent).income.compare(now.income) < 0
     expect than_now.any(line => range_has(line, cent)) == loses
@@ -173,7 +171,7 @@ test "in cents, the rules give the income back at a recovery, and not a cent soo
 ) {
   report = with_pay(sample, parts)
   falls = recovering_falls(report.analysis)
-  lines = report.cents.filter(line => line.starts_with("Income recovers"))
+  lines = report.cents_lines().filter(line => line.starts_with("Income recovers"))
   expect lines.size == falls.size
   for at, fall in falls {
     shown = read_line(lines[at]).figures[0]
@@ -203,7 +201,7 @@ fn cent_for(bands: Bands, place: Int) -> Int? {
 
 test "in cents, pay is never across a jump from where it really is" (bands: Bands) {
   for pay in bands.first()..=bands.last() {
-    lines = report_on(bands.inputs(pay, pay)).cents
+    lines = report_on(bands.inputs(pay, pay)).cents_lines()
     for words in ["Now earning", "Offer of"] {
       expect read_line(line_starting(lines, words)).figures[0]
         == quarters(cent_for(bands, pay) else pay)
@@ -246,12 +244,12 @@ test "in cents, the best is within the raise, and not across a jump unless it sa
   set_time_limit(120s)
   for report in raises(bands) {
     best = report.analysis.offer?.best else continue
-    lines = report.cents
+    lines = report.cents_lines()
     line = line_starting(lines, "Best")
     (shown, place) = (read_line(line).figures[1], figure_for(bands, best))
     expect shown == (place.map(quarters) else best.earnings)
     expect line.ends_with(missed_ending) == (place is none)
-    expect not line_starting(report.exact, "Best").ends_with(missed_ending)
+    expect not line_starting(report.exact_lines(), "Best").ends_with(missed_ending)
 
     // What someone would ask to be paid, having read that line.
     asked = match best.side {
@@ -278,7 +276,7 @@ test "in cents, the first whole cent that meets a recovery is enough, unless it 
 ) {
   set_time_limit(120s)
   for report in raises(bands) {
-    lines = report.cents.filter(line => line.starts_with("Income recovers"))
+    lines = report.cents_lines().filter(line => line.starts_with("Income recovers"))
     for at, fall in recovering_falls(report.analysis) {
       first = first_cent_meeting(lines[at], bands)
       is_short = first is some(cent) and bands.income(cent).compare(fall.income_before) < 0
@@ -292,7 +290,7 @@ test "in cents, the first whole cent that meets a recovery is enough, unless it 
       }
     }
 
-    expect not report.exact.any(line => line.ends_with(missed_ending))
+    expect not report.exact_lines().any(line => line.ends_with(missed_ending))
   }
 }
 
@@ -301,12 +299,12 @@ test "in cents, some raises are as safe as it says, and no whole cent among them
 ) {
   for pay in bands.first()..bands.last() {
     report = report_on(bands.inputs(pay, pay))
-    line = report.cents.first_where(it => it.starts_with("Every")) else continue
+    line = report.cents_lines().first_where(it => it.starts_with("Every")) else continue
     [end, start] = read_line(line).figures else panic("it has two figures")
     expect end.compare(start) >= Int(line.contains("go above"))
 
     first = first_cent_meeting(line, bands) else {
-      expect report.exact.has(line)
+      expect report.exact_lines().has(line)
       continue
     }
 
